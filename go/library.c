@@ -1,0 +1,2 @@
+#include "lib/fabric_rt.c"
+#include "lib/fabric_try.c"
