@@ -1,0 +1,64 @@
+// Blurs a scan before it's compared with itself. The threads and the scanner's noise aren't in
+// step with the print, so they would spoil the match at its true repeat.
+
+import parallel
+import ./picture { Picture, Scan, Tone, add_weighted, tone_of }
+
+pub const millimeters_per_inch = 25.4
+
+// Enough blur to hide the threads of most cloth.
+const thread_blur_millimeters = 0.2
+
+// With less blur, a match that lies between whole pixels couldn't be interpolated.
+const least_blur_pixels = 0.85
+
+// Each pixel of the picture stands for `stride` by `stride` pixels of the scan.
+pub data Smoothed { picture: Picture, stride: Int }
+
+pub fn smooth(scan: Scan, dots_per_inch: F64) -> Smoothed {
+  blur = blur_pixels(scan, dots_per_inch)
+
+  // Samples that were further apart than the blur would turn fine lines into false, wide bands.
+  stride = max(1, blur.to_int() else panic("the blur is smaller than the scan"))
+  across = bell_weights(blur, scan.width)
+  down = bell_weights(blur, scan.height)
+
+  // Only places where the whole bell lies on the scan are kept, so the edges repeat like the rest.
+  width = (scan.width - across.size) / stride + 1
+  height = (scan.height - down.size) / stride + 1
+  rows = parallel.filled_by(height, y => {
+    line = blend_rows(scan, y * stride, down)
+    List.filled_by(width, x => {
+      var sum: Tone = [0.0; 3]
+      for i, weight in across { add_weighted(edit sum, line[x * stride + i], weight) }
+      sum
+    })
+  })
+
+  Smoothed { picture: Picture { width, height, tones: rows.flatten() }, stride }
+}
+
+// Returns the blur's standard deviation. A tiny scan gets less, since it can only show a fine
+// print. A huge one gets more, which keeps the smoothed picture under six million pixels.
+fn blur_pixels(scan: Scan, dots_per_inch: F64) -> F64 {
+  side = F64(scan.pixels.size).sqrt()
+  threads = thread_blur_millimeters * dots_per_inch / millimeters_per_inch
+  max(least_blur_pixels, threads.clamp(side / 1200.0, side / 250.0))
+}
+
+// Returns a bell curve that adds up to 1, and covers at most a quarter of `extent`.
+fn bell_weights(blur: F64, extent: Int) -> List<F32> {
+  radius = (3.0 * blur).round().to_int_clamped(0, extent / 8)
+  bell = List.filled_by(2 * radius + 1, i => (-0.5 * (F64(i - radius) / blur).powi(2)).exp())
+  total = bell.sum()
+  bell.map(weight => F32(weight / total))
+}
+
+simd fn blend_rows(scan: Scan, top: Int, weights: [F32]) -> List<Tone> {
+  var line = List<Tone>.filled(scan.width, [0.0; 3])
+  for i, weight in weights {
+    for x, color in scan.row(top + i) { add_weighted(edit line[x], tone_of(color), weight) }
+  }
+
+  line
+}
