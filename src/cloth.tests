@@ -1,0 +1,67 @@
+// Makes scans of cloth whose repeats are known.
+
+import math { tau }
+import random
+import ./picture { Scan }
+import ./tile { Grid, Rgb, Tile }
+import ./vector { Vector, vector }
+
+pub data Cloth { width: Int, height: Int, pixels: List<Rgb> }
+
+pub fn Cloth.scan(self) -> Scan { Scan { width: @width, height: @height, pixels: @pixels } }
+
+pub fn gray(level: F64) -> Rgb {
+  byte = u8(level.round().to_int_clamped(0, 255))
+  Rgb { red: byte, green: byte, blue: byte }
+}
+
+pub fn painted(width: Int, height: Int, color: fn(Vector) -> Rgb) -> Cloth {
+  pixels = List.filled_by(width * height, i => color(vector(i % width, i / width)))
+  Cloth { width, height, pixels }
+}
+
+pub fn random_tile(grid: Grid, seed: Int = 1) -> Tile {
+  var rng = random.new(seed), pixels = List<Rgb>()
+  for _ in 0..grid.width * grid.height {
+    bytes = rng.bytes(3)
+    pixels.push(Rgb { red: bytes[0], green: bytes[1], blue: bytes[2] })
+  }
+
+  Tile { grid, pixels }
+}
+
+pub fn tiled(tile: Tile, width: Int, height: Int) -> Cloth {
+  Cloth { width, height, pixels: tile.render(0, 0, width, height) }
+}
+
+// Returns a smooth print that repeats at exactly these two steps.
+pub fn printed(width: Int, height: Int, across: Vector, along: Vector) -> Cloth {
+  area = across.cross(along)
+  painted(width, height, point => {
+    (u, v) = (tau * point.cross(along) / area, tau * across.cross(point) / area)
+    Rgb {
+      red: gray(128.0 + 60.0 * u.sin() + 40.0 * (2.0 * v + u).cos()).red,
+      green: gray(128.0 + 60.0 * v.sin() + 40.0 * (2.0 * u - v).sin()).red,
+      blue: gray(128.0 + 80.0 * (u + v).cos()).red,
+    }
+  })
+}
+
+// Adds the same amount to each channel of a pixel.
+pub fn Cloth.lit(self, amount: fn(Vector) -> F64) -> Cloth {
+  pixels = List.filled_by(@pixels.size, i => {
+    (color, extra) = (@pixels[i], amount(vector(i % @width, i / @width)))
+    Rgb {
+      red: gray(F64(color.red) + extra).red,
+      green: gray(F64(color.green) + extra).red,
+      blue: gray(F64(color.blue) + extra).red,
+    }
+  })
+
+  Cloth { ..self, pixels }
+}
+
+pub fn Cloth.noisy(self, deviation: F64) -> Cloth {
+  var rng = random.new(7)
+  @lit(_ => deviation * rng.normal())
+}

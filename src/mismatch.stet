@@ -1,0 +1,131 @@
+// How badly a scan matches each shifted copy of itself.
+//
+// A mismatch is the squared difference between the two overlapping parts, as a share of their
+// variance. It's 0 if they're the same, and about 1 if they're unrelated.
+
+import parallel
+import ./correlation
+import ./picture { Picture, Scan }
+import ./smoothing
+import ./vector { Vector, floor_int }
+
+// How many levels lighter one part of a scan may be than another, without counting as a difference.
+const uneven_light = 40.0
+
+// Each pair of pixels is taken to differ by this much, squared. So plain cloth matches nothing.
+const noise_floor = 1.5
+
+// Fewer pixels than this could match by chance.
+const least_overlap = 64
+
+// The shifts beyond the limit that interpolation needs.
+const margin = 3
+
+// Shifts are in the pixels of the smoothed scan, which are `stride` of the scan's own.
+pub type Mismatches {
+  pub readonly stride: Int,
+  // The longest shift in each direction that the scan shows twice.
+  pub readonly limit: Vector,
+  pub readonly reach_x: Int,
+  pub readonly reach_y: Int,
+  // A shift matches as well as its opposite, so only those that don't go up are kept.
+  rows: List<List<F32>>,
+}
+
+pub fn Mismatches.of(scan: Scan, dots_per_inch: F64) -> Mismatches {
+  smoothed = smoothing.smooth(scan, dots_per_inch)
+  stride = smoothed.stride
+
+  // The extra pixel lets in a step that rounds to exactly half of the scan.
+  limit = Vector { x: F64(scan.width + 1), y: F64(scan.height + 1) }.times(0.5 / F64(stride))
+  (reach_x, reach_y) = (floor_int(limit.x) + margin, floor_int(limit.y) + margin)
+  products = correlation.products(smoothed.picture, reach_x, reach_y)
+  totals = Totals.of(smoothed.picture)
+  rows = parallel.filled_by(reach_y + 1, y => {
+    List.filled_by(2 * reach_x + 1, i => F32(totals.mismatch(i - reach_x, y, products[y][i])))
+  })
+
+  Mismatches { stride, limit, reach_x, reach_y, rows }
+}
+
+// Returns the mismatch at a shift within the reach.
+pub fn Mismatches.at(self, x: Int, y: Int) -> F64 {
+  if y < 0 { @rows[-y][@reach_x - x] } else { @rows[y][@reach_x + x] }
+}
+
+pub fn Mismatches.shows_twice(self, shift: Vector) -> Bool {
+  shift.x.abs() <= @limit.x and shift.y.abs() <= @limit.y
+}
+
+// Returns the mismatch at a shift that's at most a pixel beyond the limit.
+pub fn Mismatches.between(self, shift: Vector) -> F64 {
+  (left, top) = (floor_int(shift.x), floor_int(shift.y))
+  (across, down) = (cubic_weights(shift.x - F64(left)), cubic_weights(shift.y - F64(top)))
+  var sum = 0.0
+  for j in 0..4 {
+    for i in 0..4 { sum += across[i] * down[j] * @at(left + i - 1, top + j - 1) }
+  }
+
+  sum
+}
+
+// The Catmull-Rom weights of four samples, for a point at `t` between the middle two.
+fn cubic_weights(t: F64) -> [F64; 4] {
+  s = 1.0 - t
+  [-0.5 * t * s * s, s + t * s * (1.0 - 1.5 * t), t + t * s * (1.0 - 1.5 * s), -0.5 * t * t * s]
+}
+
+// The sums of red, green and blue, and then of all their squares.
+type Sums = [F64; 4]
+
+// The sums over each rectangle that starts at a picture's top left corner.
+type Totals { width: Int, height: Int, corners: List<Sums> }
+
+fn Totals.of(picture: Picture) -> Totals {
+  var corners = List<Sums>.filled((picture.width + 1) * (picture.height + 1), [0.0; 4])
+  for y in 0..picture.height {
+    var in_row: Sums = [0.0; 4]
+    for x, tone in picture.row(y) {
+      for channel in 0..3 {
+        in_row[channel] += tone[channel]
+        in_row[3] += F64(tone[channel]) * F64(tone[channel])
+      }
+
+      above = y * (picture.width + 1) + x + 1
+      for i in 0..4 {
+        corners[above + picture.width + 1][i] = corners[above][i] + in_row[i]
+      }
+    }
+  }
+
+  Totals { width: picture.width, height: picture.height, corners }
+}
+
+fn Totals.inside(self, left: Int, top: Int, width: Int, height: Int) -> Sums {
+  upper = top * (@width + 1) + left
+  lower = upper + height * (@width + 1)
+  var sums = @corners[lower + width]
+  for i in 0..4 {
+    sums[i] += @corners[upper][i] - @corners[lower][i] - @corners[upper + width][i]
+  }
+
+  sums
+}
+
+fn Totals.mismatch(self, shift_x: Int, shift_y: Int, product: F64) -> F64 {
+  (width, height) = (@width - shift_x.abs(), @height - shift_y)
+  if width <= 0 or height <= 0 or width * height < least_overlap { return 1.0 }
+
+  count = F64(width * height)
+  here = @inside(max(0, -shift_x), 0, width, height)
+  there = @inside(max(0, shift_x), shift_y, width, height)
+  var variance = here[3] + there[3], difference = here[3] + there[3] - 2.0 * product
+  for channel in 0..3 {
+    variance -= (here[channel].powi(2) + there[channel].powi(2)) / count
+    offset = (here[channel] - there[channel]) / count
+    light = offset.clamp(-uneven_light, uneven_light)
+    difference -= count * light * (2.0 * offset - light)
+  }
+
+  (difference + noise_floor * count) / (variance + noise_floor * count)
+}
