@@ -57,7 +57,11 @@ pub fn Mismatches.shows_twice(self, shift: Vector) -> Bool {
   shift.x.abs() <= @limit.x and shift.y.abs() <= @limit.y
 }
 
-// Returns the mismatch at a shift that's at most a pixel beyond the limit.
+pub fn Mismatches.covers(self, shift: Vector) -> Bool {
+  shift.x.abs() <= @limit.x + 1.0 and shift.y.abs() <= @limit.y + 1.0
+}
+
+// Returns the mismatch at any shift that's covered, in fractions of a pixel.
 pub fn Mismatches.between(self, shift: Vector) -> F64 {
   (left, top) = (floor_int(shift.x), floor_int(shift.y))
   (across, down) = (cubic_weights(shift.x - F64(left)), cubic_weights(shift.y - F64(top)))

@@ -1,0 +1,113 @@
+// Finds every step that fits: the scan shows it twice, and matches itself at each multiple of it.
+
+import parallel
+import ./mismatch { Mismatches }
+import ./vector { Vector, floor_int, vector }
+
+pub data Fit { step: Vector, mismatch: F64 }
+
+// A match that's just outside the tolerance shouldn't split a dip or break a row of repeats. So
+// those are judged by a tolerance that's this many times wider.
+const leniency = 1.5
+
+// How much worse a whole-pixel shift can be than a match that lies half a pixel from it.
+const whole_pixel_penalty = 0.35
+
+const compass = [(1, 0), (-1, 0), (0, 1), (0, -1), (1, 1), (-1, -1), (1, -1), (-1, 1)]
+
+// Returns the steps in the scan's own pixels. Of a step and its opposite, it returns one.
+pub fn fitting_steps(mismatches: Mismatches, tolerance: F64) -> List<Fit> {
+  fits = parallel.map(dips(mismatches, tolerance), dip => follow(mismatches, dip, tolerance))
+  fits.filter_map(fit => fit)
+}
+
+// Returns the best shift of each dip in the mismatches that reaches the tolerance.
+fn dips(mismatches: Mismatches, tolerance: F64) -> List<Fit> {
+  (reach_x, reach_y) = (floor_int(mismatches.limit.x) + 1, floor_int(mismatches.limit.y) + 1)
+  var lows = List<(Int, Int)>()
+  for y in 0..=reach_y {
+    for x in (if y == 0 { 1 } else { -reach_x })..=reach_x {
+      here = mismatches.at(x, y)
+      if here > tolerance + whole_pixel_penalty { continue }
+      if compass.all(((dx, dy)) => here <= mismatches.at(x + dx, y + dy)) { lows.push((x, y)) }
+    }
+  }
+
+  lows.sort_by(((x, y)) => mismatches.at(x, y))
+
+  // Any picture matches a copy that has barely moved, so the dip around no shift is no repeat.
+  var flooded = Flooded.new(reach_x, reach_y), found = List<Fit>()
+  flooded.fill(mismatches, 0, 0, leniency * tolerance)
+  for (x, y) in lows {
+    if flooded.has(x, y) { continue }
+    dip = descend(mismatches, vector(x, y), 1.0)
+    if dip.mismatch > tolerance { continue }
+    flooded.fill(mismatches, x, y, leniency * tolerance)
+    found.push(dip)
+  }
+
+  found
+}
+
+// Checks each multiple of a dip that the scan shows twice, and makes the step more exact by them.
+// A fine texture under a wide print matches at its own short step, and only fails further out.
+fn follow(mismatches: Mismatches, dip: Fit, tolerance: F64) -> Fit? {
+  if not mismatches.shows_twice(dip.step) { return none }
+
+  // The step is the least-squares fit to the multiples so far.
+  var step = dip.step, weighted = dip.step, weight = 1.0, multiple = 2.0
+  while mismatches.shows_twice(step.times(multiple)) {
+    found = descend(mismatches, step.times(multiple), step.length() / 4.0)
+    if found.mismatch > leniency * tolerance { return none }
+    weighted = weighted.plus(found.step.times(multiple))
+    weight += multiple * multiple
+    step = weighted.times(1.0 / weight)
+    multiple += 1.0
+  }
+
+  Fit { step: step.times(F64(mismatches.stride)), mismatch: dip.mismatch }
+}
+
+// Walks downhill by ever smaller moves, no further than `radius` from the start.
+fn descend(mismatches: Mismatches, start: Vector, radius: F64) -> Fit {
+  var best = Fit { step: start, mismatch: mismatches.between(start) }, pace = 0.5
+  while pace > 0.005 {
+    from = best.step
+    for (x, y) in compass {
+      step = from.plus(vector(x, y).times(pace))
+      if step.minus(start).length() > radius or not mismatches.covers(step) { continue }
+      mismatch = mismatches.between(step)
+      if mismatch < best.mismatch { best = Fit { step, mismatch } }
+    }
+
+    if best.step == from { pace /= 2.0 }
+  }
+
+  best
+}
+
+// The whole-pixel shifts that belong to dips that have been found.
+type Flooded { reach_x: Int, reach_y: Int, marks: List<Bool> }
+
+fn Flooded.new(reach_x: Int, reach_y: Int) -> Flooded {
+  Flooded { reach_x, reach_y, marks: List.filled((reach_y + 1) * (2 * reach_x + 1), false) }
+}
+
+// A shift shares its mark with its opposite.
+fn Flooded.index(self, x: Int, y: Int) -> Int { (y * (2 * @reach_x + 1) + x).abs() }
+
+fn Flooded.has(self, x: Int, y: Int) -> Bool { @marks[@index(x, y)] }
+
+// Marks each shift that can be reached from the first without rising above `level`.
+fn Flooded.fill(edit self, mismatches: Mismatches, first_x: Int, first_y: Int, level: F64) {
+  var waiting: List<(Int, Int)> = [(first_x, first_y)]
+  while waiting.pop() is some((from_x, from_y)) {
+    for (dx, dy) in compass {
+      (x, y) = (from_x + dx, from_y + dy)
+      if x.abs() > @reach_x or y.abs() > @reach_y { continue }
+      if @has(x, y) or mismatches.at(x, y) > level { continue }
+      @marks[@index(x, y)] = true
+      waiting.push((x, y))
+    }
+  }
+}
