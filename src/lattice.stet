@@ -1,0 +1,63 @@
+// Chooses a print's basic steps from all those that fit.
+
+import ./fitting { Fit }
+import ./vector { Vector, round_int }
+
+pub type Lattice = empty | line(Fit) | plane(Fit, Fit)
+
+// Returns the shortest step, and the shortest that leads off its line. Every other step of a
+// lattice is a sum of those two.
+pub fn basic_steps(fits: [Fit]) -> Lattice {
+  claim (result is :empty) == fits.is_empty()
+  claim if result is :line(first) {
+    is_shortest(first, fits) and every fit in fits { not leaves_line(fit.step, first.step) }
+  }
+
+  claim if result is :plane(first, second) {
+    is_shortest(first, fits)
+      and leaves_line(second.step, first.step)
+      and (any fit in fits { identical(fit, second) })
+      and every fit in fits {
+        if leaves_line(fit.step, first.step) { size(second) <= size(fit) }
+      }
+  }
+
+  first = fits.min_by(fit => size(fit)) else return :empty
+  others = fits.filter(fit => leaves_line(fit.step, first.step))
+  second = others.min_by(fit => size(fit)) else return :line(first)
+  :plane(first, second)
+}
+
+spec fn is_shortest(chosen: Fit, fits: [Fit]) -> Bool {
+  (any fit in fits { identical(fit, chosen) }) and every fit in fits { size(chosen) <= size(fit) }
+}
+
+// A step's length, in thousandths of a pixel.
+fn size(fit: Fit) -> Int {
+  (1000.0 * fit.step.length()).to_int_clamped(0, Int.max_value())
+}
+
+// The multiples of a step stray a little from its line, since no cloth lies quite flat.
+fn leaves_line(step: Vector, line: Vector) -> Bool {
+  line.cross(step).abs() / line.length() > max(1.0, 0.01 * step.length())
+}
+
+// Returns the short steps of the lattice that two steps make, each with its opposite.
+pub fn short_steps(first: Vector, second: Vector) -> List<Vector> {
+  // Lagrange's reduction, as the scan may not have shown the two shortest steps twice.
+  var a = first, b = second
+  loop {
+    b = b.minus(a.times((a.dot(b) / a.dot(a)).round()))
+    if b.length() >= a.length() { break }
+    swap(edit a, edit b)
+  }
+
+  var steps = List<Vector>()
+  for i in -6..=6 {
+    for j in -6..=6 {
+      if i.gcd(j) == 1 { steps.push(a.times(F64(i)).plus(b.times(F64(j)))) }
+    }
+  }
+
+  steps
+}
