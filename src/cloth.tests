@@ -65,3 +65,9 @@ pub fn Cloth.noisy(self, deviation: F64) -> Cloth {
   var rng = random.new(7)
   @lit(_ => deviation * rng.normal())
 }
+
+// Turns a step clockwise.
+pub fn turned(step: Vector, degrees: F64) -> Vector {
+  (cos, sin) = (degrees.to_radians().cos(), degrees.to_radians().sin())
+  Vector { x: step.x * cos - step.y * sin, y: step.x * sin + step.y * cos }
+}

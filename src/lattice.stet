@@ -1,7 +1,7 @@
 // Chooses a print's basic steps from all those that fit.
 
 import ./fitting { Fit }
-import ./vector { Vector, round_int }
+import ./vector { Vector }
 
 pub type Lattice = empty | line(Fit) | plane(Fit, Fit)
 

@@ -22,3 +22,6 @@ pub fn floor_int(coordinate: F64) -> Int {
 }
 
 pub fn round_int(coordinate: F64) -> Int { floor_int(coordinate + 0.5) }
+
+// Swaps across and down, so that code for columns also serves for rows.
+pub fn Vector.transposed(self) -> Vector { Vector { x: @y, y: @x } }

@@ -1,0 +1,158 @@
+// Turns a lattice into an upright grid of whole pixels, and says where that lies in the scan.
+
+import ./lattice { Lattice, short_steps }
+import ./tile { Grid }
+import ./vector { Vector, round_int }
+
+// Weaving and printing leave a cloth up to about 3% out of square.
+const out_of_square = 0.03
+
+// A lone step that's further than this from both of the scan's sides is neither across nor along.
+pub const greatest_tilt_degrees = 10.0
+
+// How far a swatch usually lies from straight.
+const usual_tilt_degrees = 2.0
+
+// What the print does in one direction. If it doesn't repeat, the tile holds all that was scanned.
+pub type Run = repeats | never_repeats
+
+// One direction of the tile. Its step and its size are in fractions of the scan's pixels.
+pub data Axis { run: Run, step: Vector, size: F64 }
+
+pub data Frame { grid: Grid, across: Axis, along: Axis, mismatch: F64 }
+
+// `extent` is the scan's width and height.
+pub fn Frame.of(found: Lattice, extent: Vector) -> Frame? {
+  match found {
+    :empty => none
+    :line(only) => strip(only.step, extent, only.mismatch)
+    :plane(first, second) => {
+      plane(first.step, second.step, extent, max(first.mismatch, second.mismatch))
+    }
+  }
+}
+
+// Returns the moves in the scan that go one pixel right and one pixel down in the tile.
+pub fn Frame.pixel_steps(self) -> (Vector, Vector) {
+  right = @across.step.times(1.0 / F64(@grid.width))
+  down = @along.step.times(1.0 / F64(@grid.height))
+  (
+    right.minus(down.times(F64(@grid.drop) / F64(@grid.width))),
+    down.minus(right.times(F64(@grid.shift) / F64(@grid.height))),
+  )
+}
+
+// Returns how far the cloth is turned clockwise in the scan.
+pub fn Frame.tilt_degrees(self) -> F64 {
+  (right, down) = @pixel_steps()
+  (right.y - down.x).atan2(right.x + down.y).to_degrees()
+}
+
+fn Frame.transposed(self) -> Frame {
+  grid = Grid { width: @grid.height, height: @grid.width, drop: @grid.shift, shift: @grid.drop }
+  across = Axis { ..@along, step: @along.step.transposed() }
+  along = Axis { ..@across, step: @across.step.transposed() }
+  Frame { ..self, grid, across, along }
+}
+
+fn plane(first: Vector, second: Vector, extent: Vector, mismatch: F64) -> Frame {
+  steps = short_steps(first, second)
+  area = first.cross(second).abs()
+
+  // Some long step lies near a side of the scan by chance, so length counts against a step.
+  grain = steps.min_by(step => (degrees_off_side(step) + usual_tilt_degrees) * step.dot(step))
+    else panic("a lattice has steps")
+  if is_upright(grain) { return columns(grain, steps, area, extent, mismatch) }
+
+  // Lengths are quoted by the step straight along the cloth, so columns are preferred to rows.
+  squares = steps.filter(step => {
+    rows = (grain.cross(step).abs() / area).round()
+    rows >= 1.0
+      and step.dot(grain).abs() / grain.length() <= slack(step.length(), grain.length(), rows)
+  })
+
+  if squares.min_by(step => step.length()) is some(step) {
+    return columns(step, steps, area, extent, mismatch)
+  }
+
+  turned = steps.map(step => step.transposed())
+  columns(grain.transposed(), turned, area, extent.transposed(), mismatch).transposed()
+}
+
+// Lays a lattice out in columns that run along one of its steps.
+fn columns(grain: Vector, steps: [Vector], area: F64, extent: Vector, mismatch: F64) -> Frame {
+  along = if grain.y < 0.0 { grain.times(-1.0) } else { grain }
+  neighbor =
+    steps.min_by(step => (step.cross(along) - area).abs()) else panic("a lattice has steps")
+  height = along.length()
+  width = area / height
+
+  // Of the steps into the next column, take the one that drops by less than a tile.
+  drop_share = neighbor.dot(along) / along.dot(along)
+  is_level = (drop_share - drop_share.round()).abs() * height <= max(0.5, slack(width, height, 1.0))
+  excess = if is_level { drop_share.round() } else { drop_share.floor() }
+  across = neighbor.minus(along.times(excess))
+  drop = if is_level { 0 } else { whole_drop(drop_share - excess, width, height) }
+  Frame {
+    grid: Grid { width: whole_size(width), height: whole_size(height), drop },
+    across: Axis { run: :repeats, step: settled(across, extent), size: width },
+    along: Axis { run: :repeats, step: settled(along, extent), size: height },
+    mismatch,
+  }
+}
+
+// Returns a drop in whole pixels. One that's nearly a half is made a half.
+fn whole_drop(share: F64, width: F64, height: F64) -> Int {
+  pixels = whole_size(height)
+  drop = round_int(share * F64(pixels)).clamp(0, pixels - 1)
+  is_half = (2.0 * share - 1.0).abs() * height <= slack(2.0 * width, height, 2.0)
+  if is_half and (2 * drop - pixels).abs() > 1 { pixels / 2 } else { drop }
+}
+
+// Frames a print that repeats in one direction only.
+fn strip(step: Vector, extent: Vector, mismatch: F64) -> Frame? {
+  if degrees_off_side(step) > greatest_tilt_degrees { return none }
+  if not is_upright(step) { return tall_strip(step, extent, mismatch) }
+  tall_strip(step.transposed(), extent.transposed(), mismatch).transposed()
+}
+
+fn tall_strip(step: Vector, extent: Vector, mismatch: F64) -> Frame {
+  across = settled(if step.x < 0.0 { step.times(-1.0) } else { step }, extent)
+  width = across.length()
+  down = Vector { x: -across.y / width, y: across.x / width }
+
+  // The tallest tile that lies wholly on the scan.
+  room = min((extent.y - across.y.abs()) / down.y, (extent.x - across.x) / down.x.abs())
+  height = whole_size(room.floor())
+  Frame {
+    grid: Grid { width: whole_size(width), height },
+    across: Axis { run: :repeats, step: across, size: width },
+    along: Axis { run: :never_repeats, step: down.times(F64(height)), size: F64(height) },
+    mismatch,
+  }
+}
+
+// How far a step of this length, over `count` columns or rows, may miss a whole number of periods
+// and still count as square to them. The more it crosses, the likelier a near miss is by chance.
+fn slack(length: F64, period: F64, count: F64) -> F64 {
+  min(out_of_square * length, period / (4.0 * count * count))
+}
+
+// Rounds each coordinate that would drift by under a quarter of a pixel over the whole scan. Then
+// a print that repeats at whole pixels is copied exactly, and isn't blurred.
+fn settled(step: Vector, extent: Vector) -> Vector {
+  allowed = 0.25 * min(0.5, max(step.x.abs() / extent.x, step.y.abs() / extent.y))
+  Vector { x: rounded_within(step.x, allowed), y: rounded_within(step.y, allowed) }
+}
+
+fn rounded_within(number: F64, allowed: F64) -> F64 {
+  if (number - number.round()).abs() <= allowed { number.round() } else { number }
+}
+
+fn whole_size(size: F64) -> Int { max(1, round_int(size)) }
+
+fn is_upright(step: Vector) -> Bool { step.y.abs() > step.x.abs() }
+
+fn degrees_off_side(step: Vector) -> F64 {
+  min(step.x.abs(), step.y.abs()).atan2(max(step.x.abs(), step.y.abs())).to_degrees()
+}

@@ -1,0 +1,66 @@
+import ./cloth { turned }
+import ./fitting { Fit }
+import ./vector { vector }
+
+type Side = Int where 4 <= it <= 300
+
+const scan_extent = Vector { x: 1000.0, y: 800.0 }
+
+fn framed(first: Vector, second: Vector) -> Frame {
+  found = Lattice.plane(Fit { step: first, mismatch: 0.0 }, Fit { step: second, mismatch: 0.0 })
+  Frame.of(found, scan_extent) else panic("two steps always have a frame")
+}
+
+fn framed_line(step: Vector) -> Frame? { Frame.of(:line(Fit { step, mismatch: 0.0 }), scan_extent) }
+
+test "a straight repeat keeps its size when it's tilted" (width: Side, height: Side) {
+  degrees = each(0.0, 1.5, -4.0, 10.0)
+  frame = framed(turned(vector(0, -height), degrees), turned(vector(width, 0), degrees))
+  expect frame.grid == Grid { width, height }
+  expect (frame.tilt_degrees() - degrees).abs() < 0.05
+}
+
+test "a half-drop is laid in columns, however narrow or flat" (width: Side, half: Side) {
+  degrees = each(0.0, 1.5, -4.0, 10.0)
+  frame = framed(turned(vector(width, half), degrees), turned(vector(-width, half), degrees))
+  expect frame.grid == Grid { width, height: 2 * half, drop: half }
+}
+
+test "other drops are kept" {
+  (width, drop) = (each(20, 150), each(18, 30, 33, 60))
+  expect framed(vector(0, 90), vector(width, drop)).grid == Grid { width, height: 90, drop }
+}
+
+test "bricks are laid in rows only if no step goes straight along the cloth" {
+  expect framed(vector(90, 0), vector(45, 40)).grid == Grid { width: 45, height: 80, drop: 40 }
+  expect framed(vector(90, 0), vector(30, 40)).grid == Grid { width: 30, height: 120, drop: 40 }
+  expect framed(vector(100, 0), vector(37, 80)).grid == Grid { width: 100, height: 80, shift: 37 }
+}
+
+test "cloth that's a little out of square is squared" {
+  expect framed(vector(100, each(-2, 2)), vector(0, 80)).grid == Grid { width: 100, height: 80 }
+  expect framed(vector(100, 42), vector(0, 80)).grid == Grid { width: 100, height: 80, drop: 40 }
+}
+
+test "the grid's steps lead to the print's" (x: i8, y: i8, other_x: i8, other_y: i8) {
+  (first, second) = (vector(x, y), vector(other_x, other_y))
+  area = first.cross(second).abs()
+  if area == 0.0 { return }
+
+  frame = framed(first, second)
+  expect (frame.across.step.cross(frame.along.step) - area).abs() < 1e-6
+  (right, down) = frame.pixel_steps()
+  for step in [frame.grid.across(), frame.grid.along()] {
+    moved = right.times(F64(step.x)).plus(down.times(F64(step.y)))
+    for count in [moved.cross(first) / area, moved.cross(second) / area] {
+      expect (count - count.round()).abs() < 1e-6
+    }
+  }
+}
+
+test "one step makes a strip as long as the scan, unless it's slanted" {
+  expect framed_line(vector(-40, 0))?.grid == Grid { width: 40, height: 800 }
+  expect framed_line(vector(0, 40))?.grid == Grid { width: 1000, height: 40 }
+  expect framed_line(vector(0, 40))?.across.run == :never_repeats
+  expect framed_line(vector(40, 20)) is none
+}
