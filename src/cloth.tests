@@ -34,17 +34,19 @@ pub fn tiled(tile: Tile, width: Int, height: Int) -> Cloth {
   Cloth { width, height, pixels: tile.render(0, 0, width, height) }
 }
 
-// Returns a smooth print that repeats at exactly these two steps.
-pub fn printed(width: Int, height: Int, across: Vector, along: Vector) -> Cloth {
+// Returns the color of a smooth print that repeats at exactly these two steps.
+pub fn print_at(point: Vector, across: Vector, along: Vector) -> Rgb {
   area = across.cross(along)
-  painted(width, height, point => {
-    (u, v) = (tau * point.cross(along) / area, tau * across.cross(point) / area)
-    Rgb {
-      red: gray(128.0 + 60.0 * u.sin() + 40.0 * (2.0 * v + u).cos()).red,
-      green: gray(128.0 + 60.0 * v.sin() + 40.0 * (2.0 * u - v).sin()).red,
-      blue: gray(128.0 + 80.0 * (u + v).cos()).red,
-    }
-  })
+  (u, v) = (tau * point.cross(along) / area, tau * across.cross(point) / area)
+  Rgb {
+    red: gray(128.0 + 60.0 * u.sin() + 40.0 * (2.0 * v + u).cos()).red,
+    green: gray(128.0 + 60.0 * v.sin() + 40.0 * (2.0 * u - v).sin()).red,
+    blue: gray(128.0 + 80.0 * (u + v).cos()).red,
+  }
+}
+
+pub fn printed(width: Int, height: Int, across: Vector, along: Vector) -> Cloth {
+  painted(width, height, point => print_at(point, across, along))
 }
 
 // Adds the same amount to each channel of a pixel.
@@ -70,4 +72,29 @@ pub fn Cloth.noisy(self, deviation: F64) -> Cloth {
 pub fn turned(step: Vector, degrees: F64) -> Vector {
   (cos, sin) = (degrees.to_radians().cos(), degrees.to_radians().sin())
   Vector { x: step.x * cos - step.y * sin, y: step.x * sin + step.y * cos }
+}
+
+// Returns the largest difference in any channel of two pictures.
+pub fn worst_difference(a: [Rgb], b: [Rgb]) -> Int {
+  var worst = 0
+  for i, color in a {
+    for (p, q) in [(color.red, b[i].red), (color.green, b[i].green), (color.blue, b[i].blue)] {
+      worst = max(worst, (Int(p) - Int(q)).abs())
+    }
+  }
+
+  worst
+}
+
+// Returns whether a tile makes the same cloth as another, from some starting point.
+pub fn is_same_cloth(tile: Tile, original: Tile) -> Bool {
+  grid = original.grid
+  if tile.grid != grid { return false }
+  for i, color in original.pixels {
+    if color != tile.pixels[0] { continue }
+    cut = original.render(i % grid.width, i / grid.width, grid.width, grid.height)
+    if cut == tile.pixels { return true }
+  }
+
+  false
 }

@@ -1,0 +1,107 @@
+// Averages all the repeats that a scan shows into one tile.
+//
+// The scan fades out toward its borders, over the length of one repeat. So wherever one repeat runs
+// off the scan, the next has already taken over, and no line shows even under uneven light.
+
+import parallel
+import ./frame { Frame, Run }
+import ./picture { Scan, Tone, add_weighted, tone_of }
+import ./tile { Rgb, Tile }
+import ./vector { Vector, floor_int, vector }
+
+// A scan of exactly two repeats may be a pixel short of a whole tile. So points this far outside it
+// take the color of its border, with a weight that only counts where there's nothing else.
+const overhang = 2.0
+const least_weight = 1e-6
+
+pub fn average(scan: Scan, frame: Frame) -> Tile {
+  claim result.grid == frame.grid
+
+  placement = Placement.of(scan, frame)
+  rows = parallel.filled_by(frame.grid.height, y => average_row(scan, frame, placement, y))
+  Tile { grid: frame.grid, pixels: rows.flatten() }
+}
+
+// Where the straightened cloth lies in the scan, and which of its tiles may touch the scan.
+type Placement { origin: Vector, right: Vector, down: Vector, columns: Span, rows: Span }
+
+// Both ends are included.
+type Span { first: Int, last: Int }
+
+fn Placement.of(scan: Scan, frame: Frame) -> Placement {
+  (right, down) = frame.pixel_steps()
+  size = vector(scan.width, scan.height)
+  diagonal = right.times(F64(frame.grid.width)).plus(down.times(F64(frame.grid.height)))
+
+  // The first tile is in the middle of the scan, and starts on a whole pixel.
+  corner = size.minus(diagonal).times(0.5)
+  origin = Vector { x: corner.x.floor(), y: corner.y.floor() }
+
+  (half_x, half_y) = (size.x / 2.0 + overhang + 1.0, size.y / 2.0 + overhang + 1.0)
+  area = right.cross(down)
+  reach_x = (half_x * down.y.abs() + half_y * down.x.abs()) / area
+  reach_y = (half_x * right.y.abs() + half_y * right.x.abs()) / area
+  columns = span(frame.across.run, reach_x / F64(frame.grid.width))
+  rows = span(frame.along.run, reach_y / F64(frame.grid.height))
+  Placement { origin, right, down, columns, rows }
+}
+
+// Returns the tiles within `reach` tiles of the first one's middle, even after a drop or a shift.
+fn span(run: Run, reach: F64) -> Span {
+  if run is :never_repeats { return Span { first: 0, last: 0 } }
+  Span { first: floor_int(0.5 - reach) - 1, last: floor_int(0.5 + reach) }
+}
+
+fn average_row(scan: Scan, frame: Frame, placement: Placement, y: Int) -> List<Rgb> {
+  grid = frame.grid
+  per_fade_x = 1.0 / min(F64(grid.width), F64(scan.width) / 2.0)
+  per_fade_y = 1.0 / min(F64(grid.height), F64(scan.height) / 2.0)
+  var sums = List.filled(grid.width, [0.0; 3]), weights = List.filled(grid.width, 0.0)
+  for row in placement.rows.first..=placement.rows.last {
+    for column in placement.columns.first..=placement.columns.last {
+      left = column * grid.width + (row * grid.shift).floor_mod(grid.width)
+      top = row * grid.height + (column * grid.drop).floor_mod(grid.height)
+      start = placement.origin.plus(placement.down.times(F64(top + y)))
+      for x in 0..grid.width {
+        point = start.plus(placement.right.times(F64(left + x)))
+        weight = fade(point.x, scan.width, per_fade_x) * fade(point.y, scan.height, per_fade_y)
+        if weight == 0.0 { continue }
+        tone = sample(scan, point)
+        for channel in 0..3 { sums[x][channel] += weight * F64(tone[channel]) }
+        weights[x] += weight
+      }
+    }
+  }
+
+  List.filled_by(grid.width, x => {
+    (sum, weight) = (sums[x], weights[x])
+    Rgb { red: level(sum[0], weight), green: level(sum[1], weight), blue: level(sum[2], weight) }
+  })
+}
+
+inline fn fade(position: F64, extent: Int, per_pixel: F64) -> F64 {
+  inside = min(position, F64(extent - 1) - position)
+  if inside < -overhang { 0.0 } else { ((inside + 0.5) * per_pixel).clamp(least_weight, 1.0) }
+}
+
+fn level(sum: F64, weight: F64) -> u8 {
+  u8((sum / weight + 0.5).to_int(0, 255) else panic("the scan shows every pixel of the tile"))
+}
+
+// Blends the four pixels around a point.
+inline fn sample(scan: Scan, point: Vector) -> Tone {
+  (left, right, across) = neighbors(point.x, scan.width)
+  (top, bottom, down) = neighbors(point.y, scan.height)
+  var tone: Tone = [0.0; 3]
+  add_weighted(edit tone, tone_of(scan.row(top)[left]), (1.0 - across) * (1.0 - down))
+  add_weighted(edit tone, tone_of(scan.row(top)[right]), across * (1.0 - down))
+  add_weighted(edit tone, tone_of(scan.row(bottom)[left]), (1.0 - across) * down)
+  add_weighted(edit tone, tone_of(scan.row(bottom)[right]), across * down)
+  tone
+}
+
+// Returns the pixels on each side of a position, and the second one's share.
+inline fn neighbors(position: F64, extent: Int) -> (Int, Int, F32) {
+  before = position.to_int_clamped(0, extent - 1)
+  (before, min(before + 1, extent - 1), F32((position - F64(before)).clamp(0.0, 1.0)))
+}
