@@ -2,14 +2,89 @@
 
 pub module
 
+import ./src/averaging
+import ./src/fitting
+import ./src/frame { Frame }
+import ./src/lattice
+import ./src/measuring
+import ./src/mismatch { Mismatches }
+import ./src/picture { Scan }
 import ./src/tile as tiles
+import ./src/vector { vector }
 
 pub type Rgb = tiles.Rgb
 pub type Step = tiles.Step
 pub type Grid = tiles.Grid
 pub type Tile = tiles.Tile
+pub type Measurement = measuring.Measurement
+pub type Layout = measuring.Layout
 
-pub type Problem = bad_size
+pub type Problem = bad_size | bad_scale | bad_tolerance
+
+// A tolerance that suits a flatbed scan of flat cloth.
+export const usual_tolerance = 0.1
+
+pub data Repeat {
+  // The repeat from side to side of the scan. It's none unless the scan shows it twice.
+  across: Measurement? = none,
+  // The same from top to bottom, which is taken to be along the cloth's length.
+  along: Measurement? = none,
+  // It's unknown unless both directions were measured.
+  layout: Layout = :unknown,
+  // It's none if the scan doesn't repeat at all.
+  tile: Tile? = none,
+  // How far the cloth is turned clockwise in the scan. The tile has been turned back.
+  tilt_degrees: F64 = 0.0,
+  // How badly the print matches itself at the worse of its steps, on the tolerance's scale.
+  mismatch: F64 = 0.0,
+}
+
+// Measures the print in a scan, whose pixels go row by row from the top left. `tolerance` is the
+// share of the print's contrast that may differ between repeats, above 0 and below 1.
+export fn find_repeat(
+  width: Int,
+  height: Int,
+  pixels: [Rgb],
+  dots_per_inch: F64,
+  tolerance: F64 = usual_tolerance,
+) -> Repeat fails Problem {
+  claim succeeds
+    == (width > 0
+      and height > 0
+      and width * height == pixels.size
+      and dots_per_inch >= 1.0
+      and dots_per_inch.is_finite()
+      and 0.0 < tolerance < 1.0)
+  claim if succeeds and result.across is some(across) {
+    2 * across.step.x <= width and result.tile is some(tile) and across.step == tile.grid.across()
+  }
+
+  claim if succeeds and result.along is some(along) {
+    2 * along.step.y <= height and result.tile is some(tile) and along.step == tile.grid.along()
+  }
+
+  if width < 1 or height < 1 or width.checked_mul(height) != pixels.size { fail :bad_size }
+  if not (dots_per_inch >= 1.0 and dots_per_inch.is_finite()) { fail :bad_scale }
+  if not (0.0 < tolerance < 1.0) { fail :bad_tolerance }
+
+  scan = Scan { width, height, pixels }
+  frame = find_frame(scan, dots_per_inch, tolerance) else return Repeat {}
+  measured = measuring.measure(frame, width, height, dots_per_inch)
+  Repeat {
+    across: measured.across,
+    along: measured.along,
+    layout: measured.layout,
+    tile: averaging.average(scan, frame),
+    tilt_degrees: frame.tilt_degrees(),
+    mismatch: frame.mismatch,
+  }
+}
+
+fn find_frame(scan: Scan, dots_per_inch: F64, tolerance: F64) -> Frame? {
+  mismatches = Mismatches.of(scan, dots_per_inch)
+  found = lattice.basic_steps(fitting.fitting_steps(mismatches, tolerance))
+  Frame.of(found, vector(scan.width, scan.height))
+}
 
 // Returns `width` by `height` pixels of cloth, row by row, with a whole tile at the top left.
 export fn preview(tile: Tile, width: Int, height: Int) -> List<Rgb> fails Problem {

@@ -1,3 +1,102 @@
+import ./src/cloth { Cloth, gray, is_same_cloth, painted, printed, random_tile, tiled, turned }
+import ./src/vector { Vector }
+
+type Side = Int where 10 <= it <= 24
+type Tiny = Int where 1 <= it <= 24
+
+fn found(cloth: Cloth, tolerance: F64 = usual_tolerance) -> Repeat {
+  find_repeat(cloth.width, cloth.height, cloth.pixels, 254.0, tolerance)
+}
+
+// Returns the whole-pixel sizes across and along.
+fn sizes(repeat: Repeat) -> (Int?, Int?) { (repeat.across?.step.x, repeat.along?.step.y) }
+
+test "a straight repeat is measured, and its tile comes back exactly" (width: Side, height: Side) {
+  original = random_tile(Grid { width, height })
+  repeat = found(tiled(original, 50, 48))
+  expect sizes(repeat) == (width, height) and repeat.layout == :straight
+  expect repeat.tile is some(tile) and is_same_cloth(tile, original)
+}
+
+test "each layout is told apart" {
+  (grid, layout) = each(
+    (Grid { width: 24, height: 30, drop: 15 }, Layout.half_drop),
+    (Grid { width: 24, height: 31, drop: 15 }, Layout.half_drop),
+    (Grid { width: 24, height: 30, drop: 10 }, Layout.other_drop),
+    (Grid { width: 38, height: 30, shift: 14 }, Layout.brick),
+  )
+
+  original = random_tile(grid)
+  repeat = found(tiled(original, 100, 90))
+  expect repeat.layout == layout
+  expect repeat.across?.step == grid.across() and repeat.along?.step == grid.along()
+  expect repeat.tile is some(tile) and is_same_cloth(tile, original)
+}
+
+test "a tilted, noisy, unevenly lit half-drop is measured in millimeters" {
+  across = turned(Vector { x: 33.4, y: 20.6 }, 3.0)
+  along = turned(Vector { x: 0.0, y: 41.2 }, 3.0)
+  repeat = found(printed(120, 130, across, along).lit(point => 0.2 * point.y - 13.0).noisy(12.0))
+  expect sizes(repeat) == (33, 41) and repeat.layout == :half_drop
+  expect repeat.across is some(width) and (width.millimeters - 3.34).abs() < 0.01
+  expect repeat.along is some(height) and (height.millimeters - 4.12).abs() < 0.01
+  expect (repeat.tilt_degrees - 3.0).abs() < 0.1
+}
+
+test "two repeats are enough, and a pixel less isn't" {
+  original = random_tile(Grid { width: 30, height: 26 })
+  expect sizes(found(tiled(original, 60, 52))) == (30, 26)
+  expect sizes(found(tiled(original, 59, 52))) == (none, 26)
+  expect sizes(found(tiled(original, 60, 51))) == (30, none)
+  expect sizes(found(tiled(original, 59, 51))) == (none, none)
+  expect sizes(found(tiled(original, 90, 20))) == (30, none)
+  expect found(tiled(original, 45, 40)) == Repeat {}
+}
+
+test "half of a drop isn't taken for the repeat along a short scan" {
+  repeat = found(tiled(random_tile(Grid { width: 20, height: 40, drop: 20 }), 100, 60))
+  expect sizes(repeat) == (20, none) and repeat.layout == :unknown
+}
+
+test "the smallest repeat within tolerance is chosen" {
+  // Every second repeat has a mark.
+  cloth = printed(120, 60, vector(20, 0), vector(0, 20))
+    .lit(point => if point.x % 40.0 < 6.0 and point.y % 20.0 < 6.0 { 60.0 } else { 0.0 })
+  expect sizes(found(cloth)) == (20, 20)
+  expect sizes(found(cloth, 0.01)) == (40, 20)
+}
+
+test "cloth with no repeat gets nothing" {
+  cloth = each(
+    painted(60, 60, _ => gray(90.0)),
+    painted(60, 60, _ => gray(90.0)).noisy(30.0),
+    painted(60, 60, point => gray(40.0 + 2.3 * point.x + 0.7 * point.y)),
+    painted(60, 60, point => gray(if point.x < 30.0 { 0.0 } else { 255.0 })),
+    painted(60, 60, point => gray(4.0 * point.minus(vector(30, 30)).length())),
+  )
+
+  expect found(cloth) == Repeat {}
+}
+
+test "any small scan gets an answer" (
+  width: Tiny,
+  height: Tiny,
+  period: Tiny,
+  seed: u8,
+  tolerance: u8,
+) {
+  cloth = tiled(random_tile(Grid { width: period, height: 1 + seed % 9 }, seed), width, height)
+  _ = found(cloth, (F64(tolerance) + 0.5) / 256.0)
+}
+
+test "bad arguments are refused" {
+  pixels = List.filled(6, gray(0.0))
+  (width, height) = each((0, 0), (-2, -3), (2, 2), (Int.max_value(), 2))
+  expect find_repeat(width, height, pixels, 300.0) fails :bad_size
+  expect find_repeat(2, 3, pixels, each(0.0, -300.0, F64.infinity(), 0.0 / 0.0)) fails :bad_scale
+  expect find_repeat(2, 3, pixels, 300.0, each(0.0, 1.0, 0.0 / 0.0)) fails :bad_tolerance
+}
+
 // Returns a tile whose pixels are numbered from 0, in their red.
 fn numbered(grid: Grid) -> Tile {
   pixels = List.filled_by(grid.width * grid.height, i => Rgb { red: u8(i), green: 0, blue: 0 })

@@ -42,10 +42,11 @@ pub fn Frame.pixel_steps(self) -> (Vector, Vector) {
   )
 }
 
-// Returns how far the cloth is turned clockwise in the scan.
+// Returns how far the cloth is turned clockwise in the scan, by the step that has no offset.
 pub fn Frame.tilt_degrees(self) -> F64 {
-  (right, down) = @pixel_steps()
-  (right.y - down.x).atan2(right.x + down.y).to_degrees()
+  (across, along) = (@across.step, @along.step)
+  angle = if @grid.shift == 0 { (0.0 - along.x).atan2(along.y) } else { across.y.atan2(across.x) }
+  angle.to_degrees()
 }
 
 fn Frame.transposed(self) -> Frame {

@@ -1,0 +1,43 @@
+// Decides what may be reported of a print's repeat.
+
+import ./frame { Axis, Frame }
+import ./smoothing { millimeters_per_inch }
+import ./tile { Grid, Step }
+
+// The repeat in one direction.
+pub data Measurement {
+  // The step from one tile of a preview to the next, including any drop or shift.
+  step: Step,
+  // The size of the repeat in this direction, before it was rounded to whole pixels.
+  millimeters: F64,
+}
+
+pub type Layout = unknown | straight | half_drop | other_drop | brick
+
+pub data Measurements { across: Measurement?, along: Measurement?, layout: Layout }
+
+pub fn measure(frame: Frame, width: Int, height: Int, dots_per_inch: F64) -> Measurements {
+  claim (result.across is not none)
+    == (frame.across.run is :repeats and 2 * frame.grid.width <= width)
+  claim (result.along is not none)
+    == (frame.along.run is :repeats and 2 * frame.grid.height <= height)
+  claim if result.across is some(across) { across.step == frame.grid.across() }
+  claim if result.along is some(along) { along.step == frame.grid.along() }
+
+  grid = frame.grid
+  across = measurement(frame.across, grid.across(), width / grid.width, dots_per_inch)
+  along = measurement(frame.along, grid.along(), height / grid.height, dots_per_inch)
+  layout = if across is none or along is none { Layout.unknown } else { layout_of(grid) }
+  Measurements { across, along, layout }
+}
+
+fn measurement(axis: Axis, step: Step, repeats_shown: Int, dots_per_inch: F64) -> Measurement? {
+  if axis.run is not :repeats or repeats_shown < 2 { return none }
+  Measurement { step, millimeters: axis.size * millimeters_per_inch / dots_per_inch }
+}
+
+fn layout_of(grid: Grid) -> Layout {
+  if grid.shift != 0 { return :brick }
+  if grid.drop == 0 { return :straight }
+  if (2 * grid.drop - grid.height).abs() <= 1 { :half_drop } else { :other_drop }
+}
