@@ -3,6 +3,7 @@
 pub module
 
 import ./src/averaging
+import ./src/cutting
 import ./src/fitting
 import ./src/frame { Frame }
 import ./src/lattice
@@ -74,7 +75,7 @@ export fn find_repeat(
     across: measured.across,
     along: measured.along,
     layout: measured.layout,
-    tile: averaging.average(scan, frame),
+    tile: cutting.recut(averaging.average(scan, frame), frame.across.run, frame.along.run),
     tilt_degrees: frame.tilt_degrees(),
     mismatch: frame.mismatch,
   }
