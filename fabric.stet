@@ -10,6 +10,7 @@ import ./src/lattice
 import ./src/measuring
 import ./src/mismatch { Mismatches }
 import ./src/picture { Scan }
+import ./src/stripes
 import ./src/tile as tiles
 import ./src/vector { vector }
 
@@ -30,7 +31,8 @@ pub data Repeat {
   across: Measurement? = none,
   // The same from top to bottom, which is taken to be along the cloth's length.
   along: Measurement? = none,
-  // It's unknown unless both directions were measured.
+  // It's unknown unless both directions were measured, or the print is stripes, which have a
+  // repeat in only one.
   layout: Layout = :unknown,
   // It's none if the scan doesn't repeat at all.
   tile: Tile? = none,
@@ -83,8 +85,14 @@ export fn find_repeat(
 
 fn find_frame(scan: Scan, dots_per_inch: F64, tolerance: F64) -> Frame? {
   mismatches = Mismatches.of(scan, dots_per_inch)
-  found = lattice.basic_steps(fitting.fitting_steps(mismatches, tolerance))
-  Frame.of(found, vector(scan.width, scan.height))
+  extent = vector(scan.width, scan.height)
+  if stripes.direction(mismatches, tolerance) is some(direction) {
+    across = fitting.fitting_steps(mismatches.only((_, y) => y == 0), tolerance)
+    along = fitting.fitting_steps(mismatches.only((x, _) => x == 0), tolerance)
+    return Frame.of_stripes(direction, across, along, extent)
+  }
+
+  Frame.of(lattice.basic_steps(fitting.fitting_steps(mismatches, tolerance)), extent)
 }
 
 // Returns `width` by `height` pixels of cloth, row by row, with a whole tile at the top left.

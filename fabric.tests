@@ -1,3 +1,4 @@
+import math { tau }
 import ./src/cloth { Cloth, gray, is_same_cloth, painted, printed, random_tile, tiled, turned }
 import ./src/vector { Vector }
 
@@ -65,6 +66,39 @@ test "the smallest repeat within tolerance is chosen" {
   expect sizes(found(cloth)) == (20, 20)
   expect sizes(found(cloth, 0.01)) == (40, 20)
 }
+
+// Returns stripes that are turned clockwise from upright.
+fn striped(period: F64, degrees: F64) -> Cloth {
+  normal = turned(vector(1, 0), degrees)
+  painted(90, 80, point => {
+    angle = tau * point.dot(normal) / period
+    gray(128.0 + 70.0 * angle.sin() + 40.0 * (3.0 * angle).cos())
+  })
+}
+
+test "stripes are measured across themselves only" {
+  (degrees, noise) = (each(0.0, 2.0, -7.0), each(0.0, 10.0))
+  upright = found(striped(17.0, degrees).noisy(noise))
+  level = found(striped(17.0, 90.0 + degrees).noisy(noise))
+  expect sizes(upright) == (17, none) and sizes(level) == (none, 17)
+  for repeat in [upright, level] {
+    expect repeat.layout == :stripes and (repeat.tilt_degrees - degrees).abs() < 0.5
+  }
+}
+
+test "a tile of stripes comes back exactly" {
+  line = random_tile(Grid { width: 13, height: 1 })
+  original = Tile { grid: Grid { width: 13, height: 13 }, pixels: line.render(0, 0, 13, 13) }
+  expect found(tiled(line, 60, 50)).tile is some(tile) and is_same_cloth(tile, original)
+}
+
+test "slanted stripes repeat in both directions" {
+  expect sizes(found(striped(15.0, 30.0))) == (17, 30)
+  expect sizes(found(striped(15.0, -45.0))) == (21, 21)
+  expect sizes(found(striped(15.0, 15.0))) == (16, none)
+}
+
+test "stripes that aren't shown twice get nothing" { expect found(striped(50.0, 0.0)) == Repeat {} }
 
 test "cloth with no repeat gets nothing" {
   cloth = each(

@@ -8,7 +8,7 @@ pub data Fit { step: Vector, mismatch: F64 }
 
 // A match that's just outside the tolerance shouldn't split a dip or break a row of repeats. So
 // those are judged by a tolerance that's this many times wider.
-const leniency = 1.5
+pub const leniency = 1.5
 
 // How much worse a whole-pixel shift can be than a match that lies half a pixel from it.
 const whole_pixel_penalty = 0.35

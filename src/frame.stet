@@ -1,20 +1,22 @@
 // Turns a lattice into an upright grid of whole pixels, and says where that lies in the scan.
 
-import ./lattice { Lattice, short_steps }
+import ./fitting { Fit }
+import ./lattice { Lattice, basic_steps, short_steps }
 import ./tile { Grid }
 import ./vector { Vector, round_int }
 
 // Weaving and printing leave a cloth up to about 3% out of square.
 const out_of_square = 0.03
 
-// A lone step that's further than this from both of the scan's sides is neither across nor along.
-pub const greatest_tilt_degrees = 10.0
+// Stripes or a lone step that are further than this from both of the scan's sides are slanted by
+// design, and not by how the swatch was laid.
+const greatest_tilt_degrees = 10.0
 
 // How far a swatch usually lies from straight.
 const usual_tilt_degrees = 2.0
 
 // What the print does in one direction. If it doesn't repeat, the tile holds all that was scanned.
-pub type Run = repeats | never_repeats
+pub type Run = repeats | never_repeats | never_changes
 
 // One direction of the tile. Its step and its size are in fractions of the scan's pixels.
 pub data Axis { run: Run, step: Vector, size: F64 }
@@ -32,6 +34,22 @@ pub fn Frame.of(found: Lattice, extent: Vector) -> Frame? {
   }
 }
 
+// Frames stripes, given the steps that fit straight across the scan and straight down it.
+pub fn Frame.of_stripes(direction: Vector, across: [Fit], along: [Fit], extent: Vector) -> Frame? {
+  if degrees_off_side(direction) > greatest_tilt_degrees {
+    return Frame.of(basic_steps(across + along), extent)
+  }
+
+  is_tall = is_upright(direction)
+  :line(fit) = basic_steps(if is_tall { across } else { along }) else return none
+  if is_tall {
+    return upright_stripes(direction, fit.step.x.abs(), extent, fit.mismatch)
+  }
+
+  upright_stripes(direction.transposed(), fit.step.y.abs(), extent.transposed(), fit.mismatch)
+    .transposed()
+}
+
 // Returns the moves in the scan that go one pixel right and one pixel down in the tile.
 pub fn Frame.pixel_steps(self) -> (Vector, Vector) {
   right = @across.step.times(1.0 / F64(@grid.width))
@@ -42,10 +60,11 @@ pub fn Frame.pixel_steps(self) -> (Vector, Vector) {
   )
 }
 
-// Returns how far the cloth is turned clockwise in the scan, by the step that has no offset.
+// Returns how far the cloth is turned clockwise in the scan, by the step that follows its grain.
 pub fn Frame.tilt_degrees(self) -> F64 {
   (across, along) = (@across.step, @along.step)
-  angle = if @grid.shift == 0 { (0.0 - along.x).atan2(along.y) } else { across.y.atan2(across.x) }
+  is_along = @grid.shift == 0 and @across.run is not :never_changes
+  angle = if is_along { (0.0 - along.x).atan2(along.y) } else { across.y.atan2(across.x) }
   angle.to_degrees()
 }
 
@@ -129,6 +148,23 @@ fn tall_strip(step: Vector, extent: Vector, mismatch: F64) -> Frame {
     grid: Grid { width: whole_size(width), height },
     across: Axis { run: :repeats, step: across, size: width },
     along: Axis { run: :never_repeats, step: down.times(F64(height)), size: F64(height) },
+    mismatch,
+  }
+}
+
+// A tile of stripes could be any height, so it's square if the scan is tall enough.
+fn upright_stripes(direction: Vector, period: F64, extent: Vector, mismatch: F64) -> Frame {
+  down = direction.times((if direction.y < 0.0 { -1.0 } else { 1.0 }) / direction.length())
+  width = period * down.y
+  height = whole_size(min(width, extent.y))
+  Frame {
+    grid: Grid { width: whole_size(width), height },
+    across: Axis {
+      run: :repeats,
+      step: settled(Vector { x: period, y: 0.0 }, extent),
+      size: width,
+    },
+    along: Axis { run: :never_changes, step: down.times(F64(height)), size: F64(height) },
     mismatch,
   }
 }

@@ -12,7 +12,7 @@ pub data Measurement {
   millimeters: F64,
 }
 
-pub type Layout = unknown | straight | half_drop | other_drop | brick
+pub type Layout = unknown | straight | half_drop | other_drop | brick | stripes
 
 pub data Measurements { across: Measurement?, along: Measurement?, layout: Layout }
 
@@ -27,7 +27,14 @@ pub fn measure(frame: Frame, width: Int, height: Int, dots_per_inch: F64) -> Mea
   grid = frame.grid
   across = measurement(frame.across, grid.across(), width / grid.width, dots_per_inch)
   along = measurement(frame.along, grid.along(), height / grid.height, dots_per_inch)
-  layout = if across is none or along is none { Layout.unknown } else { layout_of(grid) }
+  layout = if frame.across.run is :never_changes or frame.along.run is :never_changes {
+    Layout.stripes
+  } else if across is none or along is none {
+    Layout.unknown
+  } else {
+    layout_of(grid)
+  }
+
   Measurements { across, along, layout }
 }
 

@@ -48,6 +48,18 @@ pub fn Mismatches.of(scan: Scan, dots_per_inch: F64) -> Mismatches {
   Mismatches { stride, limit, reach_x, reach_y, rows }
 }
 
+// Returns a copy in which no shift matches, except those that `keep` accepts.
+pub fn Mismatches.only(self, keep: fn(Int, Int) -> Bool) -> Mismatches {
+  var rows = copy @rows
+  for y, edit row in rows {
+    for i, edit mismatch in row {
+      if not keep(i - @reach_x, y) { mismatch = 1.0 }
+    }
+  }
+
+  Mismatches { stride: @stride, limit: @limit, reach_x: @reach_x, reach_y: @reach_y, rows }
+}
+
 // Returns the mismatch at a shift within the reach.
 pub fn Mismatches.at(self, x: Int, y: Int) -> F64 {
   if y < 0 { @rows[-y][@reach_x - x] } else { @rows[y][@reach_x + x] }
