@@ -1,3 +1,5 @@
+// All that touches C is in this file, since cgo rejects one of the header's types if two files use it.
+
 package fabric
 
 // #cgo LDFLAGS: ${SRCDIR}/lib/libfabric.a -lm
@@ -20,11 +22,113 @@ import (
 //go:embed lib/libfabric.a
 var _ string
 
-// ErrSize is returned for a picture with no pixels, or with more than can be counted.
-var ErrSize = errors.New("fabric: the picture is empty or impossibly large")
+// The errors for arguments that the library refuses.
+var (
+	ErrSize      = errors.New("fabric: the picture is empty or impossibly large")
+	ErrScale     = errors.New("fabric: the scale must be finite, and at least 1 dot per inch")
+	ErrTolerance = errors.New("fabric: the tolerance must be above 0 and below 1")
+)
 
 var problems = map[C.fabric_Problem]error{
-	C.fabric_Problem_bad_size: ErrSize,
+	C.fabric_Problem_bad_size:      ErrSize,
+	C.fabric_Problem_bad_scale:     ErrScale,
+	C.fabric_Problem_bad_tolerance: ErrTolerance,
+}
+
+var layouts = map[C.fabric_Layout]Layout{
+	C.fabric_Layout_unknown:    Unknown,
+	C.fabric_Layout_straight:   Straight,
+	C.fabric_Layout_half_drop:  HalfDrop,
+	C.fabric_Layout_other_drop: OtherDrop,
+	C.fabric_Layout_brick:      Brick,
+	C.fabric_Layout_stripes:    Stripes,
+}
+
+const usualTolerance = float64(C.fabric_usual_tolerance)
+
+func findRepeat(scan image.Image, dotsPerInch, tolerance float64) (Repeat, error) {
+	var pinner runtime.Pinner
+	defer pinner.Unpin()
+	data, count, err := packed(scan, &pinner)
+	if err != nil {
+		return Repeat{}, err
+	}
+	size := scan.Bounds().Size()
+
+	var result C.fabric_RepeatOrProblem
+	var repeat Repeat
+	err = call(func(heap *C.fabric_Heap) C.fabric_TryStatus {
+		return C.fabric_try_find_repeat(heap, C.int64_t(size.X), C.int64_t(size.Y),
+			C.fabric_RgbSlice{data: data, size: count}, C.double(dotsPerInch), C.double(tolerance), &result)
+	}, func() error {
+		value := unsafe.Pointer(&result.anon0)
+		if result.kind != C.fabric_RepeatOrProblem_ok {
+			return problems[*(*C.fabric_Problem)(value)]
+		}
+		repeat = repeatOf((*C.fabric_Repeat)(value))
+		return nil
+	})
+	return repeat, err
+}
+
+func repeatOf(found *C.fabric_Repeat) Repeat {
+	repeat := Repeat{
+		Across:      measurementOf(found.across),
+		Along:       measurementOf(found.along),
+		Layout:      layouts[found.layout],
+		TiltDegrees: float64(found.tilt_degrees),
+		Mismatch:    float64(found.mismatch),
+	}
+	if found.tile.is_some {
+		grid := found.tile.value.grid
+		repeat.Tile = &Tile{
+			Image: unpacked(found.tile.value.pixels.data, int(grid.width), int(grid.height)),
+			Drop:  int(grid.drop),
+			Shift: int(grid.shift),
+		}
+	}
+	return repeat
+}
+
+func measurementOf(found C.fabric_MeasurementOrNone) *Measurement {
+	if !found.is_some {
+		return nil
+	}
+	return &Measurement{
+		Step:        image.Pt(int(found.value.step.x), int(found.value.step.y)),
+		Millimeters: float64(found.value.millimeters),
+	}
+}
+
+func renderPreview(tile Tile, width, height int) (*image.RGBA, error) {
+	var pinner runtime.Pinner
+	defer pinner.Unpin()
+	data, count, err := packed(tile.Image, &pinner)
+	if err != nil {
+		return nil, err
+	}
+	size := tile.Image.Bounds().Size()
+	input := C.fabric_Tile{
+		grid: C.fabric_Grid{
+			width: C.int64_t(size.X), height: C.int64_t(size.Y),
+			drop: C.int64_t(tile.Drop), shift: C.int64_t(tile.Shift),
+		},
+		pixels: C.fabric_RgbList{data: data, size: count},
+	}
+
+	var result C.fabric_RgbListOrProblem
+	var preview *image.RGBA
+	err = call(func(heap *C.fabric_Heap) C.fabric_TryStatus {
+		return C.fabric_try_preview(heap, &input, C.int64_t(width), C.int64_t(height), &result)
+	}, func() error {
+		value := unsafe.Pointer(&result.anon0)
+		if result.kind != C.fabric_RgbListOrProblem_ok {
+			return problems[*(*C.fabric_Problem)(value)]
+		}
+		preview = unpacked((*C.fabric_RgbList)(value).data, width, height)
+		return nil
+	})
+	return preview, err
 }
 
 // call makes one call of the library, and then has read copy its result into Go's memory, since
@@ -66,9 +170,9 @@ func packed(picture image.Image, pinner *runtime.Pinner) (*C.fabric_Rgb, C.size_
 }
 
 // unpacked copies the library's pixels into an opaque picture.
-func unpacked(list C.fabric_RgbList, width, height int) *image.RGBA {
+func unpacked(pixels *C.fabric_Rgb, width, height int) *image.RGBA {
 	picture := image.NewRGBA(image.Rect(0, 0, width, height))
-	for i, pixel := range unsafe.Slice(list.data, list.size) {
+	for i, pixel := range unsafe.Slice(pixels, width*height) {
 		p := picture.Pix[4*i:]
 		p[0], p[1], p[2], p[3] = uint8(pixel.red), uint8(pixel.green), uint8(pixel.blue), 255
 	}

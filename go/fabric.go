@@ -1,0 +1,49 @@
+// Package fabric finds the repeat in a scan of printed cloth, and cuts one seamless tile of it.
+// Any number of goroutines may call it at once.
+package fabric
+
+import "image"
+
+// UsualTolerance suits a flatbed scan of flat cloth.
+const UsualTolerance = usualTolerance
+
+// A Layout says how a print's repeats are arranged.
+type Layout string
+
+const (
+	Unknown   Layout = "unknown"   // The scan doesn't show enough to tell.
+	Straight  Layout = "straight"  // The repeats line up both ways.
+	HalfDrop  Layout = "half-drop" // Each column is half a repeat lower than the last.
+	OtherDrop Layout = "drop"      // Each column is lower by some other amount.
+	Brick     Layout = "brick"     // Each row is shifted, and no step goes straight along the cloth.
+	Stripes   Layout = "stripes"   // The print never changes in one direction.
+)
+
+// A Measurement is the repeat in one direction.
+type Measurement struct {
+	// Step leads from one tile of a preview to the next, including any drop or shift.
+	Step image.Point
+	// Millimeters is the repeat's size in this direction, before it was rounded to whole pixels.
+	Millimeters float64
+}
+
+// A Repeat is what was found in a scan.
+type Repeat struct {
+	// Across is the repeat from side to side of the scan, and Along from top to bottom.
+	// Each is nil unless the scan shows it at least twice.
+	Across, Along *Measurement
+	Layout        Layout
+	// Tile is nil if the scan doesn't repeat at all.
+	Tile *Tile
+	// TiltDegrees is how far the cloth is turned clockwise in the scan. The tile is turned back.
+	TiltDegrees float64
+	// Mismatch is how much the repeats differ, on the tolerance's scale.
+	Mismatch float64
+}
+
+// Find measures the print in a scan, which should show nothing but cloth. The tolerance is the
+// share of the print's contrast that may differ between repeats, and the smallest repeat within it
+// is chosen. A scan with no repeat isn't an error.
+func Find(scan image.Image, dotsPerInch, tolerance float64) (Repeat, error) {
+	return findRepeat(scan, dotsPerInch, tolerance)
+}

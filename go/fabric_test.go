@@ -1,0 +1,112 @@
+package fabric
+
+import (
+	"errors"
+	"image"
+	"math"
+	"math/rand"
+	"reflect"
+	"sync"
+	"testing"
+
+	"fabric/internal/sample"
+)
+
+var halfDrop = sample.Swatch{
+	Width: 90, Height: 110, RepeatWidth: 24.3, RepeatHeight: 31.7, Drop: 0.5,
+	DotsPerInch: 200, TiltDegrees: 2, Flaws: 1,
+}
+
+func find(t *testing.T, swatch sample.Swatch) Repeat {
+	t.Helper()
+	repeat, err := Find(swatch.Scan(), swatch.DotsPerInch, UsualTolerance)
+	if err != nil {
+		t.Fatalf("%+v: %v", swatch, err)
+	}
+	return repeat
+}
+
+// isNear allows a fifth of a millimeter, which is about how wavy the sample cloth is.
+func isNear(measurement *Measurement, millimeters float64) bool {
+	return measurement != nil && math.Abs(measurement.Millimeters-millimeters) < 0.2
+}
+
+func TestFlawedScansAreMeasured(t *testing.T) {
+	random := rand.New(rand.NewSource(1))
+	between := func(low, high float64) float64 { return low + (high-low)*random.Float64() }
+	for seed := range int64(60) {
+		swatch := sample.Swatch{
+			RepeatWidth: between(8, 30), RepeatHeight: between(8, 30),
+			Drop:        []float64{0, 0.5, 1.0 / 3}[seed%3],
+			DotsPerInch: between(72, 330), TiltDegrees: between(-5, 5), Flaws: 1, Seed: seed,
+		}
+		swatch.Width, swatch.Height = swatch.RepeatWidth*between(2.3, 5), swatch.RepeatHeight*between(2.3, 5)
+		repeat := find(t, swatch)
+		if !isNear(repeat.Across, swatch.RepeatWidth) || !isNear(repeat.Along, swatch.RepeatHeight) ||
+			repeat.Layout != []Layout{Straight, HalfDrop, OtherDrop}[seed%3] {
+			t.Errorf("%+v: got %v %v %s", swatch, repeat.Across, repeat.Along, repeat.Layout)
+		}
+	}
+}
+
+func TestPreviewRepeatsAtTheReportedSteps(t *testing.T) {
+	repeat := find(t, halfDrop)
+	preview, err := repeat.Tile.Preview(700, 800)
+	if err != nil {
+		t.Fatal(err)
+	}
+	for _, step := range []image.Point{repeat.Across.Step, repeat.Along.Step} {
+		for y := range 800 - step.Y {
+			for x := range 700 - step.X {
+				if preview.RGBAAt(x, y) != preview.RGBAAt(x+step.X, y+step.Y) {
+					t.Fatalf("(%d, %d) differs a step of %v away", x, y, step)
+				}
+			}
+		}
+	}
+}
+
+func TestShortScanGetsNoLength(t *testing.T) {
+	swatch := halfDrop
+	swatch.Height = 1.9 * swatch.RepeatHeight
+	if repeat := find(t, swatch); !isNear(repeat.Across, swatch.RepeatWidth) || repeat.Along != nil {
+		t.Errorf("got %v %v", repeat.Across, repeat.Along)
+	}
+	swatch.Width = 1.5 * swatch.RepeatWidth
+	if repeat := find(t, swatch); repeat != (Repeat{Layout: Unknown}) {
+		t.Errorf("got %+v", repeat)
+	}
+}
+
+func TestFindRefusesBadInput(t *testing.T) {
+	for name, c := range map[string]struct {
+		scan           image.Image
+		dpi, tolerance float64
+		want           error
+	}{
+		"no scan":      {nil, 300, 0.1, ErrSize},
+		"empty scan":   {image.NewGray(image.Rect(0, 0, 5, 0)), 300, 0.1, ErrSize},
+		"no scale":     {numbered(), 0, 0.1, ErrScale},
+		"NaN scale":    {numbered(), math.NaN(), 0.1, ErrScale},
+		"no tolerance": {numbered(), 300, 0, ErrTolerance},
+	} {
+		if _, err := Find(c.scan, c.dpi, c.tolerance); !errors.Is(err, c.want) {
+			t.Errorf("%s: got %v", name, err)
+		}
+	}
+}
+
+func TestCallersAtOnceGetTheSameAnswer(t *testing.T) {
+	scan, want := halfDrop.Scan(), find(t, halfDrop)
+	var callers sync.WaitGroup
+	for range 6 {
+		callers.Add(1)
+		go func() {
+			defer callers.Done()
+			if got, err := Find(scan, halfDrop.DotsPerInch, UsualTolerance); err != nil || !reflect.DeepEqual(got, want) {
+				t.Errorf("got %+v, %v", got, err)
+			}
+		}()
+	}
+	callers.Wait()
+}
