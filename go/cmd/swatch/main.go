@@ -1,0 +1,121 @@
+// Swatch is a small caller of the library. It prints the repeat of a scanned swatch, and can save
+// its tile and a preview.
+package main
+
+import (
+	"errors"
+	"flag"
+	"fmt"
+	"image"
+	_ "image/jpeg"
+	"image/png"
+	"io"
+	"os"
+
+	"fabric"
+	"fabric/internal/sample"
+)
+
+type options struct {
+	dpi, tolerance      float64
+	sample              bool
+	scan, tile, preview string
+}
+
+func main() {
+	var o options
+	flag.Float64Var(&o.dpi, "dpi", 0, "the scan's dots per inch (required)")
+	flag.Float64Var(&o.tolerance, "tolerance", fabric.UsualTolerance, "how much repeats may differ, between 0 and 1")
+	flag.BoolVar(&o.sample, "sample", false, "measure a built-in sample in place of a file")
+	flag.StringVar(&o.tile, "tile", "", "save the tile as this PNG `file`")
+	flag.StringVar(&o.preview, "preview", "", "save a preview of the scan's size as this PNG `file`")
+	flag.Usage = func() {
+		fmt.Fprintln(os.Stderr, "usage: swatch -dpi N [flags] SCAN\nSCAN is a PNG or JPEG file.")
+		flag.PrintDefaults()
+	}
+	flag.Parse()
+	o.scan = flag.Arg(0)
+	if o.dpi == 0 || flag.NArg() > 1 || o.sample == (flag.NArg() == 1) {
+		flag.Usage()
+		os.Exit(2)
+	}
+	if err := run(o, os.Stdout); err != nil {
+		fmt.Fprintln(os.Stderr, "swatch:", err)
+		os.Exit(1)
+	}
+}
+
+func run(o options, out io.Writer) error {
+	scan, err := load(o)
+	if err != nil {
+		return err
+	}
+	repeat, err := fabric.Find(scan, o.dpi, o.tolerance)
+	if err != nil {
+		return err
+	}
+	fmt.Fprintln(out, "layout:", repeat.Layout)
+	fmt.Fprintln(out, "across:", describe(repeat.Across, repeat.Layout))
+	fmt.Fprintln(out, "along: ", describe(repeat.Along, repeat.Layout))
+
+	if o.tile == "" && o.preview == "" {
+		return nil
+	}
+	if repeat.Tile == nil {
+		return errors.New("the scan doesn't repeat, so there's no tile to save")
+	}
+	if o.tile != "" {
+		if err := save(o.tile, repeat.Tile.Image); err != nil {
+			return err
+		}
+	}
+	if o.preview == "" {
+		return nil
+	}
+	preview, err := repeat.Tile.Preview(scan.Bounds().Dx(), scan.Bounds().Dy())
+	if err != nil {
+		return err
+	}
+	return save(o.preview, preview)
+}
+
+func describe(m *fabric.Measurement, layout fabric.Layout) string {
+	switch {
+	case m != nil:
+		return fmt.Sprintf("%.1f mm, a step of %v pixels", m.Millimeters, m.Step)
+	case layout == fabric.Stripes:
+		return "no repeat to match"
+	default:
+		return "not measured, as the scan doesn't show two repeats"
+	}
+}
+
+func load(o options) (image.Image, error) {
+	if o.sample {
+		if !(1 <= o.dpi && o.dpi <= 1200) {
+			return nil, errors.New("the sample is drawn at 1 to 1200 dots per inch")
+		}
+		return sample.Swatch{
+			Width: 210, Height: 297, RepeatWidth: 48, RepeatHeight: 64, Drop: 0.5,
+			DotsPerInch: o.dpi, TiltDegrees: 2, Flaws: 1,
+		}.Scan(), nil
+	}
+	file, err := os.Open(o.scan)
+	if err != nil {
+		return nil, err
+	}
+	defer file.Close()
+	scan, _, err := image.Decode(file)
+	if err != nil {
+		return nil, fmt.Errorf("%s: %w", o.scan, err)
+	}
+	return scan, nil
+}
+
+func save(path string, picture image.Image) error {
+	file, err := os.Create(path)
+	if err != nil {
+		return err
+	}
+	return errors.Join(png.Encode(file, picture), file.Close())
+}
