@@ -19,6 +19,20 @@ test "a straight repeat is measured, and its tile comes back exactly" (width: Si
   expect repeat.tile is some(tile) and is_same_cloth(tile, original)
 }
 
+test "a tiny scan of just two repeats is measured exactly" {
+  grid = each(
+    Grid { width: 3, height: 3 },
+    Grid { width: 8, height: 7 },
+    Grid { width: 6, height: 10, drop: 5 },
+    Grid { width: 9, height: 12, drop: 6 },
+  )
+
+  original = random_tile(grid, each(1..6))
+  repeat = found(tiled(original, 2 * grid.width, 2 * grid.height))
+  expect sizes(repeat) == (grid.width, grid.height)
+  expect repeat.tile is some(tile) and is_same_cloth(tile, original)
+}
+
 test "each layout is told apart" {
   (grid, layout) = each(
     (Grid { width: 24, height: 30, drop: 15 }, Layout.half_drop),

@@ -2,7 +2,7 @@
 
 import parallel
 import ./mismatch { Mismatches }
-import ./vector { Vector, floor_int, vector }
+import ./vector { Vector, floor_int, round_int, vector }
 
 pub data Fit { step: Vector, mismatch: F64 }
 
@@ -12,6 +12,9 @@ pub const leniency = 1.5
 
 // How much worse a whole-pixel shift can be than a match that lies half a pixel from it.
 const whole_pixel_penalty = 0.35
+
+// A print needs two pixels to change and change back.
+const shortest_step = 1.5
 
 const compass = [(1, 0), (-1, 0), (0, 1), (0, -1), (1, 1), (-1, -1), (1, -1), (-1, 1)]
 
@@ -52,7 +55,7 @@ fn dips(mismatches: Mismatches, tolerance: F64) -> List<Fit> {
 // Checks each multiple of a dip that the scan shows twice, and makes the step more exact by them.
 // A fine texture under a wide print matches at its own short step, and only fails further out.
 fn follow(mismatches: Mismatches, dip: Fit, tolerance: F64) -> Fit? {
-  if not mismatches.shows_twice(dip.step) { return none }
+  if dip.step.length() < shortest_step or not mismatches.shows_twice(dip.step) { return none }
 
   // The step is the least-squares fit to the multiples so far.
   var step = dip.step, weighted = dip.step, weight = 1.0, multiple = 2.0
@@ -83,7 +86,10 @@ fn descend(mismatches: Mismatches, start: Vector, radius: F64) -> Fit {
     if best.step == from { pace /= 2.0 }
   }
 
-  best
+  // No mismatch is really below 0. The curve overshoots like that beside a sharp, exact match.
+  (whole_x, whole_y) = (round_int(best.step.x), round_int(best.step.y))
+  whole = Fit { step: vector(whole_x, whole_y), mismatch: mismatches.at(whole_x, whole_y) }
+  if whole.mismatch < -best.mismatch { whole } else { best }
 }
 
 // The whole-pixel shifts that belong to dips that have been found.

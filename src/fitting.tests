@@ -1,6 +1,5 @@
 import ./cloth { Cloth, gray, painted, printed, random_tile, tiled }
 import ./tile { Grid }
-import ./vector { round_int }
 
 fn fits_of(cloth: Cloth) -> List<Fit> { fitting_steps(Mismatches.of(cloth.scan(), 100.0), 0.1) }
 

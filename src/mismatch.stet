@@ -16,7 +16,7 @@ const uneven_light = 40.0
 const noise_floor = 1.5
 
 // Fewer pixels than this could match by chance.
-const least_overlap = 64
+const least_overlap = 12
 
 // The shifts beyond the limit that interpolation needs.
 const margin = 3

@@ -46,9 +46,9 @@ fn blur_pixels(scan: Scan, dots_per_inch: F64) -> F64 {
   max(least_blur_pixels, threads.clamp(side / 1200.0, side / 250.0))
 }
 
-// Returns a bell curve that adds up to 1, and covers at most a quarter of `extent`.
+// Returns a bell curve that adds up to 1, and covers at most about an eighth of `extent`.
 fn bell_weights(blur: F64, extent: Int) -> List<F32> {
-  radius = (3.0 * blur).round().to_int_clamped(0, extent / 8)
+  radius = (3.0 * blur).round().to_int_clamped(0, extent / 16)
   bell = List.filled_by(2 * radius + 1, i => (-0.5 * (F64(i - radius) / blur).powi(2)).exp())
   total = bell.sum()
   bell.map(weight => F32(weight / total))
