@@ -79,24 +79,37 @@ fn plane(first: Vector, second: Vector, extent: Vector, mismatch: F64) -> Frame 
   steps = short_steps(first, second)
   area = first.cross(second).abs()
 
-  // Some long step lies near a side of the scan by chance, so length counts against a step.
-  grain = steps.min_by(step => (degrees_off_side(step) + usual_tilt_degrees) * step.dot(step))
-    else panic("a lattice has steps")
+  grain = steps.min_by(step => doubt(step, steps, area)) else panic("a lattice has steps")
   if is_upright(grain) { return columns(grain, steps, area, extent, mismatch) }
 
   // Lengths are quoted by the step straight along the cloth, so columns are preferred to rows.
-  squares = steps.filter(step => {
-    rows = (grain.cross(step).abs() / area).round()
-    rows >= 1.0
-      and step.dot(grain).abs() / grain.length() <= slack(step.length(), grain.length(), rows)
-  })
-
-  if squares.min_by(step => step.length()) is some(step) {
+  if square_to(grain, steps, area) is some(step) {
     return columns(step, steps, area, extent, mismatch)
   }
 
   turned = steps.map(step => step.transposed())
   columns(grain.transposed(), turned, area, extent.transposed(), mismatch).transposed()
+}
+
+// How unlikely it is that a step follows the cloth's threads. Some long step lies near a side of
+// the scan by chance, so length counts against it. A corner that's square, as in a straight repeat
+// or a drop of a half, a third or a quarter, is seldom chance.
+fn doubt(step: Vector, steps: [Vector], area: F64) -> F64 {
+  tilt = degrees_off_side(step)
+  has_corner = square_to(step, steps, area) is some(other) and step.cross(other).abs() < 4.5 * area
+  factor = if has_corner and tilt <= greatest_tilt_degrees { 1.0 } else { 8.0 }
+  factor * (tilt + usual_tilt_degrees) * step.dot(step)
+}
+
+// Returns the shortest step that's at right angles to the grain.
+fn square_to(grain: Vector, steps: [Vector], area: F64) -> Vector? {
+  squares = steps.filter(step => {
+    rows = (grain.cross(step).abs() / area).round()
+    miss = step.dot(grain).abs() / grain.length()
+    rows >= 1.0 and miss <= slack(step.length(), grain.length(), rows)
+  })
+
+  squares.min_by(step => step.length())
 }
 
 // Lays a lattice out in columns that run along one of its steps.

@@ -26,6 +26,12 @@ test "a half-drop is laid in columns, however narrow or flat" (width: Side, half
   expect frame.grid == Grid { width, height: 2 * half, drop: half }
 }
 
+test "a tilted third or quarter drop isn't taken for a slanted print" {
+  (width, drop, degrees) = (each(20, 45, 70, 150), each(30, 40), each(-7.5, -4.0, 5.0, 9.0))
+  frame = framed(turned(vector(0, 120), degrees), turned(vector(width, drop), degrees))
+  expect frame.grid == Grid { width, height: 120, drop }
+}
+
 test "other drops are kept" {
   (width, drop) = (each(20, 150), each(18, 30, 33, 60))
   expect framed(vector(0, 90), vector(width, drop)).grid == Grid { width, height: 90, drop }
