@@ -49,6 +49,18 @@ func TestFlawedScansAreMeasured(t *testing.T) {
 	}
 }
 
+func TestWavyClothIsNotGivenTwiceItsRepeat(t *testing.T) {
+	for seed := range int64(8) {
+		swatch := sample.Swatch{
+			Width: 75, Height: 75, RepeatWidth: 5.2, RepeatHeight: 5.5, Drop: 0.5,
+			DotsPerInch: 200, Flaws: 4.6, Seed: seed,
+		}
+		if repeat := find(t, swatch); !isNear(repeat.Across, 5.2) || !isNear(repeat.Along, 5.5) {
+			t.Errorf("seed %d: got %v %v", seed, repeat.Across, repeat.Along)
+		}
+	}
+}
+
 func TestPreviewRepeatsAtTheReportedSteps(t *testing.T) {
 	repeat := find(t, halfDrop)
 	preview, err := repeat.Tile.Preview(700, 800)

@@ -1,4 +1,5 @@
-// Finds every step that fits: the scan shows it twice, and matches itself at each multiple of it.
+// Finds every step that fits: the scan shows it twice, and matches itself there and at its
+// multiples.
 
 import parallel
 import ./mismatch { Mismatches }
@@ -52,22 +53,29 @@ fn dips(mismatches: Mismatches, tolerance: F64) -> List<Fit> {
   found
 }
 
-// Checks each multiple of a dip that the scan shows twice, and makes the step more exact by them.
+// Checks the multiples of a dip that the scan shows twice, and makes the step more exact by them.
 // A fine texture under a wide print matches at its own short step, and only fails further out.
 fn follow(mismatches: Mismatches, dip: Fit, tolerance: F64) -> Fit? {
   if dip.step.length() < shortest_step or not mismatches.shows_twice(dip.step) { return none }
 
-  // The step is the least-squares fit to the multiples so far.
+  // The step is the least-squares fit to the multiples that have matched so far.
   var step = dip.step, weighted = dip.step, weight = 1.0, multiple = 2.0
+  var excess = 0.0
   while mismatches.shows_twice(step.times(multiple)) {
     found = descend(mismatches, step.times(multiple), step.length() / 4.0)
-    if found.mismatch > leniency * tolerance { return none }
-    weighted = weighted.plus(found.step.times(multiple))
-    weight += multiple * multiple
-    step = weighted.times(1.0 / weight)
+    excess += found.mismatch - leniency * tolerance
+    if found.mismatch <= leniency * tolerance {
+      weighted = weighted.plus(found.step.times(multiple))
+      weight += multiple * multiple
+      step = weighted.times(1.0 / weight)
+    }
+
     multiple += 1.0
   }
 
+  // The multiples are judged by their average. If a wave in the cloth could rule a step out by
+  // spoiling one of them, twice that step would be reported in its place.
+  if excess > 0.0 { return none }
   Fit { step: step.times(F64(mismatches.stride)), mismatch: dip.mismatch }
 }
 
