@@ -71,6 +71,9 @@ test "two repeats are enough, and a pixel less isn't" {
 test "half of a drop isn't taken for the repeat along a short scan" {
   repeat = found(tiled(random_tile(Grid { width: 20, height: 40, drop: 20 }), 100, 60))
   expect sizes(repeat) == (20, none) and repeat.layout == :unknown
+
+  flat = Grid { width: 60, height: 12, drop: 6 }
+  expect found(tiled(random_tile(flat), 130, 20)).tile?.grid == flat
 }
 
 test "the smallest repeat within tolerance is chosen" {
@@ -113,6 +116,19 @@ test "slanted stripes repeat in both directions" {
 }
 
 test "stripes that aren't shown twice get nothing" { expect found(striped(50.0, 0.0)) == Repeat {} }
+
+test "a coarse weave doesn't change the size of a soft print" {
+  cloth = painted(300, 300, point => {
+    weave = (0.9 * point.x).sin() * (0.8 * point.y).sin()
+    print = (tau * point.x / 140.0).sin() + (tau * point.y / 140.0).sin()
+    gray(128.0 + 50.0 * weave + 25.0 * print)
+  })
+
+  // The threads pull the match by up to half of their own spacing.
+  repeat = found(cloth)
+  expect repeat.across is some(across) and (across.step.x - 140).abs() <= 4
+  expect repeat.along is some(along) and (along.step.y - 140).abs() <= 4
+}
 
 test "cloth with no repeat gets nothing" {
   cloth = each(

@@ -22,7 +22,45 @@ const compass = [(1, 0), (-1, 0), (0, 1), (0, -1), (1, 1), (-1, -1), (1, -1), (-
 // Returns the steps in the scan's own pixels. Of a step and its opposite, it returns one.
 pub fn fitting_steps(mismatches: Mismatches, tolerance: F64) -> List<Fit> {
   fits = parallel.map(dips(mismatches, tolerance), dip => follow(mismatches, dip, tolerance))
-  fits.filter_map(fit => fit)
+  without_echoes(mismatches, fits.filter_map(fit => fit))
+    .map(fit => Fit { ..fit, step: fit.step.times(F64(mismatches.stride)) })
+}
+
+// A coarse weave surrounds each repeat of a soft print with poorer matches, a thread apart. Two
+// real steps differ by a third, so of two that are closer than any step is long, this keeps the
+// better.
+fn without_echoes(mismatches: Mismatches, fits: [Fit]) -> List<Fit> {
+  shortest = fits.min_by(fit => fit.step.length()) else return []
+  radius = shortest.step.length() / 2.0
+
+  // The steps that were kept and their opposites, by squares whose side is the radius.
+  var kept = List<Fit>(), squares = Map<(Int, Int), List<Vector>>()
+  for fit in fits.sorted_by(fit => fit.mismatch) {
+    (x, y) = square_of(fit.step, radius)
+    var is_echo = false
+    for j in -1..=1 {
+      for i in -1..=1 {
+        others = squares.get((x + i, y + j)) else continue
+        for other in others {
+          // A gap that the scan doesn't show twice may be a real step, though it's not among these.
+          gap = other.minus(fit.step)
+          if gap.length() < radius and mismatches.shows_twice(gap) { is_echo = true }
+        }
+      }
+    }
+
+    if is_echo { continue }
+    kept.push(fit)
+    for step in [fit.step, fit.step.times(-1.0)] {
+      squares.get_or_insert(square_of(step, radius), []).push(step)
+    }
+  }
+
+  kept
+}
+
+fn square_of(step: Vector, side: F64) -> (Int, Int) {
+  (floor_int(step.x / side), floor_int(step.y / side))
 }
 
 // Returns the best shift of each dip in the mismatches that reaches the tolerance.
@@ -76,7 +114,7 @@ fn follow(mismatches: Mismatches, dip: Fit, tolerance: F64) -> Fit? {
   // The multiples are judged by their average. If a wave in the cloth could rule a step out by
   // spoiling one of them, twice that step would be reported in its place.
   if excess > 0.0 { return none }
-  Fit { step: step.times(F64(mismatches.stride)), mismatch: dip.mismatch }
+  Fit { step, mismatch: dip.mismatch }
 }
 
 // Walks downhill by ever smaller moves, no further than `radius` from the start.
