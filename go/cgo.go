@@ -151,12 +151,18 @@ func call(run func(*C.fabric_Heap) C.fabric_TryStatus, read func() error) error 
 	return read()
 }
 
+// No process can address this many pixels. An endless picture, such as an image.Uniform, has more.
+const unaddressablePixels = 1 << 46
+
 // packed returns a picture's pixels as the library reads them, pinned for use in a call.
 func packed(picture image.Image, pinner *runtime.Pinner) (*C.fabric_Rgb, C.size_t, error) {
 	if picture == nil || picture.Bounds().Empty() {
 		return nil, 0, ErrSize
 	}
 	bounds := picture.Bounds()
+	if float64(bounds.Dx())*float64(bounds.Dy()) > unaddressablePixels {
+		return nil, 0, ErrSize
+	}
 	pixels := make([]C.fabric_Rgb, 0, bounds.Dx()*bounds.Dy())
 	row := image.NewRGBA(image.Rect(0, 0, bounds.Dx(), 1))
 	for y := bounds.Min.Y; y < bounds.Max.Y; y++ {

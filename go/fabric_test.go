@@ -98,6 +98,7 @@ func TestFindRefusesBadInput(t *testing.T) {
 	}{
 		"no scan":      {nil, 300, 0.1, ErrSize},
 		"empty scan":   {image.NewGray(image.Rect(0, 0, 5, 0)), 300, 0.1, ErrSize},
+		"endless scan": {image.White, 300, 0.1, ErrSize},
 		"no scale":     {numbered(), 0, 0.1, ErrScale},
 		"NaN scale":    {numbered(), math.NaN(), 0.1, ErrScale},
 		"no tolerance": {numbered(), 300, 0, ErrTolerance},
