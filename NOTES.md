@@ -9,6 +9,9 @@
   the same height after two columns.
 - **Is a repeat the same in a tilted scan?** Here it is: the tile is straightened, and its
   whole-pixel steps are those of the straightened cloth.
+- **Is a slanted step a tilt or a small drop?** If a scan is too short to show a second step, nothing
+  tells them apart. A lone step within 10° of a side is taken for a tilt, so a shallow drop in such a
+  scan can be measured a few percent too wide. Any other lone step gets no measurement.
 
 ## Rules that must always hold
 1. A preview repeats exactly at the whole-pixel steps that I was given.
@@ -18,3 +21,23 @@
    repeat gets no size.
 5. The tile looks like the cloth, and I can't see where two tiles join.
 6. A bad scan or scale gives my catalog program an error, and never crashes it.
+
+## Other rules
+- Two repeats are counted in whole pixels: twice the rounded size has to fit in the scan.
+- A step fits if its own mismatch is within the tolerance, and its multiples average at most 1.5
+  times that. The tolerance is above 0 and below 1, and the scale is at least 1 dot per inch.
+- A print is described in dropped columns whenever a step goes straight along the cloth, so a
+  half-brick or a checkerboard is a half-drop. Otherwise it's a brick, and its repeat along is the
+  height of one row.
+- A drop or shift that's within 3% of square counts as none, and a drop that near a half as a half.
+- Stripes within 10° of a side are measured only across themselves, and their tile is square if the
+  scan has room. Stripes that are more slanted are measured both ways.
+- Detail that's within the tolerance doesn't count, so faint dots on bold stripes are just stripes.
+- If no step was found in a direction, the tile holds all that the scan shows there. Those two ends
+  aren't blended, so a longer preview shows where they meet.
+- A half-drop that the scan doesn't show twice in length may still get a whole tile, but it gets no
+  measurement along, and its layout is unknown.
+- Detail finer than about half a millimeter or three pixels may be taken for weave and ignored, as is
+  a contrast of only a level or two. That size grows in proportion for a scan larger than A4, or of
+  over a million pixels at a low scale. A coarse weave on plain cloth is reported as a repeat.
+- Pixels are square. Colors are read as 8-bit, and a transparent pixel as black.
