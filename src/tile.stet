@@ -89,9 +89,6 @@ pub proof fn cloth_repeats(tile: Tile, pixels: [Rgb], width: Size, height: Size,
     }
   } by {
     step_returns(tile.grid, step, x, y)
-    prove pixels[y * width + x] == tile.pixels[index_at(tile.grid, x, y)]
-    prove pixels[(y + step.y) * width + (x + step.x)]
-      == tile.pixels[index_at(tile.grid, x + step.x, y + step.y)]
   }
 }
 
@@ -100,8 +97,6 @@ proof fn step_returns(grid: Grid, step: Step, x: Int, y: Int) {
   require step == grid.across() or step == grid.along()
   claim index_at(grid, x + step.x, y + step.y) == index_at(grid, x, y)
 
-  one_more_period(x, grid.width)
-  one_more_period(y, grid.height)
   one_more_period(y - x.floor_div(grid.width) * grid.drop, grid.height)
   one_more_period(x - y.floor_div(grid.height) * grid.shift, grid.width)
 }
