@@ -16,6 +16,7 @@ test "a straight repeat is measured, and its tile comes back exactly" (width: Si
   original = random_tile(Grid { width, height })
   repeat = found(tiled(original, 50, 48))
   expect sizes(repeat) == (width, height) and repeat.layout == :straight
+  expect 0.0 <= repeat.mismatch < 0.01
   expect repeat.tile is some(tile) and is_same_cloth(tile, original)
 }
 

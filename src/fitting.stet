@@ -114,7 +114,9 @@ fn follow(mismatches: Mismatches, dip: Fit, tolerance: F64) -> Fit? {
   // The multiples are judged by their average. If a wave in the cloth could rule a step out by
   // spoiling one of them, twice that step would be reported in its place.
   if excess > 0.0 { return none }
-  Fit { step, mismatch: dip.mismatch }
+
+  // Interpolation can take a close match a little below 0.
+  Fit { step, mismatch: max(0.0, dip.mismatch) }
 }
 
 // Walks downhill by ever smaller moves, no further than `radius` from the start.
