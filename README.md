@@ -55,10 +55,11 @@ the scan to the cloth. On four cores, an A4 scan takes about 0.4 s at 300 dpi an
 These are proved of the Stet library, for every call that returns:
 - A preview starts with the tile's own pixels, and repeats exactly at the tile's two steps. A
   reported step is always the tile's step in that direction.
-- A direction is measured only if its whole-pixel size fits into the scan twice. If a repeat was
-  found and does fit twice, it's reported.
+- A direction is measured only if its whole-pixel size fits into the scan twice. That a repeat
+  which does fit twice gets found and reported is only tested.
 - Of the steps that were found to fit, the shortest is chosen, and then the shortest that leads off
-  its line. Finding them, and working out a step's length and line, are only tested.
+  its line. Finding them, working out their lengths and lines, and making a tile's steps from those
+  two are only tested.
 - A scan is refused just when its size, scale or tolerance is invalid.
 
 The rest is only tested: that the size found is the print's true repeat, the millimeters, the layout,
