@@ -118,6 +118,54 @@ test "slanted stripes repeat in both directions" {
 
 test "stripes that aren't shown twice get nothing" { expect found(striped(50.0, 0.0)) == Repeat {} }
 
+// Returns whether a measurement is within 0.3 mm of a size, or is absent as the size is.
+fn is_about(measurement: Measurement?, millimeters: F64?) -> Bool {
+  size = millimeters else return measurement is none
+  measurement is some(measured) and (measured.millimeters - size).abs() <= 0.3
+}
+
+fn has_sizes(repeat: Repeat, across: F64?, along: F64?) -> Bool {
+  is_about(repeat.across, across) and is_about(repeat.along, along)
+}
+
+// Returns whether these are stripes, measured across themselves only.
+fn is_stripes(repeat: Repeat, across: F64?, along: F64?) -> Bool {
+  has_sizes(repeat, across, along) and repeat.layout is :stripes | :unknown
+}
+
+// Leaves out the tile, which would fill the report of a failed test.
+fn measured_at(cloth: Cloth, dots_per_inch: F64, tolerance: F64 = usual_tolerance) -> Repeat {
+  Repeat {
+    ..find_repeat(cloth.width, cloth.height, cloth.pixels, dots_per_inch, tolerance),
+    tile: none,
+  }
+}
+
+// Returns soft stripes that stray to each side in a sine wave. The lengths are in pixels.
+fn waved(period: F64, stray: F64, wave: F64, lean: F64) -> Cloth {
+  painted(400, 1000, point => {
+    x = point.x + lean * point.y + stray * (tau * point.y / wave).sin()
+    gray(128.0 + 100.0 * (tau * x / period).sin())
+  })
+}
+
+test "stripes that waver get no length, whichever way they lie" {
+  cloth = waved(16.5, stray: 2.0, wave: 700.0, lean: 0.03)
+  expect is_stripes(measured_at(cloth, 101.6), 4.1, none)
+  expect is_stripes(measured_at(cloth.transposed(), 101.6), none, 4.1)
+}
+
+test "stripes of several widths and leans waver without getting a length" {
+  period = each(12.5, 14.3, 16.5, 17.7, 20.5)
+  cloth = waved(period, stray: each(2.0, 3.0), wave: 700.0, lean: each(0.0, 0.03, 0.06))
+  expect is_stripes(measured_at(cloth, 101.6), period / 4.0, none)
+}
+
+test "stripes that are printed wavy keep their length" {
+  repeat = measured_at(waved(40.0, stray: 12.0, wave: 200.0, lean: 0.0), 101.6)
+  expect has_sizes(repeat, 10.0, 50.0) and repeat.layout == :straight
+}
+
 test "a coarse weave doesn't change the size of a soft print" {
   cloth = painted(300, 300, point => {
     weave = (0.9 * point.x).sin() * (0.8 * point.y).sin()

@@ -49,6 +49,12 @@ pub fn printed(width: Int, height: Int, across: Vector, along: Vector) -> Cloth 
   painted(width, height, point => print_at(point, across, along))
 }
 
+// Exchanges across and down.
+pub fn Cloth.transposed(self) -> Cloth {
+  pixels = List.filled_by(@pixels.size, i => @pixels[(i % @height) * @width + i / @height])
+  Cloth { width: @height, height: @width, pixels }
+}
+
 // Adds the same amount to each channel of a pixel.
 pub fn Cloth.lit(self, amount: fn(Vector) -> F64) -> Cloth {
   pixels = List.filled_by(@pixels.size, i => {
