@@ -1,5 +1,9 @@
 import math { tau }
-import ./src/cloth { Cloth, gray, is_same_cloth, painted, printed, random_tile, tiled, turned }
+import random
+import ./src/cloth {
+  Cloth, cream, drawn, gray, inked, is_same_cloth, navy, painted, past_nearest, printed,
+  random_tile, red, scanned, tiled, turned,
+}
 import ./src/vector { Vector }
 
 type Side = Int where 10 <= it <= 24
@@ -164,6 +168,54 @@ test "stripes of several widths and leans waver without getting a length" {
 test "stripes that are printed wavy keep their length" {
   repeat = measured_at(waved(40.0, stray: 12.0, wave: 200.0, lean: 0.0), 101.6)
   expect has_sizes(repeat, 10.0, 50.0) and repeat.layout == :straight
+}
+
+// How stripes stray to each side, in pixels.
+type Wave { stray: F64, length: F64, phase: F64 }
+
+fn drawn_wave(edit rng: random.Rng, strays: (F64, F64), lengths: (F64, F64)) -> Wave {
+  stray = drawn(edit rng, strays.0, strays.1)
+  length = drawn(edit rng, lengths.0, lengths.1)
+  Wave { stray, length, phase: drawn(edit rng, 0.0, tau) }
+}
+
+// Scans navy stripes, 60 by 150 mm at 101.6 dots per inch. `cover` is their share of the cloth.
+fn bent_stripes(period: F64, cover: F64, waves: [Wave], degrees: F64) -> Cloth {
+  scanned(240, 600, degrees, point => {
+    x = point.x + waves.sum(wave => wave.stray * (tau * point.y / wave.length + wave.phase).sin())
+    inked(cream, navy, cover * period / 2.0 - past_nearest(x, period).abs())
+  })
+}
+
+test "plain stripes get their own size across and none along, however they waver" {
+  var rng = random.new(each(0..90))
+  waves: List<Wave> = match rng.below(3) {
+    // A slow bend, a slight ripple that the scan shows twice, and an uneven waver.
+    0 => [drawn_wave(edit rng, (0.5, 3.0), (310.0, 1200.0))]
+    1 => [drawn_wave(edit rng, (0.5, 2.0), (220.0, 300.0))]
+    else => List.filled_by(3, _ => drawn_wave(edit rng, (0.2, 0.7), (200.0, 900.0)))
+  }
+
+  period = drawn(edit rng, 10.0, 30.0)
+  cover = drawn(edit rng, 0.25, 0.6)
+  cloth = bent_stripes(period, cover, waves, drawn(edit rng, -4.0, 4.0))
+  expect is_stripes(measured_at(cloth, 101.6), period / 4.0, none)
+  expect is_stripes(measured_at(cloth.transposed(), 101.6), none, period / 4.0)
+}
+
+test "any printed wave that's shown twice keeps its length" {
+  var rng = random.new(each(0..40))
+  wave = drawn_wave(edit rng, (4.0, 14.0), (40.0, 280.0))
+  period = drawn(edit rng, 12.0, 40.0)
+  repeat = measured_at(bent_stripes(period, 0.5, [wave], drawn(edit rng, -4.0, 4.0)), 101.6)
+  expect has_sizes(repeat, period / 4.0, wave.length / 4.0) and repeat.layout == :straight
+}
+
+test "slanted stripes that waver measure the same as straight ones" {
+  (degrees, period) = (each(35.0, 45.0, -55.0), each(12.3, 16.0))
+  cloth = bent_stripes(period, 0.5, [Wave { stray: 2.0, length: 400.0, phase: 0.0 }], degrees)
+  (cos, sin) = (degrees.to_radians().cos(), degrees.to_radians().sin().abs())
+  expect has_sizes(measured_at(cloth, 101.6), period / cos / 4.0, period / sin / 4.0)
 }
 
 test "a coarse weave doesn't change the size of a soft print" {

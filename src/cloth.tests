@@ -15,6 +15,36 @@ pub fn gray(level: F64) -> Rgb {
   Rgb { red: byte, green: byte, blue: byte }
 }
 
+pub const navy = Rgb { red: 25, green: 35, blue: 90 }
+pub const cream = Rgb { red: 235, green: 226, blue: 205 }
+pub const red = Rgb { red: 170, green: 30, blue: 40 }
+
+// Returns the color of a pixel that's `depth` pixels inside a patch of ink, or outside if below 0.
+pub fn inked(ground: Rgb, ink: Rgb, depth: F64) -> Rgb {
+  cover = (depth + 0.5).clamp(0.0, 1.0)
+  Rgb {
+    red: mixed(ground.red, ink.red, cover),
+    green: mixed(ground.green, ink.green, cover),
+    blue: mixed(ground.blue, ink.blue, cover),
+  }
+}
+
+fn mixed(from: u8, to: u8, share: F64) -> u8 { gray(F64(from) + share * (F64(to) - F64(from))).red }
+
+// Returns how far a position is past the nearest multiple of a period.
+pub fn past_nearest(position: F64, period: F64) -> F64 {
+  position - period * (position / period).round()
+}
+
+pub fn drawn(edit rng: random.Rng, low: F64, high: F64) -> F64 { low + (high - low) * rng.float() }
+
+// Scans a print that lies at a tilt, with weave, uneven light and noise.
+pub fn scanned(width: Int, height: Int, degrees: F64, color: fn(Vector) -> Rgb) -> Cloth {
+  painted(width, height, point => color(turned(point, -degrees)))
+    .lit(point => 10.0 * (1.9 * point.x).sin() * (2.3 * point.y).sin() + 0.03 * (point.x - point.y))
+    .noisy(5.0)
+}
+
 pub fn painted(width: Int, height: Int, color: fn(Vector) -> Rgb) -> Cloth {
   pixels = List.filled_by(width * height, i => color(vector(i % width, i / width)))
   Cloth { width, height, pixels }
