@@ -1,17 +1,9 @@
 # Notes
 
 ## Open questions about the spec
-- **How much is "within tolerance"?** The spec gives no number. Here a mismatch is the share of the
-  print's contrast that differs between the scan and a shifted copy, from 0 (the same) to about 1
-  (unrelated). The caller sets the tolerance, and the usual one is 0.1. So if alternate motifs differ
-  only in a small detail, the smaller repeat is reported until the tolerance is lowered.
-- **What is a half-drop's repeat across?** Here it's the width of one column. The motif is back at
-  the same height after two columns.
-- **Is a repeat the same in a tilted scan?** Here it is: the tile is straightened, and its
-  whole-pixel steps are those of the straightened cloth.
-- **Is a slanted step a tilt or a small drop?** If a scan is too short to show a second step, nothing
-  tells them apart. A lone step within 10° of a side is taken for a tilt, so a shallow drop in such a
-  scan can be measured a few percent too wide. Any other lone step gets no measurement.
+- **Is a slight wave that the scan shows twice printed, or how the swatch lay?** A scan can't tell.
+  Here it's how the swatch lay, and gives no length, if it strays to each side by under about 0.6 mm
+  and by under 1% of its own length.
 
 ## Rules that must always hold
 1. A preview repeats exactly at the whole-pixel steps that I was given.
@@ -21,8 +13,16 @@
    repeat gets no size.
 5. The tile looks like the cloth, and I can't see where two tiles join.
 6. A bad scan or scale gives my catalog program an error, and never crashes it.
+7. Plain stripes get no size in the direction that they run.
 
 ## Other rules
+- A mismatch is the share of the print's contrast that differs between the scan and a shifted copy,
+  from 0 (the same) to about 1 (unrelated). The usual tolerance is 0.1. So if alternate motifs differ
+  only in a small detail, the smaller repeat is reported until the tolerance is lowered.
+- A half-drop's repeat across is the width of one column.
+- A tilted scan's tile is straightened, and its whole-pixel steps are those of the straightened cloth.
+- A lone step within 10° of a side is taken for a tilt, so a shallow drop in a scan that's too short
+  for a second step can be measured a few percent too wide. Any other lone step gets no measurement.
 - Two repeats are counted in whole pixels: twice the rounded size has to fit in the scan.
 - A step fits if its own mismatch is within the tolerance, and its multiples average at most 1.5
   times that. The tolerance is above 0 and below 1, and the scale is at least 1 dot per inch.
@@ -32,6 +32,8 @@
 - A drop or shift that's within 3% of square counts as none, and a drop that near a half as a half.
 - Stripes within 10° of a side are measured only across themselves, and their tile is square if the
   scan has room. Stripes that are more slanted are measured both ways.
+- Stripes that waver so much that they no longer fit along themselves keep their size. Within 10° of
+  a side their layout is then unknown, and their tile is as long as the scan.
 - Detail that's within the tolerance doesn't count, so faint dots on bold stripes are just stripes.
 - If no step was found in a direction, the tile holds all that the scan shows there. Those two ends
   aren't blended, so a longer preview shows where they meet.

@@ -35,6 +35,8 @@ preview, err := repeat.Tile.Preview(1200, 800)
 
 - `Across` and `Along` each have a size in millimeters and a step in whole pixels. Each is nil unless
   the scan shows two repeats in that direction.
+- Plain stripes are measured across themselves only, even if they waver. Stripes that are printed wavy
+  also get the length of their wave.
 - `Tile` is a picture and its drop or shift, which you can store. It's nil if nothing repeats.
 - The tolerance is the share of the print's contrast that may differ between repeats. Raise it for
   hand-blocked or worn cloth. Lower it to tell apart motifs that differ in a small detail.
@@ -46,7 +48,8 @@ the scan to the cloth. On four cores, an A4 scan takes about 0.4 s at 300 dpi an
 | Step | Where, in src/ |
 |-|-|
 | Blur out the threads, and score every shifted copy of the scan | smoothing, fft, correlation, mismatch |
-| Find the steps that fit, and choose the two shortest | stripes, fitting, lattice |
+| Recognize stripes, and tell a waver from a printed wave | search, stripes, wavering |
+| Find the steps that fit, and choose the two shortest | fitting, lattice |
 | Straighten them into a grid of whole pixels, and measure it | frame, measuring |
 | Average the repeats, blending them where they run off the scan | averaging |
 | Put the tile's edges where the print is calmest, and lay it out | cutting, tile |

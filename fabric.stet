@@ -4,15 +4,10 @@ pub module
 
 import ./src/averaging
 import ./src/cutting
-import ./src/fitting
-import ./src/frame { Frame }
-import ./src/lattice
 import ./src/measuring
-import ./src/mismatch { Mismatches }
 import ./src/picture { Scan }
-import ./src/stripes
+import ./src/search
 import ./src/tile as tiles
-import ./src/vector { vector }
 
 pub type Rgb = tiles.Rgb
 pub type Step = tiles.Step
@@ -71,7 +66,7 @@ export fn find_repeat(
   if not (0.0 < tolerance < 1.0) { fail :bad_tolerance }
 
   scan = Scan { width, height, pixels }
-  frame = find_frame(scan, dots_per_inch, tolerance) else return Repeat {}
+  frame = search.find_frame(scan, dots_per_inch, tolerance) else return Repeat {}
   measured = measuring.measure(frame, width, height, dots_per_inch)
   Repeat {
     across: measured.across,
@@ -81,18 +76,6 @@ export fn find_repeat(
     tilt_degrees: frame.tilt_degrees(),
     mismatch: frame.mismatch,
   }
-}
-
-fn find_frame(scan: Scan, dots_per_inch: F64, tolerance: F64) -> Frame? {
-  mismatches = Mismatches.of(scan, dots_per_inch)
-  extent = vector(scan.width, scan.height)
-  if stripes.direction(mismatches, tolerance) is some(direction) {
-    across = fitting.fitting_steps(mismatches.only((_, y) => y == 0), tolerance)
-    along = fitting.fitting_steps(mismatches.only((x, _) => x == 0), tolerance)
-    return Frame.of_stripes(direction, across, along, extent)
-  }
-
-  Frame.of(lattice.basic_steps(fitting.fitting_steps(mismatches, tolerance)), extent)
 }
 
 // Returns `width` by `height` pixels of cloth, row by row, with a whole tile at the top left.

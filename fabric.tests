@@ -4,7 +4,7 @@ import ./src/cloth {
   Cloth, cream, drawn, gray, inked, is_same_cloth, navy, painted, past_nearest, printed,
   random_tile, red, scanned, tiled, turned,
 }
-import ./src/vector { Vector }
+import ./src/vector { Vector, vector }
 
 type Side = Int where 10 <= it <= 24
 type Tiny = Int where 1 <= it <= 24

@@ -17,13 +17,19 @@ const whole_pixel_penalty = 0.35
 // A print needs two pixels to change and change back.
 const shortest_step = 1.5
 
+// How far apart the shifts on a line are tried.
+const line_pace = 0.125
+
 const compass = [(1, 0), (-1, 0), (0, 1), (0, -1), (1, 1), (-1, -1), (1, -1), (-1, 1)]
 
-// Returns the steps in the scan's own pixels. Of a step and its opposite, it returns one.
+// Returns the steps in the smoothed scan's pixels. Of a step and its opposite, it returns one.
 pub fn fitting_steps(mismatches: Mismatches, tolerance: F64) -> List<Fit> {
   fits = parallel.map(dips(mismatches, tolerance), dip => follow(mismatches, dip, tolerance))
   without_echoes(mismatches, fits.filter_map(fit => fit))
-    .map(fit => Fit { ..fit, step: fit.step.times(F64(mismatches.stride)) })
+}
+
+fn is_step(mismatches: Mismatches, shift: Vector) -> Bool {
+  shift.length() >= shortest_step and mismatches.shows_twice(shift)
 }
 
 // A coarse weave surrounds each repeat of a soft print with poorer matches, a thread apart. Two
@@ -91,10 +97,32 @@ fn dips(mismatches: Mismatches, tolerance: F64) -> List<Fit> {
   found
 }
 
+// Returns the best shift of each dip that reaches `level` on a line of shifts, nearest first.
+pub fn dips_toward(mismatches: Mismatches, direction: Vector, level: F64) -> List<Fit> {
+  var line = List<Fit>(), step = vector(0, 0)
+  while mismatches.covers(step) {
+    line.push(Fit { step, mismatch: mismatches.between(step) })
+    step = step.plus(direction.times(line_pace))
+  }
+
+  // The first stretch is the dip around no shift.
+  var found = List<Fit>()
+  for stretch in line.chunks_by(fit => fit.mismatch <= leniency * level) {
+    if stretch[0].step == vector(0, 0) { continue }
+    lowest = stretch.min_by(fit => fit.mismatch) else panic("a stretch has shifts")
+    whole_pixel = mismatches.at(round_int(lowest.step.x), round_int(lowest.step.y))
+    if whole_pixel > level + whole_pixel_penalty { continue }
+    dip = descend(mismatches, lowest.step, line_pace)
+    if dip.mismatch <= level { found.push(dip) }
+  }
+
+  found
+}
+
 // Checks the multiples of a dip that the scan shows twice, and makes the step more exact by them.
 // A fine texture under a wide print matches at its own short step, and only fails further out.
-fn follow(mismatches: Mismatches, dip: Fit, tolerance: F64) -> Fit? {
-  if dip.step.length() < shortest_step or not mismatches.shows_twice(dip.step) { return none }
+pub fn follow(mismatches: Mismatches, dip: Fit, tolerance: F64) -> Fit? {
+  if dip.mismatch > tolerance or not is_step(mismatches, dip.step) { return none }
 
   // The step is the least-squares fit to the multiples that have matched so far.
   var step = dip.step, weighted = dip.step, weight = 1.0, multiple = 2.0
@@ -120,7 +148,7 @@ fn follow(mismatches: Mismatches, dip: Fit, tolerance: F64) -> Fit? {
 }
 
 // Walks downhill by ever smaller moves, no further than `radius` from the start.
-fn descend(mismatches: Mismatches, start: Vector, radius: F64) -> Fit {
+pub fn descend(mismatches: Mismatches, start: Vector, radius: F64) -> Fit {
   var best = Fit { step: start, mismatch: mismatches.between(start) }, pace = 0.5
   while pace > 0.005 {
     from = best.step

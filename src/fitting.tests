@@ -1,7 +1,10 @@
 import ./cloth { Cloth, gray, painted, printed, random_tile, tiled }
+import ./smoothing
 import ./tile { Grid }
 
-fn fits_of(cloth: Cloth) -> List<Fit> { fitting_steps(Mismatches.of(cloth.scan(), 100.0), 0.1) }
+fn fits_of(cloth: Cloth) -> List<Fit> {
+  fitting_steps(Mismatches.of(cloth.scan(), smoothing.smooth(cloth.scan(), 100.0)), 0.1)
+}
 
 fn whole_steps(cloth: Cloth) -> List<(Int, Int)> {
   fits_of(cloth).map(fit => (round_int(fit.step.x), round_int(fit.step.y))).sorted()

@@ -34,20 +34,33 @@ pub fn Frame.of(found: Lattice, extent: Vector) -> Frame? {
   }
 }
 
-// Frames stripes, given the steps that fit straight across the scan and straight down it.
-pub fn Frame.of_stripes(direction: Vector, across: [Fit], along: [Fit], extent: Vector) -> Frame? {
+// Frames straight stripes, given any step from one of their repeats to the next.
+pub fn Frame.of_stripes(direction: Vector, across: Fit, extent: Vector) -> Frame? {
+  // The steps straight across the scan and straight down it.
+  area = across.step.cross(direction).abs()
+  (width, height) = (area / direction.y.abs(), area / direction.x.abs())
   if degrees_off_side(direction) > greatest_tilt_degrees {
-    return Frame.of(basic_steps(across + along), extent)
+    shown_twice = [Vector { x: width, y: 0.0 }, Vector { x: 0.0, y: height }].filter(
+      step => 2.0 * step.x.round() <= extent.x and 2.0 * step.y.round() <= extent.y
+    )
+    return Frame.of(basic_steps(shown_twice.map(step => Fit { ..across, step })), extent)
   }
 
-  is_tall = is_upright(direction)
-  :line(fit) = basic_steps(if is_tall { across } else { along }) else return none
-  if is_tall {
-    return upright_stripes(direction, fit.step.x.abs(), extent, fit.mismatch)
+  if is_upright(direction) {
+    return upright_stripes(direction, width, extent, across.mismatch)
   }
 
-  upright_stripes(direction.transposed(), fit.step.y.abs(), extent.transposed(), fit.mismatch)
-    .transposed()
+  upright_stripes(direction.transposed(), height, extent.transposed(), across.mismatch).transposed()
+}
+
+// Averaging along stripes that waver would blur them. So near a side of the scan, they're framed as
+// a print that repeats only at right angles to them. `direction` is a unit vector.
+pub fn Frame.of_wavering_stripes(direction: Vector, across: Fit, extent: Vector) -> Frame? {
+  if degrees_off_side(direction) > greatest_tilt_degrees {
+    return Frame.of_stripes(direction, across, extent)
+  }
+
+  strip(across.step.minus(direction.times(across.step.dot(direction))), extent, across.mismatch)
 }
 
 // Returns the moves in the scan that go one pixel right and one pixel down in the tile.

@@ -5,8 +5,8 @@
 
 import parallel
 import ./correlation
-import ./picture { Picture, Scan }
-import ./smoothing
+import ./picture { Picture, Scan, Tone }
+import ./smoothing { Smoothed }
 import ./vector { Vector, floor_int }
 
 // How many levels lighter one part of a scan may be than another, without counting as a difference.
@@ -32,8 +32,7 @@ pub type Mismatches {
   rows: List<List<F32>>,
 }
 
-pub fn Mismatches.of(scan: Scan, dots_per_inch: F64) -> Mismatches {
-  smoothed = smoothing.smooth(scan, dots_per_inch)
+pub fn Mismatches.of(scan: Scan, smoothed: Smoothed) -> Mismatches {
   stride = smoothed.stride
 
   // The extra pixel lets in a step that rounds to exactly half of the scan.
@@ -42,22 +41,12 @@ pub fn Mismatches.of(scan: Scan, dots_per_inch: F64) -> Mismatches {
   products = correlation.products(smoothed.picture, reach_x, reach_y)
   totals = Totals.of(smoothed.picture)
   rows = parallel.filled_by(reach_y + 1, y => {
-    List.filled_by(2 * reach_x + 1, i => F32(totals.mismatch(i - reach_x, y, products[y][i])))
+    List.filled_by(2 * reach_x + 1, i => {
+      F32(totals.overlap(i - reach_x, y, products[y][i])?.mismatch() else 1.0)
+    })
   })
 
   Mismatches { stride, limit, reach_x, reach_y, rows }
-}
-
-// Returns a copy in which no shift matches, except those that `keep` accepts.
-pub fn Mismatches.only(self, keep: fn(Int, Int) -> Bool) -> Mismatches {
-  var rows = copy @rows
-  for y, edit row in rows {
-    for i, edit mismatch in row {
-      if not keep(i - @reach_x, y) { mismatch = 1.0 }
-    }
-  }
-
-  Mismatches { stride: @stride, limit: @limit, reach_x: @reach_x, reach_y: @reach_y, rows }
 }
 
 // Returns the mismatch at a shift within the reach.
@@ -94,6 +83,13 @@ fn cubic_weights(t: F64) -> [F64; 4] {
 // The sums of red, green and blue, and then of all their squares.
 type Sums = [F64; 4]
 
+inline fn add_tone(edit sums: Sums, tone: Tone) {
+  for channel in 0..3 {
+    sums[channel] += tone[channel]
+    sums[3] += F64(tone[channel]) * F64(tone[channel])
+  }
+}
+
 // The sums over each rectangle that starts at a picture's top left corner.
 type Totals { width: Int, height: Int, corners: List<Sums> }
 
@@ -102,11 +98,7 @@ fn Totals.of(picture: Picture) -> Totals {
   for y in 0..picture.height {
     var in_row: Sums = [0.0; 4]
     for x, tone in picture.row(y) {
-      for channel in 0..3 {
-        in_row[channel] += tone[channel]
-        in_row[3] += F64(tone[channel]) * F64(tone[channel])
-      }
-
+      add_tone(edit in_row, tone)
       above = y * (picture.width + 1) + x + 1
       for i in 0..4 {
         corners[above + picture.width + 1][i] = corners[above][i] + in_row[i]
@@ -128,13 +120,36 @@ fn Totals.inside(self, left: Int, top: Int, width: Int, height: Int) -> Sums {
   sums
 }
 
-fn Totals.mismatch(self, shift_x: Int, shift_y: Int, product: F64) -> F64 {
-  (width, height) = (@width - shift_x.abs(), @height - shift_y)
-  if width <= 0 or height <= 0 or width * height < least_overlap { return 1.0 }
+// The sums over two parts of a picture that are laid on each other, and the sum of their products.
+pub type Overlap { count: F64, here: Sums, there: Sums, product: F64 }
 
-  count = F64(width * height)
+pub fn Overlap.of(here: [Tone], there: [Tone]) -> Overlap? {
+  require here.size == there.size
+
+  if here.size < least_overlap { return none }
+  var overlap = Overlap { count: F64(here.size), here: [0.0; 4], there: [0.0; 4], product: 0.0 }
+  for i, tone in here {
+    add_tone(edit overlap.here, tone)
+    add_tone(edit overlap.there, there[i])
+    for channel in 0..3 {
+      overlap.product += F64(tone[channel]) * F64(there[i][channel])
+    }
+  }
+
+  overlap
+}
+
+fn Totals.overlap(self, shift_x: Int, shift_y: Int, product: F64) -> Overlap? {
+  (width, height) = (@width - shift_x.abs(), @height - shift_y)
+  if width <= 0 or height <= 0 or width * height < least_overlap { return none }
+
   here = @inside(max(0, -shift_x), 0, width, height)
   there = @inside(max(0, shift_x), shift_y, width, height)
+  Overlap { count: F64(width * height), here, there, product }
+}
+
+pub fn Overlap.mismatch(self) -> F64 {
+  Overlap { count, here, there, product } = self
   var variance = here[3] + there[3], difference = here[3] + there[3] - 2.0 * product
   for channel in 0..3 {
     variance -= (here[channel].powi(2) + there[channel].powi(2)) / count

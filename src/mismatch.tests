@@ -2,7 +2,9 @@ import ./cloth { Cloth, gray, painted, printed, random_tile, tiled }
 import ./tile { Grid, Rgb }
 import ./vector { vector }
 
-fn compared(cloth: Cloth) -> Mismatches { Mismatches.of(cloth.scan(), 100.0) }
+fn compared(cloth: Cloth) -> Mismatches {
+  Mismatches.of(cloth.scan(), smoothing.smooth(cloth.scan(), 100.0))
+}
 
 test "a repeat matches, in either direction, and other shifts don't" {
   mismatches = compared(tiled(random_tile(Grid { width: 20, height: 16, drop: 5 }), 64, 48))

@@ -1,6 +1,7 @@
 // The scan that a caller gives, and the pictures that are worked out from it.
 
 import ./tile { Rgb }
+import ./vector { Vector, floor_int }
 
 // The pixels go row by row from the top left.
 pub data Scan { width: Int, height: Int, pixels: [Rgb] }
@@ -18,6 +19,21 @@ pub data Picture { width: Int, height: Int, tones: List<Tone> }
   where width > 0, height > 0, tones.size == width * height
 
 pub fn Picture.row(self, y: Int) -> [Tone] { @tones[y * @width..(y + 1) * @width] }
+
+// Blends the four pixels around a point, if the picture has them.
+pub fn Picture.between(self, point: Vector) -> Tone? {
+  (x, y) = (floor_int(point.x), floor_int(point.y))
+  if not (0 <= x < @width - 1 and 0 <= y < @height - 1) { return none }
+
+  (across, down) = (F32(point.x - F64(x)), F32(point.y - F64(y)))
+  var tone: Tone = [0.0; 3]
+  for j, weight in [1.0 - down, down] {
+    add_weighted(edit tone, @row(y + j)[x], weight * (1.0 - across))
+    add_weighted(edit tone, @row(y + j)[x + 1], weight * across)
+  }
+
+  tone
+}
 
 pub inline fn add_weighted(edit sum: Tone, tone: Tone, weight: F32) {
   for channel in 0..3 { sum[channel] += weight * tone[channel] }
