@@ -4,7 +4,7 @@ import ./src/cloth {
   Cloth, cream, drawn, gray, inked, is_same_cloth, navy, painted, past_nearest, printed,
   random_tile, red, scanned, tiled, turned,
 }
-import ./src/vector { Vector, vector }
+import ./src/vector { Vector, round_int, vector }
 
 type Side = Int where 10 <= it <= 24
 type Tiny = Int where 1 <= it <= 24
@@ -216,6 +216,49 @@ test "slanted stripes that waver measure the same as straight ones" {
   cloth = bent_stripes(period, 0.5, [Wave { stray: 2.0, length: 400.0, phase: 0.0 }], degrees)
   (cos, sin) = (degrees.to_radians().cos(), degrees.to_radians().sin().abs())
   expect has_sizes(measured_at(cloth, 101.6), period / cos / 4.0, period / sin / 4.0)
+}
+
+// Returns a red spot that repeats every 120 by 160 pixels, on stripes that repeat every 20.
+fn spotted(radius: Int, drop: Int) -> Cloth {
+  painted(500, 700, point => {
+    (x, y) = (round_int(point.x), round_int(point.y))
+    (right, down) = (x % 120 - 60, (y - drop * (x / 120)).floor_mod(160) - 80)
+    is_spot = right * right + down * down <= radius * radius
+    if is_spot { red } else if x % 20 < 10 { navy } else { cream }
+  })
+}
+
+fn is_spotted_ground(repeat: Repeat) -> Bool {
+  has_sizes(repeat, 8.0, none) and repeat.layout == :stripes
+}
+
+fn is_spotted_whole(repeat: Repeat, drop: Int) -> Bool {
+  has_sizes(repeat, 48.0, 64.0)
+    and repeat.layout == (if drop == 0 { Layout.straight } else { Layout.half_drop })
+    and repeat.across?.step == Step { x: 120, y: drop }
+    and repeat.along?.step == Step { x: 0, y: 160 }
+    and repeat.tilt_degrees.abs() < 0.01
+}
+
+test "a spot of any size on stripes gets the stripes' repeat or the whole print's" {
+  (radius, drop) = (each(8..=31), each(0, 80))
+  repeat = measured_at(spotted(radius, drop), 63.5)
+  expect is_spotted_ground(repeat) or is_spotted_whole(repeat, drop)
+  if radius <= 16 { expect is_spotted_ground(repeat) }
+  if radius >= 22 { expect is_spotted_whole(repeat, drop) }
+}
+
+test "a spot on level stripes gets the same sizes, exchanged" {
+  cloth = spotted(each(8..=31), 0)
+  (upright, level) = (measured_at(cloth, 63.5), measured_at(cloth.transposed(), 63.5))
+  expect has_sizes(level, none, 8.0) or has_sizes(level, 64.0, 48.0)
+  expect sizes(level) == (sizes(upright).1, sizes(upright).0) and level.layout == upright.layout
+}
+
+test "the tolerance chooses between the stripes and the whole print" {
+  drop = each(0, 80)
+  expect is_spotted_whole(measured_at(spotted(19, drop), 63.5, 0.02), drop)
+  expect is_spotted_ground(measured_at(spotted(19, drop), 63.5, 0.3))
 }
 
 test "a coarse weave doesn't change the size of a soft print" {
