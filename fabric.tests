@@ -261,6 +261,88 @@ test "the tolerance chooses between the stripes and the whole print" {
   expect is_spotted_ground(measured_at(spotted(19, drop), 63.5, 0.3))
 }
 
+type Ground = stripes | dots | checks
+
+// A red flower on a navy ground, in pixels. With no petals it's a spot.
+type Flowered {
+  ground: Ground,
+  period: F64,
+  width: F64,
+  height: F64,
+  is_dropped: Bool,
+  radius: F64,
+  petals: F64,
+}
+
+// The flower's size ranges from well within the usual tolerance to well outside it.
+fn drawn_flowers(edit rng: random.Rng, ground: Ground) -> Flowered {
+  period = drawn(edit rng, 9.0, 18.0)
+  width = period * F64(rng.between(3, 7))
+  height = period * F64(2 * rng.between(2, 4))
+  radius = (drawn(edit rng, 0.005, 0.03) * width * height).sqrt()
+  petals = if rng.chance(0.5) { 0.0 } else { 6.0 }
+  Flowered { ground, period, width, height, is_dropped: rng.chance(0.5), radius, petals }
+}
+
+fn Flowered.color(self, point: Vector) -> Rgb {
+  in_ground = Vector { x: past_nearest(point.x, @period), y: past_nearest(point.y, @period) }
+  distance = match @ground {
+    :stripes => in_ground.x.abs()
+    :dots => in_ground.length()
+    :checks => min(in_ground.x.abs(), in_ground.y.abs())
+  }
+
+  drop = if @is_dropped { (point.x / @width - 0.4).round() * @height / 2.0 } else { 0.0 }
+  offset = Vector {
+    x: past_nearest(point.x - 0.4 * @width, @width),
+    y: past_nearest(point.y - 0.3 * @height - drop, @height),
+  }
+
+  edge = @radius * (0.6 + 0.4 * (@petals * offset.y.atan2(offset.x) / 2.0).cos().abs())
+  inked(inked(cream, navy, @period / 4.0 - distance), red, edge - offset.length())
+}
+
+// Measures a scan at 63.5 dots per inch, which shows this many repeats each way.
+fn Flowered.measured(self, repeats: Vector, degrees: F64) -> Repeat {
+  (width, height) = (round_int(repeats.x * @width), round_int(repeats.y * @height))
+  measured_at(scanned(width, height, degrees, point => @color(point)), 63.5)
+}
+
+fn Flowered.is_ground(self, repeat: Repeat) -> Bool {
+  if @ground is :stripes { return is_stripes(repeat, 0.4 * @period, none) }
+  has_sizes(repeat, 0.4 * @period, 0.4 * @period) and repeat.layout == :straight
+}
+
+fn Flowered.is_whole(self, repeat: Repeat) -> Bool {
+  layout = if @is_dropped { Layout.half_drop } else { Layout.straight }
+  has_sizes(repeat, 0.4 * @width, 0.4 * @height) and repeat.layout == layout
+}
+
+test "any motif on a regular ground gets the ground's repeat or the whole print's" {
+  var rng = random.new(each(0..60))
+  print = drawn_flowers(edit rng, each(Ground.all))
+  repeats = Vector { x: drawn(edit rng, 2.2, 4.5), y: drawn(edit rng, 2.2, 4.5) }
+  repeat = print.measured(repeats, drawn(edit rng, -3.0, 3.0))
+  expect print.is_ground(repeat) or print.is_whole(repeat)
+  expect 0.0 <= repeat.mismatch <= usual_tolerance
+}
+
+test "a motif that isn't shown twice in length gets no length but its ground's" {
+  var rng = random.new(each(0..40))
+  print = Flowered { ..drawn_flowers(edit rng, each(Ground.all)), is_dropped: false }
+  repeats = Vector { x: drawn(edit rng, 2.2, 4.5), y: drawn(edit rng, 1.3, 1.95) }
+  repeat = print.measured(repeats, drawn(edit rng, -3.0, 3.0))
+  expect print.is_ground(repeat) or has_sizes(repeat, 0.4 * print.width, none)
+}
+
+test "stripes with every third one lighter measure one stripe or three, and never two" {
+  lighter = F64(each(40..80))
+  cloth = painted(200, 80, point => if point.x % 12.5 < 6.0 { navy } else { cream })
+    .lit(point => if point.x % 37.5 < 6.0 { lighter } else { 0.0 })
+  repeat = measured_at(cloth, 63.5)
+  expect is_stripes(repeat, 5.0, none) or is_stripes(repeat, 15.0, none)
+}
+
 test "a coarse weave doesn't change the size of a soft print" {
   cloth = painted(300, 300, point => {
     weave = (0.9 * point.x).sin() * (0.8 * point.y).sin()
