@@ -8,12 +8,15 @@
 ## Rules that must always hold
 1. A preview repeats exactly at the whole-pixel steps that I was given.
 2. I get no measurement for a direction in which the scan shows fewer than two repeats.
-3. When several repeats fit within tolerance, I get the smallest.
+3. When several repeats fit within tolerance, I get the smallest. One size from a ground with the
+   other from its motif isn't a repeat.
 4. The size that I quote from is the print's real repeat, half-drops included. Cloth that doesn't
    repeat gets no size.
 5. The tile looks like the cloth, and I can't see where two tiles join.
 6. A bad scan or scale gives my catalog program an error, and never crashes it.
 7. Plain stripes get no size in the direction that they run.
+8. A motif on a regular ground gets the whole print's repeat or the ground's, and never a third size
+   or a mix of the two.
 
 ## Other rules
 - A mismatch is the share of the print's contrast that differs between the scan and a shifted copy,
@@ -35,6 +38,10 @@
 - Stripes that waver so much that they no longer fit along themselves keep their size. Within 10° of
   a side their layout is then unknown, and their tile is as long as the scan.
 - Detail that's within the tolerance doesn't count, so faint dots on bold stripes are just stripes.
+- Stripes of two kinds that nearly repeat at a single stripe are judged as a ground by that stripe. So
+  a motif on them may get the whole print's repeat though it's within the tolerance.
+- If a ground doesn't fit, a direction in which the scan doesn't show the motif twice gets no size. If
+  it shows the motif twice in neither, dots or checks keep their own size in a direction that fits.
 - If no step was found in a direction, the tile holds all that the scan shows there. Those two ends
   aren't blended, so a longer preview shows where they meet.
 - A half-drop that the scan doesn't show twice in length may still get a whole tile, but it gets no

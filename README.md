@@ -41,6 +41,12 @@ preview, err := repeat.Tile.Preview(1200, 800)
 - The tolerance is the share of the print's contrast that may differ between repeats. Raise it for
   hand-blocked or worn cloth. Lower it to tell apart motifs that differ in a small detail.
 
+A motif on a regular ground, such as flowers on stripes or on small dots, gets the ground's repeat if
+that fits within the tolerance in every direction, and otherwise the whole print's. So the limit is
+the tolerance: usually, a shift by one of the ground's steps may change a tenth of the print's
+contrast. As for any repeat, longer shifts are allowed 1.5 times that. For a red spot on navy and
+cream stripes, the limit comes when the spot covers about 5% of the cloth.
+
 Lay the swatch flat, with its length running down the scan and within about 5° of straight, and crop
 the scan to the cloth. On four cores, an A4 scan takes about 0.4 s at 300 dpi and 0.9 s at 600.
 
@@ -50,6 +56,7 @@ the scan to the cloth. On four cores, an A4 scan takes about 0.4 s at 300 dpi an
 | Blur out the threads, and score every shifted copy of the scan | smoothing, fft, correlation, mismatch |
 | Recognize stripes, and tell a waver from a printed wave | search, stripes, wavering |
 | Find the steps that fit, and choose the two shortest | fitting, lattice |
+| If a ground doesn't fit, lift the motif off it and find the steps that carry it | search, motif |
 | Straighten them into a grid of whole pixels, and measure it | frame, measuring |
 | Average the repeats, blending them where they run off the scan | averaging |
 | Put the tile's edges where the print is calmest, and lay it out | cutting, tile |
@@ -61,13 +68,16 @@ These are proved of the Stet library, for every call that returns:
 - A direction is measured only if its whole-pixel size fits into the scan twice. That a repeat
   which does fit twice gets found and reported is only tested.
 - Of the steps that were found to fit, the shortest is chosen, and then the shortest that leads off
-  its line. Finding them, working out their lengths and lines, and making a tile's steps from those
-  two are only tested.
+  its line. Finding them, leaving out those that only match a ground or a waver, working out their
+  lengths and lines, and making a tile's steps from those two are only tested. So is choosing the
+  steps of stripes.
 - A scan is refused just when its size, scale or tolerance is invalid.
 
-The rest is only tested: that the size found is the print's true repeat, the millimeters, the layout,
-how the tile looks and where it's cut, and all the Go code. The tests use drawn cloth with known
-repeats, with tilt, threads, noise, waves and uneven light. No real scan has been tried. Indexes and
-arithmetic are checked at run time, and a failed check reaches Go as an error.
+The rest is only tested: that the size found is the print's true repeat, that a motif on a ground gets
+one of its two right answers, that plain stripes get no length, the millimeters, the layout, how the
+tile looks and where it's cut, and all the Go code. The tests use drawn cloth with known repeats, with
+tilt, threads, noise, waves and uneven light. No real scan has been tried. If a scan is so wavy or
+coarse that the print's true step is outside the tolerance, a multiple of it may be reported. Indexes
+and arithmetic are checked at run time, and a failed check reaches Go as an error.
 
 [NOTES.md](NOTES.md) has the open questions and the smaller rules.

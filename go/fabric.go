@@ -43,7 +43,8 @@ type Repeat struct {
 
 // Find measures the print in a scan, which should show nothing but cloth. The tolerance is the
 // share of the print's contrast that may differ between repeats, and the smallest repeat within it
-// is chosen. A scan with no repeat isn't an error.
+// is chosen. A motif on a regular ground gets the ground's repeat if that fits in every direction,
+// and otherwise the whole print's. A scan with no repeat isn't an error.
 func Find(scan image.Image, dotsPerInch, tolerance float64) (Repeat, error) {
 	return findRepeat(scan, dotsPerInch, tolerance)
 }

@@ -28,6 +28,11 @@ pub fn fitting_steps(mismatches: Mismatches, tolerance: F64) -> List<Fit> {
   without_echoes(mismatches, fits.filter_map(fit => fit))
 }
 
+// Returns the steps at which the scan matches itself, whatever it does at their multiples.
+pub fn matching_steps(mismatches: Mismatches, level: F64) -> List<Fit> {
+  dips(mismatches, level).filter(dip => is_step(mismatches, dip.step))
+}
+
 fn is_step(mismatches: Mismatches, shift: Vector) -> Bool {
   shift.length() >= shortest_step and mismatches.shows_twice(shift)
 }
@@ -117,6 +122,18 @@ pub fn dips_toward(mismatches: Mismatches, direction: Vector, level: F64) -> Lis
   }
 
   found
+}
+
+// Returns the first of these dips that fits, and is clearly better than those before it. One that
+// only just fits, where a shorter one only just fails, is a multiple that fits by chance.
+pub fn first_clear_fit(mismatches: Mismatches, in_line: [Fit], tolerance: F64) -> Fit? {
+  var limit = tolerance
+  for dip in in_line {
+    if dip.mismatch <= limit and follow(mismatches, dip, tolerance) is some(fit) { return fit }
+    limit = min(limit, max(tolerance, dip.mismatch) - (leniency - 1.0) * tolerance)
+  }
+
+  none
 }
 
 // Checks the multiples of a dip that the scan shows twice, and makes the step more exact by them.

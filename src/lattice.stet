@@ -28,6 +28,40 @@ pub fn basic_steps(fits: [Fit]) -> Lattice {
   :plane(first, second)
 }
 
+// Returns the basic steps of a ground, from steps that only match roughly. The multiples of the
+// shortest may stray far from its line, so the second has to be 30 degrees off it.
+pub fn ground(matches: [Fit]) -> Lattice {
+  first = matches.min_by(fit => size(fit)) else return :empty
+  others = matches.filter(fit => {
+    first.step.cross(fit.step).abs() > 0.5 * first.step.length() * fit.step.length()
+  })
+
+  basic_steps(others + [first])
+}
+
+pub fn Lattice.steps(self) -> List<Fit> {
+  match self {
+    :empty => []
+    :line(only) => [only]
+    :plane(first, second) => [first, second]
+  }
+}
+
+// Returns whether this part of another lattice is all of it. Any smaller part has fewer directions,
+// or a cell that's at least twice as large.
+pub fn Lattice.is_all_of(self, other: Lattice) -> Bool {
+  (own, others) = (@steps().size, other.steps().size)
+  own > others or (own == others and @cell_size() <= 1.5 * other.cell_size())
+}
+
+fn Lattice.cell_size(self) -> F64 {
+  match self {
+    :empty => F64.infinity()
+    :line(only) => only.step.length()
+    :plane(first, second) => first.step.cross(second.step).abs()
+  }
+}
+
 spec fn is_shortest(chosen: Fit, fits: [Fit]) -> Bool {
   (any fit in fits { identical(fit, chosen) }) and every fit in fits { size(chosen) <= size(fit) }
 }

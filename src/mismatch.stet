@@ -7,7 +7,7 @@ import parallel
 import ./correlation
 import ./picture { Picture, Scan, Tone }
 import ./smoothing { Smoothed }
-import ./vector { Vector, floor_int }
+import ./vector { Vector, floor_int, vector }
 
 // How many levels lighter one part of a scan may be than another, without counting as a difference.
 const uneven_light = 40.0
@@ -38,15 +38,47 @@ pub fn Mismatches.of(scan: Scan, smoothed: Smoothed) -> Mismatches {
   // The extra pixel lets in a step that rounds to exactly half of the scan.
   limit = Vector { x: F64(scan.width + 1), y: F64(scan.height + 1) }.times(0.5 / F64(stride))
   (reach_x, reach_y) = (floor_int(limit.x) + margin, floor_int(limit.y) + margin)
-  products = correlation.products(smoothed.picture, reach_x, reach_y)
-  totals = Totals.of(smoothed.picture)
-  rows = parallel.filled_by(reach_y + 1, y => {
-    List.filled_by(2 * reach_x + 1, i => {
-      F32(totals.overlap(i - reach_x, y, products[y][i])?.mismatch() else 1.0)
+  rows = scores(smoothed.picture, reach_x, reach_y, overlap => overlap.mismatch())
+  Mismatches { stride, limit, reach_x, reach_y, rows }
+}
+
+// Returns a copy in which a shift is worse by `penalty` if it lays the motif on bare ground, and by
+// a share of that if it does so in part. `motif` is near 0 on bare ground.
+pub fn Mismatches.stressing(self, motif: Smoothed, penalty: F64) -> Mismatches {
+  scale = 1.0 / F64(motif.stride)
+  (reach_x, reach_y) = (@reach_x / motif.stride + margin, @reach_y / motif.stride + margin)
+  usual = motif.picture.mean_square()
+  misses = Mismatches {
+    stride: @stride * motif.stride,
+    limit: @limit.times(scale),
+    reach_x,
+    reach_y,
+    rows: scores(motif.picture, reach_x, reach_y, overlap => overlap.missed_share(usual)),
+  }
+
+  rows = parallel.filled_by(@reach_y + 1, y => {
+    List.filled_by(2 * @reach_x + 1, i => {
+      @rows[y][i] + F32(penalty * misses.between(vector(i - @reach_x, y).times(scale)))
     })
   })
 
-  Mismatches { stride, limit, reach_x, reach_y, rows }
+  Mismatches { stride: @stride, limit: @limit, reach_x: @reach_x, reach_y: @reach_y, rows }
+}
+
+// Scores how a picture overlaps each shifted copy of itself.
+fn scores(
+  picture: Picture,
+  reach_x: Int,
+  reach_y: Int,
+  score: pure fn(Overlap) -> F64,
+) -> List<List<F32>> {
+  products = correlation.products(picture, reach_x, reach_y)
+  totals = Totals.of(picture)
+  parallel.filled_by(reach_y + 1, y => {
+    List.filled_by(2 * reach_x + 1, i => {
+      F32(totals.overlap(i - reach_x, y, products[y][i]).map(overlap => score(overlap)) else 1.0)
+    })
+  })
 }
 
 // Returns the mismatch at a shift within the reach.
@@ -146,6 +178,13 @@ fn Totals.overlap(self, shift_x: Int, shift_y: Int, product: F64) -> Overlap? {
   here = @inside(max(0, -shift_x), 0, width, height)
   there = @inside(max(0, shift_x), shift_y, width, height)
   Overlap { count: F64(width * height), here, there, product }
+}
+
+// Returns the share of a motif that isn't laid on another. `usual` is the mean square of its
+// picture. Parts with hardly any of the motif in them don't show that it repeats.
+fn Overlap.missed_share(self, usual: F64) -> F64 {
+  squares = (@here[3] + @there[3]) / 2.0
+  if squares <= 0.1 * usual * @count { 1.0 } else { 1.0 - @product / squares }
 }
 
 pub fn Overlap.mismatch(self) -> F64 {

@@ -20,6 +20,16 @@ pub data Picture { width: Int, height: Int, tones: List<Tone> }
 
 pub fn Picture.row(self, y: Int) -> [Tone] { @tones[y * @width..(y + 1) * @width] }
 
+pub fn Picture.mean_square(self) -> F64 {
+  @tones.sum(tone => tone.sum(level => F64(level).powi(2))) / F64(@tones.size)
+}
+
+// Returns the sum of the three channels' variances.
+pub fn Picture.variance(self) -> F64 {
+  means = [0, 1, 2].map(channel => @tones.sum(tone => F64(tone[channel])) / F64(@tones.size))
+  @mean_square() - means.sum(mean => mean * mean)
+}
+
 // Blends the four pixels around a point, if the picture has them.
 pub fn Picture.between(self, point: Vector) -> Tone? {
   (x, y) = (floor_int(point.x), floor_int(point.y))

@@ -1,14 +1,22 @@
 // Chooses a scan's repeat.
+//
+// A motif on a regular ground spoils each of the ground's steps by about as much. If that's near
+// the tolerance, a few of them fit by chance, and those are no repeat of the cloth. So the ground
+// is judged by its own basic steps, and unless they all fit, a step has to carry the motif too.
 
 import ./fitting { Fit, leniency }
 import ./frame { Frame }
 import ./lattice { basic_steps }
 import ./mismatch { Mismatches }
+import ./motif
 import ./picture { Picture, Scan }
 import ./smoothing
 import ./stripes { Trough }
 import ./vector { Vector, vector }
 import ./wavering
+
+// A shift that lays the motif on bare ground is worse by this many times the tolerance.
+const motif_weight = 8.0
 
 // Steps are in the pixels of the smoothed picture until they're framed.
 type Search {
@@ -26,17 +34,31 @@ pub fn find_frame(scan: Scan, dots_per_inch: F64, tolerance: F64) -> Frame? {
   straight = stripes.direction(mismatches, tolerance)
   extent = vector(scan.width, scan.height)
   search = Search { picture: smoothed.picture, mismatches, extent, dots_per_inch, tolerance }
-  if straight is none and not trough.is_narrow() {
-    return search.frame(fitting.fitting_steps(search.mismatches, tolerance))
-  }
-
+  if straight is none and not trough.is_narrow() { return search.on_lattice() }
   search.on_stripes(trough, straight)
+}
+
+// Frames a print whose ground, if it has one, is of dots, checks or the like.
+fn Search.on_lattice(self) -> Frame? {
+  fits = fitting.fitting_steps(@mismatches, @tolerance)
+  smallest = try @frame(fits)
+  ground = lattice.ground(fitting.matching_steps(@mismatches, ground_level(smallest.mismatch)))
+  found = basic_steps(fits)
+  if found.is_all_of(ground) { return smallest }
+
+  stressed = @stressing_motif(ground.steps().map(dip => dip.step)) else return smallest
+  whole = @stressed_fits(stressed)
+  if found.steps().all(fit => whole.any(other => other.step.is_near(fit.step))) { return smallest }
+
+  // If what spoils the ground has no repeat, as with a stain, the ground may still fit one way.
+  @frame(whole) else @frame(ground.steps().filter_map(dip => @follow(dip)))
 }
 
 // Frames stripes, or a print on them. `straight` is their direction, if they fit all along it.
 fn Search.on_stripes(self, trough: Trough, straight: Vector?) -> Frame? {
   crossing = straight.map(direction => stripes.side_across(direction)) else trough.sideways()
-  dips = fitting.dips_toward(@mismatches, crossing, @tolerance)
+  dips = fitting.dips_toward(@mismatches, crossing, ground_level(@tolerance))
+  across = fitting.first_clear_fit(@mismatches, dips, @tolerance)
   period = dips.first()?.step.length() else trough.rough_period()
   printed = wavering.unexplained_mismatch(@picture, @mismatches, trough, period)
   is_bent = straight is none and printed <= @tolerance
@@ -46,7 +68,17 @@ fn Search.on_stripes(self, trough: Trough, straight: Vector?) -> Frame? {
     none
   }
 
-  step = dips.filter_map(dip => @follow(dip)).first()
+  // Unless next to nothing is printed on them, what looks like a wave may be the motif's step.
+  fits_along = straight is not none or (is_bent and (wave is none or printed < @tolerance / 4.0))
+  if not (fits_along and across is some(fit) and is_stripes_own(fit, dips, printed)) {
+    // Any shift along stripes is a step of theirs, and a waver barely spoils a short one.
+    distance = min(trough.length / 2.0, F64(min(@picture.width, @picture.height)) / 24.0)
+    if @stressing_motif([trough.direction.times(distance)]) is some(stressed) {
+      return @frame(@stressed_fits(stressed))
+    }
+  }
+
+  step = across else dips.filter_map(dip => @follow(dip)).first()
   if straight is some(direction) {
     return Frame.of_stripes(direction, @in_scan(try step), @extent)
   }
@@ -57,6 +89,35 @@ fn Search.on_stripes(self, trough: Trough, straight: Vector?) -> Frame? {
 
   if step is some(first) and wave is some(second) { return @frame([first, second]) }
   @frame(fitting.fitting_steps(@mismatches, @tolerance))
+}
+
+// Returns whether a step across stripes is their own. It may be the motif's if a shorter dip is no
+// worse than the motif could make it. `printed` is the motif's mismatch along the stripes, and a
+// tall motif does more than that across them. A step that carries the motif is doubted the most.
+fn is_stripes_own(across: Fit, dips: [Fit], printed: F64) -> Bool {
+  worst = printed * (if across.mismatch < printed / 2.0 { 4.0 } else { 2.0 })
+  shorter = dips.filter(dip => dip.step.length() < 0.9 * across.step.length())
+  shorter.all(dip => dip.mismatch > worst)
+}
+
+// How badly a ground's basic steps may match, if another of its steps has this mismatch. That one
+// may lay part of the motif on a part like it. Above 0.6, the ground's dips would run together.
+fn ground_level(mismatch: F64) -> F64 { max(mismatch, min(4.0 * mismatch, 0.6)) }
+
+// Returns mismatches in which only the motif's steps are low, if this ground has a motif on it.
+fn Search.stressing_motif(self, ground_steps: [Vector]) -> Mismatches? {
+  lifted = try motif.lifted(@picture, ground_steps, @tolerance)
+  @mismatches.stressing(lifted, motif_weight * @tolerance)
+}
+
+// Finds the whole print's steps afresh, since on stripes their dips run together until the motif is
+// stressed. Even a true step misses a little of the motif, so that search is lenient, and the
+// tolerance is applied to the plain mismatches.
+fn Search.stressed_fits(self, stressed: Mismatches) -> List<Fit> {
+  fitting.fitting_steps(stressed, leniency * @tolerance).filter_map(found => {
+    plain = Fit { ..found, mismatch: fitting.descend(@mismatches, found.step, 1.0).mismatch }
+    @follow(plain).map(fit => Fit { ..fit, step: found.step })
+  })
 }
 
 fn Search.follow(self, dip: Fit) -> Fit? { fitting.follow(@mismatches, dip, @tolerance) }

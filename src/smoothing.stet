@@ -17,17 +17,38 @@ pub data Smoothed { picture: Picture, stride: Int }
 
 pub fn smooth(scan: Scan, dots_per_inch: F64) -> Smoothed {
   blur = blur_pixels(scan, dots_per_inch)
+  blurred(scan.width, scan.height, blur, (top, weights) => blend_rows(scan, top, weights))
+}
 
+// Blurs a picture by a standard deviation of `blur` pixels.
+pub fn soften(picture: Picture, blur: F64) -> Smoothed {
+  blurred(picture.width, picture.height, blur, (top, weights) => {
+    var line = List<Tone>.filled(picture.width, [0.0; 3])
+    for i, weight in weights {
+      for x, tone in picture.row(top + i) { add_weighted(edit line[x], tone, weight) }
+    }
+
+    line
+  })
+}
+
+// `blend` returns the weighted sum of the rows that start at a given one.
+fn blurred(
+  full_width: Int,
+  full_height: Int,
+  blur: F64,
+  blend: pure fn(Int, [F32]) -> List<Tone>,
+) -> Smoothed {
   // Samples that were further apart than the blur would turn fine lines into false, wide bands.
   stride = max(1, blur.to_int() else panic("the blur is smaller than the scan"))
-  across = bell_weights(blur, scan.width)
-  down = bell_weights(blur, scan.height)
+  across = bell_weights(blur, full_width)
+  down = bell_weights(blur, full_height)
 
   // Only places where the whole bell lies on the scan are kept, so the edges repeat like the rest.
-  width = (scan.width - across.size) / stride + 1
-  height = (scan.height - down.size) / stride + 1
+  width = (full_width - across.size) / stride + 1
+  height = (full_height - down.size) / stride + 1
   rows = parallel.filled_by(height, y => {
-    line = blend_rows(scan, y * stride, down)
+    line = blend(y * stride, down)
     List.filled_by(width, x => {
       var sum: Tone = [0.0; 3]
       for i, weight in across { add_weighted(edit sum, line[x * stride + i], weight) }

@@ -16,6 +16,9 @@ pub fn Vector.cross(self, other: Vector) -> F64 { @x * other.y - @y * other.x }
 
 pub fn Vector.length(self) -> F64 { @dot(self).sqrt() }
 
+// Returns whether two vectors differ by at most 5% of the first.
+pub fn Vector.is_near(self, other: Vector) -> Bool { @minus(other).length() <= 0.05 * @length() }
+
 // For a coordinate that's known to be near the scan.
 pub fn floor_int(coordinate: F64) -> Int {
   coordinate.floor().to_int() else panic("a coordinate is near the scan")
