@@ -120,6 +120,12 @@ test "slanted stripes repeat in both directions" {
   expect sizes(found(striped(15.0, 15.0))) == (16, none)
 }
 
+test "a narrow scan of slanted stripes is measured in the direction that it shows twice" {
+  normal = turned(vector(1, 0), 30.0)
+  cloth = painted(30, 120, point => gray(128.0 + 100.0 * (tau * point.dot(normal) / 20.0).sin()))
+  expect sizes(found(cloth)) == (none, 40) and sizes(found(cloth.transposed())) == (40, none)
+}
+
 test "stripes that aren't shown twice get nothing" { expect found(striped(50.0, 0.0)) == Repeat {} }
 
 // Returns whether a measurement is within 0.3 mm of a size, or is absent as the size is.
@@ -209,6 +215,16 @@ test "any printed wave that's shown twice keeps its length" {
   period = drawn(edit rng, 12.0, 40.0)
   repeat = measured_at(bent_stripes(period, 0.5, [wave], drawn(edit rng, -4.0, 4.0)), 101.6)
   expect has_sizes(repeat, period / 4.0, wave.length / 4.0) and repeat.layout == :straight
+}
+
+test "slanted stripes with weave and noise are a straight repeat" {
+  degrees = F64(each(30..60))
+  repeat = measured_at(
+    bent_stripes(20.3, 0.4, [Wave { stray: 0.5, length: 500.0, phase: 0.0 }], degrees),
+    101.6,
+  )
+  (cos, sin) = (degrees.to_radians().cos(), degrees.to_radians().sin())
+  expect has_sizes(repeat, 20.3 / cos / 4.0, 20.3 / sin / 4.0) and repeat.layout == :straight
 }
 
 test "slanted stripes that waver measure the same as straight ones" {

@@ -39,7 +39,7 @@ pub fn Frame.of_stripes(direction: Vector, across: Fit, extent: Vector) -> Frame
   // The steps straight across the scan and straight down it.
   area = across.step.cross(direction).abs()
   (width, height) = (area / direction.y.abs(), area / direction.x.abs())
-  if degrees_off_side(direction) > greatest_tilt_degrees {
+  if is_slanted(direction) {
     shown_twice = [Vector { x: width, y: 0.0 }, Vector { x: 0.0, y: height }].filter(
       step => 2.0 * step.x.round() <= extent.x and 2.0 * step.y.round() <= extent.y
     )
@@ -56,9 +56,7 @@ pub fn Frame.of_stripes(direction: Vector, across: Fit, extent: Vector) -> Frame
 // Averaging along stripes that waver would blur them. So near a side of the scan, they're framed as
 // a print that repeats only at right angles to them. `direction` is a unit vector.
 pub fn Frame.of_wavering_stripes(direction: Vector, across: Fit, extent: Vector) -> Frame? {
-  if degrees_off_side(direction) > greatest_tilt_degrees {
-    return Frame.of_stripes(direction, across, extent)
-  }
+  if is_slanted(direction) { return Frame.of_stripes(direction, across, extent) }
 
   strip(across.step.minus(direction.times(across.step.dot(direction))), extent, across.mismatch)
 }
@@ -157,7 +155,7 @@ fn whole_drop(share: F64, width: F64, height: F64) -> Int {
 
 // Frames a print that repeats in one direction only.
 fn strip(step: Vector, extent: Vector, mismatch: F64) -> Frame? {
-  if degrees_off_side(step) > greatest_tilt_degrees { return none }
+  if is_slanted(step) { return none }
   if not is_upright(step) { return tall_strip(step, extent, mismatch) }
   tall_strip(step.transposed(), extent.transposed(), mismatch).transposed()
 }
@@ -215,6 +213,8 @@ fn rounded_within(number: F64, allowed: F64) -> F64 {
 fn whole_size(size: F64) -> Int { max(1, round_int(size)) }
 
 fn is_upright(step: Vector) -> Bool { step.y.abs() > step.x.abs() }
+
+pub fn is_slanted(step: Vector) -> Bool { degrees_off_side(step) > greatest_tilt_degrees }
 
 fn degrees_off_side(step: Vector) -> F64 {
   min(step.x.abs(), step.y.abs()).atan2(max(step.x.abs(), step.y.abs())).to_degrees()

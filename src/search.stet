@@ -5,7 +5,7 @@
 // is judged by its own basic steps, and unless they all fit, a step has to carry the motif too.
 
 import ./fitting { Fit, leniency }
-import ./frame { Frame }
+import ./frame { Frame, is_slanted }
 import ./lattice { basic_steps }
 import ./mismatch { Mismatches }
 import ./motif
@@ -78,17 +78,26 @@ fn Search.on_stripes(self, trough: Trough, straight: Vector?) -> Frame? {
     }
   }
 
-  step = across else dips.filter_map(dip => @follow(dip)).first()
-  if straight is some(direction) {
-    return Frame.of_stripes(direction, @in_scan(try step), @extent)
-  }
-
+  step = across else @first_fit(dips)
+  if straight is some(direction) { return @straight_stripes(direction, step) }
   if is_bent and wave is none {
     return Frame.of_wavering_stripes(trough.direction, @in_scan(try step), @extent)
   }
 
   if step is some(first) and wave is some(second) { return @frame([first, second]) }
   @frame(fitting.fitting_steps(@mismatches, @tolerance))
+}
+
+// `across` is their step along the side of the scan that crosses them best. Slanted stripes have
+// one along the other side too, which may be the only one that the scan shows twice.
+fn Search.straight_stripes(self, direction: Vector, across: Fit?) -> Frame? {
+  var step = across
+  if step is none and is_slanted(direction) {
+    other_side = stripes.side_across(direction).transposed()
+    step = @first_fit(fitting.dips_toward(@mismatches, other_side, @tolerance))
+  }
+
+  Frame.of_stripes(direction, @in_scan(try step), @extent)
 }
 
 // Returns whether a step across stripes is their own. It may be the motif's if a shorter dip is no
@@ -121,6 +130,8 @@ fn Search.stressed_fits(self, stressed: Mismatches) -> List<Fit> {
 }
 
 fn Search.follow(self, dip: Fit) -> Fit? { fitting.follow(@mismatches, dip, @tolerance) }
+
+fn Search.first_fit(self, dips: [Fit]) -> Fit? { dips.filter_map(dip => @follow(dip)).first() }
 
 fn Search.frame(self, fits: [Fit]) -> Frame? {
   Frame.of(basic_steps(fits.map(fit => @in_scan(fit))), @extent)

@@ -35,7 +35,7 @@ fn stays_within(mismatches: Mismatches, end: Vector, level: F64) -> Bool {
   true
 }
 
-// Returns a unit vector along the side of the scan that crosses the most stripes.
+// Returns a unit vector along the side of the scan that crosses the stripes most squarely.
 pub fn side_across(along: Vector) -> Vector {
   if along.y.abs() > along.x.abs() { vector(1, 0) } else { vector(0, 1) }
 }
