@@ -61,6 +61,15 @@ export fn find_repeat(
     2 * along.step.y <= height and result.tile is some(tile) and along.step == tile.grid.along()
   }
 
+  // The millimeters that are quoted are those of the step.
+  claim if succeeds and result.across is some(across) {
+    measuring.is_to_scale(across.millimeters, across.step.x, dots_per_inch)
+  }
+
+  claim if succeeds and result.along is some(along) {
+    measuring.is_to_scale(along.millimeters, along.step.y, dots_per_inch)
+  }
+
   if width < 1 or height < 1 or width.checked_mul(height) != pixels.size { fail :bad_size }
   if not (dots_per_inch >= 1.0 and dots_per_inch.is_finite()) { fail :bad_scale }
   if not (0.0 < tolerance < 1.0) { fail :bad_tolerance }

@@ -63,6 +63,32 @@ test "a tilted, noisy, unevenly lit half-drop is measured in millimeters" {
   expect (repeat.tilt_degrees - 3.0).abs() < 0.1
 }
 
+test "millimeters keep the fraction of a pixel, at any scale" {
+  dots_per_inch = each(1.0, 72.0, 300.0, 2400.0, 1e12)
+  (cloth, across, along) = each(
+    (printed(90, 100, Vector { x: 21.4, y: 0.0 }, Vector { x: 0.0, y: 30.6 }), 21.4, 30.6),
+    (printed(90, 100, Vector { x: 21.6, y: 15.2 }, Vector { x: 0.0, y: 30.4 }), 21.6, 30.4),
+    (printed(120, 100, Vector { x: 38.4, y: 0.0 }, Vector { x: 14.0, y: 29.6 }), 38.4, 29.6),
+    // A scan that's too short for a second step, and tilted stripes. Neither has a length.
+    (
+      printed(90, 50, turned(Vector { x: 21.4, y: 0.0 }, 5.0), turned(vector(0, 70), 5.0)),
+      21.4,
+      0.0,
+    ),
+    (striped(17.4, 7.0), 17.4, 0.0),
+  )
+
+  per_millimeter = dots_per_inch / 25.4
+  upright = measured_at(cloth, dots_per_inch)
+  level = measured_at(cloth.transposed(), dots_per_inch)
+  expect (per_millimeter * (upright.across?.millimeters else 0.0) - across).abs() < 0.05
+  expect (per_millimeter * (upright.along?.millimeters else 0.0) - along).abs() < 0.05
+  if upright.layout is not :half_drop {
+    expect (per_millimeter * (level.along?.millimeters else 0.0) - across).abs() < 0.05
+    expect (per_millimeter * (level.across?.millimeters else 0.0) - along).abs() < 0.05
+  }
+}
+
 test "two repeats are enough, and a pixel less isn't" {
   original = random_tile(Grid { width: 30, height: 26 })
   expect sizes(found(tiled(original, 60, 52))) == (30, 26)

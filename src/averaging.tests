@@ -9,12 +9,13 @@ type Side = Int where 2 <= it <= 9
 fn frame_of(grid: Grid, degrees: F64 = 0.0) -> Frame {
   across = turned(vector(grid.width, grid.drop), degrees)
   along = turned(vector(grid.shift, grid.height), degrees)
-  Frame {
-    grid,
+  Frame(
     across: Axis { run: :repeats, step: across, size: F64(grid.width) },
     along: Axis { run: :repeats, step: along, size: F64(grid.height) },
     mismatch: 0.0,
-  }
+    drop: grid.drop,
+    shift: grid.shift,
+  )
 }
 
 test "an exact print comes back exactly" (width: Side, height: Side, offset: u8, extra: Side) {

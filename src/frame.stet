@@ -21,7 +21,26 @@ pub type Run = repeats | never_repeats | never_changes
 // One direction of the tile. Its step and its size are in fractions of the scan's pixels.
 pub data Axis { run: Run, step: Vector, size: F64 }
 
-pub data Frame { grid: Grid, across: Axis, along: Axis, mismatch: F64 }
+pub type Frame {
+  pub readonly grid: Grid,
+  pub readonly across: Axis,
+  pub readonly along: Axis,
+  pub readonly mismatch: F64,
+}
+  // The tile's whole pixels and the sizes that are quoted never part ways.
+  claim rounds_to(@across.size, @grid.width) and rounds_to(@along.size, @grid.height)
+
+// A size is half a pixel from its whole pixels at most, though a tile is never narrower than one.
+// The limit on the pixels keeps the rounding of floats far below that.
+spec fn rounds_to(size: F64, pixels: Int) -> Bool {
+  pixels > 1 << 32 or (max(size, 1.0) - F64(pixels)).abs() <= 0.501
+}
+
+// The drop and the shift are in whole pixels.
+pub fn Frame.new(across: Axis, along: Axis, mismatch: F64, drop: Int = 0, shift: Int = 0) -> Frame {
+  grid = Grid { width: whole_size(across.size), height: whole_size(along.size), drop, shift }
+  Frame { grid, across, along, mismatch }
+}
 
 // `extent` is the scan's width and height.
 pub fn Frame.of(found: Lattice, extent: Vector) -> Frame? {
@@ -137,12 +156,12 @@ fn columns(grain: Vector, steps: [Vector], area: F64, extent: Vector, mismatch: 
   excess = if is_level { drop_share.round() } else { drop_share.floor() }
   across = neighbor.minus(along.times(excess))
   drop = if is_level { 0 } else { whole_drop(drop_share - excess, width, height) }
-  Frame {
-    grid: Grid { width: whole_size(width), height: whole_size(height), drop },
+  Frame(
     across: Axis { run: :repeats, step: settled(across, extent), size: width },
     along: Axis { run: :repeats, step: settled(along, extent), size: height },
-    mismatch,
-  }
+    mismatch: mismatch,
+    drop: drop,
+  )
 }
 
 // Returns a drop in whole pixels. One that's nearly a half is made a half.
@@ -168,12 +187,11 @@ fn tall_strip(step: Vector, extent: Vector, mismatch: F64) -> Frame {
   // The tallest tile that lies wholly on the scan.
   room = min((extent.y - across.y.abs()) / down.y, (extent.x - across.x) / down.x.abs())
   height = whole_size(room.floor())
-  Frame {
-    grid: Grid { width: whole_size(width), height },
+  Frame(
     across: Axis { run: :repeats, step: across, size: width },
     along: Axis { run: :never_repeats, step: down.times(F64(height)), size: F64(height) },
-    mismatch,
-  }
+    mismatch: mismatch,
+  )
 }
 
 // A tile of stripes could be any height, so it's square if the scan is tall enough.
@@ -181,16 +199,15 @@ fn upright_stripes(direction: Vector, period: F64, extent: Vector, mismatch: F64
   down = direction.times((if direction.y < 0.0 { -1.0 } else { 1.0 }) / direction.length())
   width = period * down.y
   height = whole_size(min(width, extent.y))
-  Frame {
-    grid: Grid { width: whole_size(width), height },
+  Frame(
     across: Axis {
       run: :repeats,
       step: settled(Vector { x: period, y: 0.0 }, extent),
       size: width,
     },
     along: Axis { run: :never_changes, step: down.times(F64(height)), size: F64(height) },
-    mismatch,
-  }
+    mismatch: mismatch,
+  )
 }
 
 // How far a step of this length, over `count` columns or rows, may miss a whole number of periods
@@ -210,7 +227,11 @@ fn rounded_within(number: F64, allowed: F64) -> F64 {
   if (number - number.round()).abs() <= allowed { number.round() } else { number }
 }
 
-fn whole_size(size: F64) -> Int { max(1, round_int(size)) }
+fn whole_size(size: F64) -> Int {
+  claim rounds_to(size, result)
+
+  max(1, round_int(size))
+}
 
 fn is_upright(step: Vector) -> Bool { step.y.abs() > step.x.abs() }
 

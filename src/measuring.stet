@@ -16,6 +16,13 @@ pub type Layout = unknown | straight | half_drop | other_drop | brick | stripes
 
 pub data Measurements { across: Measurement?, along: Measurement?, layout: Layout }
 
+// The millimeters come to these whole pixels at this scale, as in `rounds_to`. It has its own
+// length for an inch, so that a slip in the code's is caught.
+pub spec fn is_to_scale(millimeters: F64, pixels: Int, dots_per_inch: F64) -> Bool {
+  if pixels > 1 << 32 or not (1.0 <= dots_per_inch <= 1e9) { return true }
+  (max(millimeters / 25.4 * dots_per_inch, 1.0) - F64(pixels)).abs() <= 0.51
+}
+
 pub fn measure(frame: Frame, width: Int, height: Int, dots_per_inch: F64) -> Measurements {
   claim (result.across is not none)
     == (frame.across.run is :repeats and 2 * frame.grid.width <= width)
@@ -23,6 +30,13 @@ pub fn measure(frame: Frame, width: Int, height: Int, dots_per_inch: F64) -> Mea
     == (frame.along.run is :repeats and 2 * frame.grid.height <= height)
   claim if result.across is some(across) { across.step == frame.grid.across() }
   claim if result.along is some(along) { along.step == frame.grid.along() }
+  claim if result.across is some(across) {
+    is_to_scale(across.millimeters, across.step.x, dots_per_inch)
+  }
+
+  claim if result.along is some(along) {
+    is_to_scale(along.millimeters, along.step.y, dots_per_inch)
+  }
 
   grid = frame.grid
   across = measurement(frame.across, grid.across(), width / grid.width, dots_per_inch)
