@@ -57,6 +57,7 @@ the scan to the cloth. On four cores, an A4 scan takes about 0.4 s at 300 dpi an
 | Recognize stripes, and tell a waver from a printed wave | search, stripes, wavering |
 | Find the steps that fit, and choose the two shortest | fitting, lattice |
 | If a ground doesn't fit, lift the motif off it and find the steps that carry it | search, motif |
+| Place the steps of stripes that are crossed by soft bands | bands |
 | Straighten them into a grid of whole pixels, and measure it | frame, measuring |
 | Average the repeats, blending them where they run off the scan | averaging |
 | Put the tile's edges where the print is calmest, and lay it out | cutting, tile |

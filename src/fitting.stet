@@ -23,14 +23,18 @@ const line_pace = 0.125
 const compass = [(1, 0), (-1, 0), (0, 1), (0, -1), (1, 1), (-1, -1), (1, -1), (-1, 1)]
 
 // Returns the steps in the smoothed scan's pixels. Of a step and its opposite, it returns one.
-pub fn fitting_steps(mismatches: Mismatches, tolerance: F64) -> List<Fit> {
-  fits = parallel.map(dips(mismatches, tolerance), dip => follow(mismatches, dip, tolerance))
+// Two dips are one unless the mismatches between them rise above `rim`, which is usually lenient.
+pub fn fitting_steps(mismatches: Mismatches, tolerance: F64, rim: F64? = none) -> List<Fit> {
+  fits = parallel.map(
+    dips(mismatches, tolerance, rim else leniency * tolerance),
+    dip => follow(mismatches, dip, tolerance),
+  )
   without_echoes(mismatches, fits.filter_map(fit => fit))
 }
 
 // Returns the steps at which the scan matches itself, whatever it does at their multiples.
 pub fn matching_steps(mismatches: Mismatches, level: F64) -> List<Fit> {
-  dips(mismatches, level).filter(dip => is_step(mismatches, dip.step))
+  dips(mismatches, level, leniency * level).filter(dip => is_step(mismatches, dip.step))
 }
 
 fn is_step(mismatches: Mismatches, shift: Vector) -> Bool {
@@ -75,7 +79,7 @@ fn square_of(step: Vector, side: F64) -> (Int, Int) {
 }
 
 // Returns the best shift of each dip in the mismatches that reaches the tolerance.
-fn dips(mismatches: Mismatches, tolerance: F64) -> List<Fit> {
+fn dips(mismatches: Mismatches, tolerance: F64, rim: F64) -> List<Fit> {
   (reach_x, reach_y) = (floor_int(mismatches.limit.x) + 1, floor_int(mismatches.limit.y) + 1)
   var lows = List<(Int, Int)>()
   for y in 0..=reach_y {
@@ -90,12 +94,12 @@ fn dips(mismatches: Mismatches, tolerance: F64) -> List<Fit> {
 
   // Any picture matches a copy that has barely moved, so the dip around no shift is no repeat.
   var flooded = Flooded.new(reach_x, reach_y), found = List<Fit>()
-  flooded.fill(mismatches, 0, 0, leniency * tolerance)
+  flooded.fill(mismatches, 0, 0, rim)
   for (x, y) in lows {
     if flooded.has(x, y) { continue }
     dip = descend(mismatches, vector(x, y), 1.0)
     if dip.mismatch > tolerance { continue }
-    flooded.fill(mismatches, x, y, leniency * tolerance)
+    flooded.fill(mismatches, x, y, rim)
     found.push(dip)
   }
 

@@ -4,6 +4,7 @@
 // the tolerance, a few of them fit by chance, and those are no repeat of the cloth. So the ground
 // is judged by its own basic steps, and unless they all fit, a step has to carry the motif too.
 
+import ./bands
 import ./fitting { Fit, leniency }
 import ./frame { Frame, is_slanted }
 import ./lattice { basic_steps }
@@ -74,7 +75,10 @@ fn Search.on_stripes(self, trough: Trough, straight: Vector?) -> Frame? {
     // Any shift along stripes is a step of theirs, and a waver barely spoils a short one.
     distance = min(trough.length / 2.0, F64(min(@picture.width, @picture.height)) / 24.0)
     if @stressing_motif([trough.direction.times(distance)]) is some(stressed) {
-      return @frame(@stressed_fits(stressed))
+      // Bands leave a step straight across the stripes. Any other motif pins its own steps down.
+      fits = @stressed_fits(stressed)
+      is_banded = printed > @tolerance and across is not none
+      return @frame(if is_banded { bands.placed(@mismatches, fits, printed) } else { fits })
     }
   }
 
@@ -85,7 +89,13 @@ fn Search.on_stripes(self, trough: Trough, straight: Vector?) -> Frame? {
   }
 
   if step is some(first) and wave is some(second) { return @frame([first, second]) }
-  @frame(fitting.fitting_steps(@mismatches, @tolerance))
+  if is_bent {
+    return @frame(fitting.fitting_steps(@mismatches, @tolerance))
+  }
+
+  // Faint bands barely rise above the tolerance, so a lenient rim would join each dip to the next.
+  fits = fitting.fitting_steps(@mismatches, @tolerance, rim: @tolerance)
+  @frame(bands.placed(@mismatches, fits, printed))
 }
 
 // `across` is their step along the side of the scan that crosses them best. Slanted stripes have

@@ -1,6 +1,7 @@
 // Plaids, and stripes that are crossed by bands. Lengths are in pixels, at four to the millimeter.
 
 import fabric { Repeat, Rgb, find_repeat }
+import math { tau }
 import random
 import /src/cloth { Cloth, cream, drawn, inked, navy, past_nearest, red, scanned }
 import /src/vector { round_int }
@@ -55,10 +56,14 @@ test "any plaid is a straight repeat of its own size" {
 }
 
 // Navy stripes, crossed by red bands. `strength` is how much of the stripes a band hides.
-type Banded { period: F64, cover: F64, length: F64, strength: F64, degrees: F64 }
+type Banded { edge: Edge, period: F64, cover: F64, length: F64, strength: F64, degrees: F64 }
 
-fn drawn_bands(edit rng: random.Rng, weakest: F64, strongest: F64) -> Banded {
+// A soft band fades in and out over the whole repeat.
+type Edge = sharp | soft
+
+fn drawn_bands(edit rng: random.Rng, edge: Edge, weakest: F64, strongest: F64) -> Banded {
   Banded {
+    edge,
     period: drawn(edit rng, 10.0, 30.0),
     cover: drawn(edit rng, 0.25, 0.6),
     length: drawn(edit rng, 20.0, 120.0),
@@ -71,7 +76,11 @@ fn drawn_bands(edit rng: random.Rng, weakest: F64, strongest: F64) -> Banded {
 fn Banded.scan(self, width: Int, repeats: F64) -> Cloth {
   scanned(width, round_int(repeats * @length), @degrees, point => {
     stripes = inked(cream, navy, @cover * @period / 2.0 - past_nearest(point.x, @period).abs())
-    band = (@length / 5.0 - past_nearest(point.y, @length).abs() + 0.5).clamp(0.0, 1.0)
+    band = match @edge {
+      :sharp => (@length / 5.0 - past_nearest(point.y, @length).abs() + 0.5).clamp(0.0, 1.0)
+      :soft => 0.5 + 0.5 * (tau * point.y / @length).cos()
+    }
+
     inked(stripes, red, @strength * band - 0.5)
   })
 }
@@ -94,7 +103,7 @@ fn Banded.answers(self, cloth: Cloth) -> List<Answer> {
 
 test "bands of any strength get the stripes' repeat or the whole print's" {
   var rng = random.new(each(0..60))
-  print = drawn_bands(edit rng, 0.0, 0.7)
+  print = drawn_bands(edit rng, each(Edge.all), 0.0, 0.7)
   for answer in print.answers(print.scan(rng.between(80, 240), drawn(edit rng, 2.3, 5.0))) {
     expect answer is :stripes | :whole_print
     if print.strength < 0.15 { expect answer is :stripes }
@@ -104,8 +113,28 @@ test "bands of any strength get the stripes' repeat or the whole print's" {
 
 test "bands that aren't shown twice get no length" {
   var rng = random.new(each(0..40))
-  print = drawn_bands(edit rng, 0.0, 0.7)
+  print = drawn_bands(edit rng, each(Edge.all), 0.0, 0.7)
   for answer in print.answers(print.scan(rng.between(80, 240), drawn(edit rng, 1.3, 1.9))) {
     expect answer is :stripes
   }
+}
+
+test "soft bands that only just count get no size of their own making" {
+  var rng = random.new(each(0..60))
+  print = drawn_bands(edit rng, :soft, 0.3, 0.5)
+  for answer in print.answers(print.scan(rng.between(80, 240), drawn(edit rng, 2.3, 5.0))) {
+    expect answer is :stripes | :whole_print
+  }
+}
+
+test "soft bands that once got a wrong size get their own" {
+  // These got a length of half a millimeter, four stripes across, and no size at all.
+  (period, cover, length, strength, degrees, width, repeats) = each(
+    (10.62, 0.489, 100.7, 0.46, -3.8, 231, 3.49),
+    (19.77, 0.314, 110.4, 0.36, -0.89, 167, 3.57),
+    (27.91, 0.46, 96.3, 0.37, 0.1, 157, 3.88),
+  )
+
+  print = Banded { edge: :soft, period, cover, length, strength, degrees }
+  expect print.answers(print.scan(width, repeats)) == [:whole_print, :whole_print]
 }
