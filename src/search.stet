@@ -6,7 +6,7 @@
 
 import ./bands
 import ./fitting { Fit, leniency }
-import ./frame { Frame, is_slanted }
+import ./frame { Axis, Frame, is_slanted }
 import ./lattice { basic_steps }
 import ./mismatch { Mismatches }
 import ./motif
@@ -18,6 +18,9 @@ import ./wavering
 
 // A shift that lays the motif on bare ground is worse by this many times the tolerance.
 const motif_weight = 8.0
+
+// Each try rules out at least one step that fits by chance. It's rare to need a second.
+const most_tries = 8
 
 // Steps are in the pixels of the smoothed picture until they're framed.
 type Search {
@@ -31,12 +34,34 @@ type Search {
 pub fn find_frame(scan: Scan, dots_per_inch: F64, tolerance: F64) -> Frame? {
   smoothed = smoothing.smooth(scan, dots_per_inch)
   mismatches = Mismatches.of(scan, smoothed)
-  trough = Trough.of(mismatches, leniency * tolerance)
-  straight = stripes.direction(mismatches, tolerance)
   extent = vector(scan.width, scan.height)
-  search = Search { picture: smoothed.picture, mismatches, extent, dots_per_inch, tolerance }
-  if straight is none and not trough.is_narrow() { return search.on_lattice() }
-  search.on_stripes(trough, straight)
+  var search = Search { picture: smoothed.picture, mismatches, extent, dots_per_inch, tolerance }
+  for _ in 0..most_tries {
+    frame = try search.propose()
+    if search.holds(frame.across, tolerance) and search.holds(frame.along, tolerance) {
+      return frame
+    }
+
+    // Two diagonals may fit, though the step that they add up to doesn't. So try without the worse.
+    search.tolerance = 0.95 * frame.mismatch
+  }
+
+  none
+}
+
+// Returns whether a step that would be reported matches as well as a multiple has to. On wavy cloth
+// a half-drop's length is often just outside the tolerance, and it's still the true one.
+fn Search.holds(self, axis: Axis, tolerance: F64) -> Bool {
+  step = axis.step.times(1.0 / F64(@mismatches.stride))
+  if axis.run is not :repeats or not @mismatches.shows_twice(step) { return true }
+  fitting.descend(@mismatches, step, 1.0).mismatch <= leniency * tolerance
+}
+
+fn Search.propose(self) -> Frame? {
+  trough = Trough.of(@mismatches, leniency * @tolerance)
+  straight = stripes.direction(@mismatches, @tolerance)
+  if straight is none and not trough.is_narrow() { return @on_lattice() }
+  @on_stripes(trough, straight)
 }
 
 // Frames a print whose ground, if it has one, is of dots, checks or the like.
