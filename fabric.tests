@@ -421,6 +421,27 @@ test "any small scan gets an answer" (
   _ = found(cloth, (F64(tolerance) + 0.5) / 256.0)
 }
 
+test "any two waves get an answer, at any scale and tolerance" {
+  var rng = random.new(each(0..300))
+  width = rng.between(1, [5, 90, 90][rng.below(3)])
+  height = rng.between(1, [5, 90, 90][rng.below(3)])
+  waves = List.filled_by(2, _ => {
+    Vector { x: drawn(edit rng, -1.5, 1.5), y: drawn(edit rng, -1.5, 1.5) }.times(rng.float())
+  })
+
+  (bold, faint) = (200.0 * rng.float(), 200.0 * rng.float().powi(3))
+  cloth = painted(width, height, point => {
+    gray(128.0 + bold * point.dot(waves[0]).sin() + faint * point.dot(waves[1]).sin())
+  }).noisy(30.0 * rng.float().powi(4))
+
+  tolerance = [1e-300, 0.001, 0.03, 0.1, 0.3, 0.7, 0.999999][rng.below(7)]
+  repeat = measured_at(cloth, [1.0, 100.0, F64.max_value()][rng.below(3)], tolerance)
+  expect 0.0 <= repeat.mismatch <= tolerance and repeat.tilt_degrees.is_finite()
+  for measurement in [repeat.across, repeat.along].filter_map(side => side) {
+    expect measurement.millimeters > 0.0 and measurement.millimeters.is_finite()
+  }
+}
+
 test "bad arguments are refused" {
   pixels = List.filled(6, gray(0.0))
   (width, height) = each((0, 0), (-2, -3), (2, 2), (Int.max_value(), 2))

@@ -19,6 +19,9 @@ import ./wavering
 // A shift that lays the motif on bare ground is worse by this many times the tolerance.
 const motif_weight = 8.0
 
+// A shift whose mismatch is this much above a neighbor's isn't as good a step.
+const clearly_worse = 0.05
+
 // Each try rules out at least one step that fits by chance. It's rare to need a second.
 const most_tries = 8
 
@@ -159,8 +162,11 @@ fn Search.stressing_motif(self, ground_steps: [Vector]) -> Mismatches? {
 // tolerance is applied to the plain mismatches.
 fn Search.stressed_fits(self, stressed: Mismatches) -> List<Fit> {
   fitting.fitting_steps(stressed, leniency * @tolerance).filter_map(found => {
-    plain = Fit { ..found, mismatch: fitting.descend(@mismatches, found.step, 1.0).mismatch }
-    @follow(plain).map(fit => Fit { ..fit, step: found.step })
+    // Where the scan barely shows the motif twice, its dip is lopsided and may be a pixel out.
+    plain = fitting.descend(@mismatches, found.step, 1.0)
+    is_astray = @mismatches.between(found.step) > plain.mismatch + clearly_worse
+    step = if is_astray { plain.step } else { found.step }
+    @follow(Fit { ..plain, step }).map(fit => Fit { ..fit, step })
   })
 }
 

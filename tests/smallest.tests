@@ -121,3 +121,9 @@ test "a half-drop whose shades take turns gets no length at which they clash" {
   expect plain.mismatch(fine.grid.across()) < 0.1 and plain.mismatch(fine.grid.along()) > 0.15
   expect reported_steps(found(cloth, 0.1)) == [Step { x: 24, y: 0 }, Step { x: 0, y: 24 }]
 }
+
+test "a whole print that's only just shown twice keeps its exact step" {
+  var rng = random.new(965)
+  expect reported_steps(found(layered(edit rng), 0.259))
+    == [Step { x: 27, y: 3 }, Step { x: 0, y: 12 }]
+}
