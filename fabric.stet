@@ -33,7 +33,8 @@ pub data Repeat {
   tile: Tile? = none,
   // How far the cloth is turned clockwise in the scan. The tile has been turned back.
   tilt_degrees: F64 = 0.0,
-  // How badly the print matches itself at the worse of its steps, on the tolerance's scale.
+  // How badly the print matches itself at the worse of the two shortest steps that fit, on the
+  // tolerance's scale.
   mismatch: F64 = 0.0,
 }
 
@@ -68,6 +69,12 @@ export fn find_repeat(
 
   claim if succeeds and result.along is some(along) {
     measuring.is_to_scale(along.millimeters, along.step.y, dots_per_inch)
+  }
+
+  // No way through the search lets in a step that it found to be outside the tolerance.
+  claim if succeeds { 0.0 <= result.mismatch <= tolerance }
+  claim if succeeds {
+    measuring.describes(result.layout, result.across, result.along)
   }
 
   if width < 1 or height < 1 or width.checked_mul(height) != pixels.size { fail :bad_size }

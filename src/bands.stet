@@ -25,6 +25,10 @@ const trough_breadth = 1.5
 // Returns the shortest of the steps, and the shortest that isn't a multiple of it, once they're
 // placed. `printed` is the bands' mismatch along the stripes.
 pub fn placed(mismatches: Mismatches, fits: [Fit], printed: F64) -> List<Fit> {
+  claim every fit in result {
+    any other in fits { is_no_worse(fit, other) }
+  }
+
   lowest = fits.map(fit => fit.mismatch).min() else return []
   trough = Trough.of(mismatches, lowest + min(floor_rise, (printed - lowest) / 2.0))
   steps = fits
@@ -42,6 +46,10 @@ pub fn placed(mismatches: Mismatches, fits: [Fit], printed: F64) -> List<Fit> {
   [first, refined(mismatches, trough, second)]
 }
 
+spec fn is_no_worse(fit: Fit, other: Fit) -> Bool {
+  if other.mismatch >= 0.0 { 0.0 <= fit.mismatch <= other.mismatch } else { true }
+}
+
 // Returns whether a shift is in the trough around no shift.
 fn is_in(trough: Trough, shift: Vector) -> Bool {
   shift.dot(trough.direction).abs() < trough.length
@@ -50,6 +58,8 @@ fn is_in(trough: Trough, shift: Vector) -> Bool {
 
 // Makes a step more exact, by a least-squares fit to the middles of its multiples.
 fn refined(mismatches: Mismatches, trough: Trough, fit: Fit) -> Fit {
+  claim is_no_worse(result, fit)
+
   var step = fit.step, weighted = fit.step, weight = 1.0, multiple = 2.0
   while mismatches.shows_twice(step.times(multiple)) {
     found = middle(mismatches, trough, step.times(multiple)) else break

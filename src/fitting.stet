@@ -7,6 +7,12 @@ import ./vector { Vector, floor_int, round_int, vector }
 
 pub data Fit { step: Vector, mismatch: F64 }
 
+pub spec fn is_within(mismatch: F64, tolerance: F64) -> Bool { 0.0 <= mismatch <= tolerance }
+
+pub spec fn all_within(fits: [Fit], tolerance: F64) -> Bool {
+  every fit in fits { is_within(fit.mismatch, tolerance) }
+}
+
 // A match that's just outside the tolerance shouldn't split a dip or break a row of repeats. So
 // those are judged by a tolerance that's this many times wider.
 pub const leniency = 1.5
@@ -25,6 +31,8 @@ const compass = [(1, 0), (-1, 0), (0, 1), (0, -1), (1, 1), (-1, -1), (1, -1), (-
 // Returns the steps in the smoothed scan's pixels. Of a step and its opposite, it returns one.
 // Two dips are one unless the mismatches between them rise above `rim`, which is usually lenient.
 pub fn fitting_steps(mismatches: Mismatches, tolerance: F64, rim: F64? = none) -> List<Fit> {
+  claim all_within(result, tolerance)
+
   fits = parallel.map(
     dips(mismatches, tolerance, rim else leniency * tolerance),
     dip => follow(mismatches, dip, tolerance),
@@ -45,6 +53,10 @@ fn is_step(mismatches: Mismatches, shift: Vector) -> Bool {
 // real steps differ by a third, so of two that are closer than any step is long, this keeps the
 // better.
 fn without_echoes(mismatches: Mismatches, fits: [Fit]) -> List<Fit> {
+  claim every fit in result {
+    any other in fits { identical(fit, other) }
+  }
+
   shortest = fits.min_by(fit => fit.step.length()) else return []
   radius = shortest.step.length() / 2.0
 
@@ -131,6 +143,8 @@ pub fn dips_toward(mismatches: Mismatches, direction: Vector, level: F64) -> Lis
 // Returns the first of these dips that fits, and is clearly better than those before it. One that
 // only just fits, where a shorter one only just fails, is a multiple that fits by chance.
 pub fn first_clear_fit(mismatches: Mismatches, in_line: [Fit], tolerance: F64) -> Fit? {
+  claim if result is some(fit) { is_within(fit.mismatch, tolerance) }
+
   var limit = tolerance
   for dip in in_line {
     if dip.mismatch <= limit and follow(mismatches, dip, tolerance) is some(fit) { return fit }
@@ -143,7 +157,11 @@ pub fn first_clear_fit(mismatches: Mismatches, in_line: [Fit], tolerance: F64) -
 // Checks the multiples of a dip that the scan shows twice, and makes the step more exact by them.
 // A fine texture under a wide print matches at its own short step, and only fails further out.
 pub fn follow(mismatches: Mismatches, dip: Fit, tolerance: F64) -> Fit? {
-  if dip.mismatch > tolerance or not is_step(mismatches, dip.step) { return none }
+  claim if result is some(fit) { is_within(fit.mismatch, tolerance) }
+
+  // Interpolation can take a close match a little below 0.
+  mismatch = max(0.0, dip.mismatch)
+  if not (mismatch <= tolerance and is_step(mismatches, dip.step)) { return none }
 
   // The step is the least-squares fit to the multiples that have matched so far.
   var step = dip.step, weighted = dip.step, weight = 1.0, multiple = 2.0
@@ -164,8 +182,7 @@ pub fn follow(mismatches: Mismatches, dip: Fit, tolerance: F64) -> Fit? {
   // spoiling one of them, twice that step would be reported in its place.
   if excess > 0.0 { return none }
 
-  // Interpolation can take a close match a little below 0.
-  Fit { step, mismatch: max(0.0, dip.mismatch) }
+  Fit { step, mismatch }
 }
 
 // Walks downhill by ever smaller moves, no further than `radius` from the start.

@@ -55,6 +55,8 @@ pub fn Frame.of(found: Lattice, extent: Vector) -> Frame? {
 
 // Frames straight stripes, given any step from one of their repeats to the next.
 pub fn Frame.of_stripes(direction: Vector, across: Fit, extent: Vector) -> Frame? {
+  claim if result is some(frame) and across.mismatch >= 0.0 { frame.mismatch == across.mismatch }
+
   // The steps straight across the scan and straight down it.
   area = across.step.cross(direction).abs()
   (width, height) = (area / direction.y.abs(), area / direction.x.abs())
@@ -75,6 +77,8 @@ pub fn Frame.of_stripes(direction: Vector, across: Fit, extent: Vector) -> Frame
 // Averaging along stripes that waver would blur them. So near a side of the scan, they're framed as
 // a print that repeats only at right angles to them. `direction` is a unit vector.
 pub fn Frame.of_wavering_stripes(direction: Vector, across: Fit, extent: Vector) -> Frame? {
+  claim if result is some(frame) and across.mismatch >= 0.0 { frame.mismatch == across.mismatch }
+
   if is_slanted(direction) { return Frame.of_stripes(direction, across, extent) }
 
   strip(across.step.minus(direction.times(across.step.dot(direction))), extent, across.mismatch)
@@ -106,6 +110,8 @@ fn Frame.transposed(self) -> Frame {
 }
 
 fn plane(first: Vector, second: Vector, extent: Vector, mismatch: F64) -> Frame {
+  claim identical(result.mismatch, mismatch)
+
   steps = short_steps(first, second)
   area = first.cross(second).abs()
 
@@ -174,6 +180,8 @@ fn whole_drop(share: F64, width: F64, height: F64) -> Int {
 
 // Frames a print that repeats in one direction only.
 fn strip(step: Vector, extent: Vector, mismatch: F64) -> Frame? {
+  claim if result is some(frame) { identical(frame.mismatch, mismatch) }
+
   if is_slanted(step) { return none }
   if not is_upright(step) { return tall_strip(step, extent, mismatch) }
   tall_strip(step.transposed(), extent.transposed(), mismatch).transposed()

@@ -23,7 +23,25 @@ pub spec fn is_to_scale(millimeters: F64, pixels: Int, dots_per_inch: F64) -> Bo
   (max(millimeters / 25.4 * dots_per_inch, 1.0) - F64(pixels)).abs() <= 0.51
 }
 
+// The layout is true of the steps that are reported with it, and stripes never get two sizes.
+pub spec fn describes(layout: Layout, across: Measurement?, along: Measurement?) -> Bool {
+  if across is some(right) and along is some(down) {
+    (drop, shift, height) = (right.step.y, down.step.x, down.step.y)
+    is_half = drop > 0 and height - 1 <= 2 * drop <= height + 1
+    match layout {
+      :straight => drop == 0 and shift == 0
+      :half_drop => is_half and shift == 0
+      :other_drop => drop > 0 and not is_half and shift == 0
+      :brick => drop == 0 and shift > 0
+      :stripes | :unknown => false
+    }
+  } else {
+    layout is :stripes | :unknown
+  }
+}
+
 pub fn measure(frame: Frame, width: Int, height: Int, dots_per_inch: F64) -> Measurements {
+  claim describes(result.layout, result.across, result.along)
   claim (result.across is not none)
     == (frame.across.run is :repeats and 2 * frame.grid.width <= width)
   claim (result.along is not none)

@@ -5,7 +5,7 @@
 // is judged by its own basic steps, and unless they all fit, a step has to carry the motif too.
 
 import ./bands
-import ./fitting { Fit, leniency }
+import ./fitting { Fit, all_within, is_within, leniency }
 import ./frame { Axis, Frame, is_slanted }
 import ./lattice { basic_steps }
 import ./mismatch { Mismatches }
@@ -35,11 +35,16 @@ type Search {
 }
 
 pub fn find_frame(scan: Scan, dots_per_inch: F64, tolerance: F64) -> Frame? {
+  proved require 0.0 < tolerance < 1.0
+  claim if result is some(frame) { is_within(frame.mismatch, tolerance) }
+
   smoothed = smoothing.smooth(scan, dots_per_inch)
   mismatches = Mismatches.of(scan, smoothed)
   extent = vector(scan.width, scan.height)
   var search = Search { picture: smoothed.picture, mismatches, extent, dots_per_inch, tolerance }
   for _ in 0..most_tries {
+    invariant search.tolerance <= tolerance
+
     frame = try search.propose()
     if search.holds(frame.across, tolerance) and search.holds(frame.along, tolerance) {
       return frame
@@ -61,6 +66,8 @@ fn Search.holds(self, axis: Axis, tolerance: F64) -> Bool {
 }
 
 fn Search.propose(self) -> Frame? {
+  claim if result is some(frame) { is_within(frame.mismatch, @tolerance) }
+
   trough = Trough.of(@mismatches, leniency * @tolerance)
   straight = stripes.direction(@mismatches, @tolerance)
   if straight is none and not trough.is_narrow() { return @on_lattice() }
@@ -69,6 +76,8 @@ fn Search.propose(self) -> Frame? {
 
 // Frames a print whose ground, if it has one, is of dots, checks or the like.
 fn Search.on_lattice(self) -> Frame? {
+  claim if result is some(frame) { is_within(frame.mismatch, @tolerance) }
+
   fits = fitting.fitting_steps(@mismatches, @tolerance)
   smallest = try @frame(fits)
   ground = lattice.ground(fitting.matching_steps(@mismatches, ground_level(smallest.mismatch)))
@@ -85,6 +94,8 @@ fn Search.on_lattice(self) -> Frame? {
 
 // Frames stripes, or a print on them. `straight` is their direction, if they fit all along it.
 fn Search.on_stripes(self, trough: Trough, straight: Vector?) -> Frame? {
+  claim if result is some(frame) { is_within(frame.mismatch, @tolerance) }
+
   crossing = straight.map(direction => stripes.side_across(direction)) else trough.sideways()
   dips = fitting.dips_toward(@mismatches, crossing, ground_level(@tolerance))
   across = fitting.first_clear_fit(@mismatches, dips, @tolerance)
@@ -129,6 +140,9 @@ fn Search.on_stripes(self, trough: Trough, straight: Vector?) -> Frame? {
 // `across` is their step along the side of the scan that crosses them best. Slanted stripes have
 // one along the other side too, which may be the only one that the scan shows twice.
 fn Search.straight_stripes(self, direction: Vector, across: Fit?) -> Frame? {
+  proved require if across is some(fit) { is_within(fit.mismatch, @tolerance) }
+  claim if result is some(frame) { is_within(frame.mismatch, @tolerance) }
+
   var step = across
   if step is none and is_slanted(direction) {
     other_side = stripes.side_across(direction).transposed()
@@ -161,6 +175,8 @@ fn Search.stressing_motif(self, ground_steps: [Vector]) -> Mismatches? {
 // stressed. Even a true step misses a little of the motif, so that search is lenient, and the
 // tolerance is applied to the plain mismatches.
 fn Search.stressed_fits(self, stressed: Mismatches) -> List<Fit> {
+  claim all_within(result, @tolerance)
+
   fitting.fitting_steps(stressed, leniency * @tolerance).filter_map(found => {
     // Where the scan barely shows the motif twice, its dip is lopsided and may be a pixel out.
     plain = fitting.descend(@mismatches, found.step, 1.0)
@@ -175,6 +191,9 @@ fn Search.follow(self, dip: Fit) -> Fit? { fitting.follow(@mismatches, dip, @tol
 fn Search.first_fit(self, dips: [Fit]) -> Fit? { dips.filter_map(dip => @follow(dip)).first() }
 
 fn Search.frame(self, fits: [Fit]) -> Frame? {
+  proved require all_within(fits, @tolerance)
+  claim if result is some(frame) { is_within(frame.mismatch, @tolerance) }
+
   Frame.of(basic_steps(fits.map(fit => @in_scan(fit))), @extent)
 }
 

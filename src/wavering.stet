@@ -91,6 +91,8 @@ fn squared_difference(here: [Tone], there: [Tone]) -> F64 {
 
 // Returns the step along plain stripes, if they're printed wavy and show their wave twice.
 pub fn printed_wave(mismatches: Mismatches, dots_per_inch: F64, tolerance: F64) -> Fit? {
+  claim if result is some(fit) { fitting.is_within(fit.mismatch, tolerance) }
+
   trough = Trough.of(mismatches, tolerance)
 
   // Each step across the stripes has a trough like this one, and may be found anywhere in it.
