@@ -1,8 +1,10 @@
 package fabric
 
 import (
+	"bytes"
 	"errors"
 	"image"
+	"image/draw"
 	"math"
 	"math/rand"
 	"reflect"
@@ -75,6 +77,55 @@ func TestPreviewRepeatsAtTheReportedSteps(t *testing.T) {
 				}
 			}
 		}
+	}
+}
+
+func TestEachLayoutAndItsTileReachGo(t *testing.T) {
+	random := rand.New(rand.NewSource(1))
+	for layout, c := range map[Layout]struct{ width, height, drop, shift int }{
+		Straight:  {24, 30, 0, 0},
+		HalfDrop:  {24, 30, 15, 0},
+		OtherDrop: {24, 30, 10, 0},
+		Brick:     {38, 30, 0, 14},
+		Stripes:   {24, 1, 0, 0},
+	} {
+		picture := image.NewRGBA(image.Rect(0, 0, c.width, c.height))
+		random.Read(picture.Pix)
+		scan, err := Tile{Image: picture, Drop: c.drop, Shift: c.shift}.Preview(100, 90)
+		if err != nil {
+			t.Fatal(err)
+		}
+		repeat, err := Find(scan, 254, UsualTolerance)
+		if err != nil || repeat.Layout != layout || repeat.Tile.Drop != c.drop || repeat.Tile.Shift != c.shift {
+			t.Fatalf("%s: got %+v, %v", layout, repeat, err)
+		}
+		if repeat.Across.Step != image.Pt(c.width, c.drop) || math.Abs(repeat.Across.Millimeters-float64(c.width)/10) > 0.005 {
+			t.Errorf("%s: got %+v across", layout, repeat.Across)
+		}
+		if preview, err := repeat.Tile.Preview(50, 45); err != nil || !isPartOf(preview, scan) {
+			t.Errorf("%s: the preview isn't a part of the scan: %v", layout, err)
+		}
+	}
+}
+
+// isPartOf returns whether a picture is found, pixel for pixel, somewhere in a larger one.
+func isPartOf(part, whole *image.RGBA) bool {
+	cut := image.NewRGBA(part.Rect)
+	for y := range whole.Rect.Dy() - part.Rect.Dy() {
+		for x := range whole.Rect.Dx() - part.Rect.Dx() {
+			draw.Draw(cut, cut.Rect, whole, image.Pt(x, y), draw.Src)
+			if bytes.Equal(cut.Pix, part.Pix) {
+				return true
+			}
+		}
+	}
+	return false
+}
+
+func TestTiltAndMismatchReachGo(t *testing.T) {
+	repeat := find(t, halfDrop)
+	if math.Abs(repeat.TiltDegrees-halfDrop.TiltDegrees) > 0.3 || !(0 < repeat.Mismatch && repeat.Mismatch <= UsualTolerance) {
+		t.Errorf("got a tilt of %v and a mismatch of %v", repeat.TiltDegrees, repeat.Mismatch)
 	}
 }
 
