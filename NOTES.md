@@ -4,6 +4,12 @@
 - **Is a slight wave that the scan shows twice printed, or how the swatch lay?** A scan can't tell.
   Here it's how the swatch lay, and gives no length, if it strays to each side by under about 0.6 mm
   and by under 1% of its own length.
+- **May a reported step be a little outside the tolerance, if shorter or diagonal steps that add up
+  to it are inside?** Here it may, by the 1.5 times that a multiple is allowed. On wavy cloth that
+  keeps about one right answer in twenty, which would otherwise mostly get no size.
+- **Is a motif that nearly fills its width a band?** If it's on every second stripe, a shift by one
+  stripe can be within the tolerance. It then gets one stripe across and its own length along. That's
+  the smallest repeat that fits, though rules 3 and 8 would call it a mix.
 
 ## Rules that must always hold
 1. A preview repeats exactly at the whole-pixel steps that I was given.
@@ -17,6 +23,7 @@
 7. Plain stripes get no size in the direction that they run.
 8. A motif on a regular ground gets the whole print's repeat or the ground's, and never a third size
    or a mix of the two.
+9. The millimeters that I quote from are those of the reported step, at the scale that I gave.
 
 ## Other rules
 - A mismatch is the share of the print's contrast that differs between the scan and a shifted copy,
@@ -29,6 +36,8 @@
 - Two repeats are counted in whole pixels: twice the rounded size has to fit in the scan.
 - A step fits if its own mismatch is within the tolerance, and its multiples average at most 1.5
   times that. The tolerance is above 0 and below 1, and the scale is at least 1 dot per inch.
+- A reported step that the scan shows twice is within 1.5 times the tolerance. If the smallest repeat's
+  isn't, a larger repeat is reported, or none.
 - A print is described in dropped columns whenever a step goes straight along the cloth, so a
   half-brick or a checkerboard is a half-drop. Otherwise it's a brick, and its repeat along is the
   height of one row.
@@ -42,6 +51,8 @@
   a motif on them may get the whole print's repeat though it's within the tolerance.
 - If a ground doesn't fit, a direction in which the scan doesn't show the motif twice gets no size. If
   it shows the motif twice in neither, dots or checks keep their own size in a direction that fits.
+- A motif on a ground may get no size in a direction that shows it only just twice.
+- Bands across stripes are a motif on them, however soft they are.
 - If no step was found in a direction, the tile holds all that the scan shows there. Those two ends
   aren't blended, so a longer preview shows where they meet.
 - A half-drop that the scan doesn't show twice in length may still get a whole tile, but it gets no

@@ -58,7 +58,7 @@ the scan to the cloth. On four cores, an A4 scan takes about 0.4 s at 300 dpi an
 | Find the steps that fit, and choose the two shortest | fitting, lattice |
 | If a ground doesn't fit, lift the motif off it and find the steps that carry it | search, motif |
 | Place the steps of stripes that are crossed by soft bands | bands |
-| Straighten them into a grid of whole pixels, and measure it | frame, measuring |
+| Straighten them into a grid of whole pixels, check its steps, and measure it | frame, search, measuring |
 | Average the repeats, blending them where they run off the scan | averaging |
 | Put the tile's edges where the print is calmest, and lay it out | cutting, tile |
 
@@ -66,19 +66,40 @@ the scan to the cloth. On four cores, an A4 scan takes about 0.4 s at 300 dpi an
 These are proved of the Stet library, for every call that returns:
 - A preview starts with the tile's own pixels, and repeats exactly at the tile's two steps. A
   reported step is always the tile's step in that direction.
+- A measurement's millimeters, at the scale that was given, are within 0.51 pixels of its step's size
+  in that direction, except that a size under a pixel gets a step of one. That covers scales up to a
+  billion dots per inch, and steps up to four billion pixels. The fraction of a pixel is only tested.
 - A direction is measured only if its whole-pixel size fits into the scan twice. That a repeat
   which does fit twice gets found and reported is only tested.
+- A straight, half-drop, drop or brick layout comes with both measurements, and is true of their
+  steps. Stripes and an unknown layout never come with both. Recognizing stripes is only tested.
+- The reported mismatch is between 0 and the tolerance. That it's the scan's real mismatch at the
+  repeat's shortest steps is only tested.
 - Of the steps that were found to fit, the shortest is chosen, and then the shortest that leads off
-  its line. Finding them, leaving out those that only match a ground or a waver, working out their
-  lengths and lines, and making a tile's steps from those two are only tested. So is choosing the
-  steps of stripes.
+  its line. Finding them, leaving out those that only match a ground or a waver or add up to a step
+  that doesn't fit, working out their lengths and lines, and making a tile's steps from those two are
+  only tested. So is choosing the steps of stripes, with or without bands.
 - A scan is refused just when its size, scale or tolerance is invalid.
 
-The rest is only tested: that the size found is the print's true repeat, that a motif on a ground gets
-one of its two right answers, that plain stripes get no length, the millimeters, the layout, how the
-tile looks and where it's cut, and all the Go code. The tests use drawn cloth with known repeats, with
-tilt, threads, noise, waves and uneven light. No real scan has been tried. If a scan is so wavy or
-coarse that the print's true step is outside the tolerance, a multiple of it may be reported. Indexes
-and arithmetic are checked at run time, and a failed check reaches Go as an error.
+These are checked on every call:
+- A reported step that the scan shows twice matches within 1.5 times the tolerance, by the search's
+  own scores. Otherwise the search is tried again more strictly, or nothing is reported.
+- Indexes and arithmetic. A failed check reaches Go as an error.
+
+The rest is only tested, as is all the Go code. The tests use drawn cloth with known repeats, with
+tilt, threads, noise, waves and uneven light. No real scan has been tried.
+
+| What's tested | Where |
+|-|-|
+| The reported steps fit, worked out afresh from the pixels. The repeat is the one that a plain search of all shifts finds, if its finest ground fits, and otherwise no larger than the whole print's. These scans are small and flawless | tests/smallest.tests |
+| A flawed scan's tile looks like its cloth, shows no seam, and is cut on bare ground | tests/tiles.tests |
+| Plaids, and stripes crossed by sharp, soft or faint bands, get their true sizes | tests/plaids.tests |
+| The size found is the true repeat, a motif on a ground gets one of its two right answers, plain stripes get no length, and odd scans get an answer | fabric.tests, go/ |
+
+These are known to go wrong:
+- If a scan is so wavy or coarse that the print's true step is outside the tolerance, a multiple of it
+  may be reported.
+- Soft bands may be measured a few percent off if the stripes waver or the bands are very faint.
+- Stripes that fade in turn, and large soft spots that run together, may get a wrong size or none.
 
 [NOTES.md](NOTES.md) has the open questions and the smaller rules.
