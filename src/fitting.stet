@@ -33,11 +33,30 @@ const compass = [(1, 0), (-1, 0), (0, 1), (0, -1), (1, 1), (-1, -1), (1, -1), (-
 pub fn fitting_steps(mismatches: Mismatches, tolerance: F64, rim: F64? = none) -> List<Fit> {
   claim all_within(result, tolerance)
 
-  fits = parallel.map(
-    dips(mismatches, tolerance, rim else leniency * tolerance),
-    dip => follow(mismatches, dip, tolerance),
-  )
+  matches = dips(mismatches, tolerance, rim else leniency * tolerance)
+  texture = texture_steps(mismatches, matches, tolerance)
+  fits = parallel.map(matches, dip => {
+    fit = try follow(mismatches, dip, tolerance)
+    if texture.any(short => is_beside_better(mismatches, fit, short)) { none } else { fit }
+  })
+
   without_echoes(mismatches, fits.filter_map(fit => fit))
+}
+
+// A fine texture, such as a herringbone's lines, matches at a short step but not at its multiples.
+// Returns those of the two shortest matches that clearly fail like that.
+fn texture_steps(mismatches: Mismatches, matches: [Fit], tolerance: F64) -> List<Fit> {
+  steps = matches.filter(dip => is_step(mismatches, dip.step)).sorted_by(dip => dip.step.length())
+  steps.first_items(2).filter(dip => follow(mismatches, dip, leniency * tolerance) is none)
+}
+
+// A texture's step leads from each real repeat to a match that's poorer by about the texture's own
+// mismatch. That one may have too few multiples in the scan to give it away.
+fn is_beside_better(mismatches: Mismatches, fit: Fit, texture: Fit) -> Bool {
+  [fit.step.plus(texture.step), fit.step.minus(texture.step)].any(other => {
+    mismatches.covers(other)
+      and descend(mismatches, other, 1.0).mismatch < fit.mismatch - texture.mismatch / 4.0
+  })
 }
 
 // Returns the steps at which the scan matches itself, whatever it does at their multiples.

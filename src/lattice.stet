@@ -76,16 +76,20 @@ fn leaves_line(step: Vector, line: Vector) -> Bool {
   line.cross(step).abs() / line.length() > max(1.0, 0.01 * step.length())
 }
 
-// Returns the short steps of the lattice that two steps make, each with its opposite.
-pub fn short_steps(first: Vector, second: Vector) -> List<Vector> {
-  // Lagrange's reduction, as the scan may not have shown the two shortest steps twice.
+// Returns the two shortest steps of the lattice that two steps make, by Lagrange's reduction.
+pub fn shortest_pair(first: Vector, second: Vector) -> (Vector, Vector) {
   var a = first, b = second
   loop {
     b = b.minus(a.times((a.dot(b) / a.dot(a)).round()))
-    if b.length() >= a.length() { break }
+    if b.length() >= a.length() { return (a, b) }
     swap(edit a, edit b)
   }
+}
 
+// Returns the short steps of the lattice that two steps make, each with its opposite.
+pub fn short_steps(first: Vector, second: Vector) -> List<Vector> {
+  // The scan may not have shown the two shortest steps twice.
+  (a, b) = shortest_pair(first, second)
   var steps = List<Vector>()
   for i in -6..=6 {
     for j in -6..=6 {

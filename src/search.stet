@@ -46,23 +46,33 @@ pub fn find_frame(scan: Scan, dots_per_inch: F64, tolerance: F64) -> Frame? {
     invariant search.tolerance <= tolerance
 
     frame = try search.propose()
-    if search.holds(frame.across, tolerance) and search.holds(frame.along, tolerance) {
-      return frame
-    }
+    if vouched_steps(frame).all(step => search.holds(step)) { return frame }
 
-    // Two diagonals may fit, though the step that they add up to doesn't. So try without the worse.
+    // Two steps may fit, though their sum or their difference doesn't. So try without the worse.
     search.tolerance = 0.95 * frame.mismatch
   }
 
   none
 }
 
-// Returns whether a step that would be reported matches as well as a multiple has to. On wavy cloth
-// a half-drop's length is often just outside the tolerance, and it's still the true one.
-fn Search.holds(self, axis: Axis, tolerance: F64) -> Bool {
-  step = axis.step.times(1.0 / F64(@mismatches.stride))
-  if axis.run is not :repeats or not @mismatches.shows_twice(step) { return true }
-  fitting.descend(@mismatches, step, 1.0).mismatch <= leniency * tolerance
+// Returns the steps that would be reported, and the two shortest that they add up to.
+fn vouched_steps(frame: Frame) -> List<Vector> {
+  steps = [frame.across, frame.along].filter(axis => axis.run is :repeats).map(axis => axis.step)
+  [across, along] = steps else return steps
+  (first, second) = lattice.shortest_pair(across, along)
+  [across, along, first, second]
+}
+
+// Returns whether a step in the scan's pixels fits, by a lenient tolerance. On wavy cloth a
+// half-drop's length is often just outside the tolerance, and it's still the true one.
+fn Search.holds(self, in_scan: Vector) -> Bool {
+  step = in_scan.times(1.0 / F64(@mismatches.stride))
+  if not @mismatches.shows_twice(step) { return true }
+  (mismatch, lenient) = (fitting.descend(@mismatches, step, 1.0).mismatch, leniency * @tolerance)
+
+  // Stripes that waver keep their size, though they drift out of step at its multiples.
+  if Trough.of(@mismatches, lenient).is_narrow() { return mismatch <= lenient }
+  fitting.follow(@mismatches, Fit { step, mismatch }, lenient) is not none
 }
 
 fn Search.propose(self) -> Frame? {
