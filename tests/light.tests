@@ -1,7 +1,8 @@
 // Pale prints under uneven light. Lengths are in pixels, at four to the millimeter.
 
 import fabric { find_repeat }
-import /src/cloth { Cloth, gray, inked, painted, past_nearest }
+import random
+import /src/cloth { Cloth, drawn, gray, inked, painted, past_nearest }
 import /src/vector { Vector }
 
 fn sizes(cloth: Cloth) -> (Int?, Int?) {
@@ -25,4 +26,29 @@ test "pale dots of two sizes keep their repeat under uneven light" {
 
   expect sizes(cloth) == (20, 40)
   expect sizes(shaded(cloth, 30.0, 30.0)) == (20, 40)
+}
+
+type Print = stripes | checks | dots | half_drop
+
+fn Print.depth(self, point: Vector, width: F64, height: F64) -> F64 {
+  (x, y) = (past_nearest(point.x, width), past_nearest(point.y, height))
+  dropped = past_nearest(point.y - (point.x - x) / width * height / 2.0, height)
+  min(width, height) / 4.0 - match self {
+    :stripes => x.abs()
+    :checks => min(x.abs(), y.abs())
+    :dots => Vector { x, y }.length()
+    :half_drop => Vector { x, y: dropped }.length()
+  }
+}
+
+test "any pale print gets its true size, whichever way the light falls" {
+  var rng = random.new(each(0..20))
+  (print, width, height) = (each(Print.all), rng.between(14, 30), rng.between(14, 30))
+  ink = gray(190.0 - drawn(edit rng, 10.0, 20.0))
+  cloth = painted(rng.between(80, 130), rng.between(80, 130), point => {
+    inked(gray(190.0), ink, print.depth(point, F64(width), F64(height)))
+  })
+
+  lit = shaded(cloth, drawn(edit rng, -40.0, 40.0), drawn(edit rng, -40.0, 40.0))
+  expect sizes(lit) == (width, if print is :stripes { none } else { height })
 }
