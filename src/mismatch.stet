@@ -5,12 +5,10 @@
 
 import parallel
 import ./correlation
+import ./lighting { uneven_light }
 import ./picture { Picture, Scan, Tone }
 import ./smoothing { Smoothed }
 import ./vector { Vector, floor_int, vector }
-
-// How many levels lighter one part of a scan may be than another, without counting as a difference.
-const uneven_light = 40.0
 
 // Each pair of pixels is taken to differ by this much, squared. So plain cloth matches nothing.
 const noise_floor = 1.5

@@ -53,7 +53,7 @@ pub fn lifted(picture: Picture, ground_steps: [Vector], tolerance: F64) -> Smoot
 // place, so a tone only differs by how far it's outside the range of the nine pixels there.
 fn add_differences(edit sums: [Tone], tones: [Tone], picture: Picture, left: Int, y: Int) {
   for x, tone in tones {
-    var low: Tone = [255.0; 3], high: Tone = [0.0; 3]
+    var low: Tone = [F32.max_value(); 3], high: Tone = [-F32.max_value(); 3]
     for row in y - 1..=y + 1 {
       for other in picture.row(row)[left + x - 1..left + x + 2] {
         for channel in 0..3 {

@@ -9,7 +9,7 @@ pub data Scan { width: Int, height: Int, pixels: [Rgb] }
 
 pub fn Scan.row(self, y: Int) -> [Rgb] { @pixels[y * @width..(y + 1) * @width] }
 
-// A color with fractions, as its red, green and blue from 0 to 255.
+// A color with fractions, as its red, green and blue from about 0 to 255.
 pub type Tone = [F32; 3]
 
 pub fn tone_of(color: Rgb) -> Tone { [F32(color.red), F32(color.green), F32(color.blue)] }

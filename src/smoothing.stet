@@ -1,7 +1,8 @@
 // Blurs a scan before it's compared with itself. The threads and the scanner's noise aren't in
-// step with the print, so they would spoil the match at its true repeat.
+// step with the print, so they would spoil the match at its true repeat. Its light is evened too.
 
 import parallel
+import ./lighting
 import ./picture { Picture, Scan, Tone, add_weighted, tone_of }
 
 pub const millimeters_per_inch = 25.4
@@ -17,7 +18,9 @@ pub data Smoothed { picture: Picture, stride: Int }
 
 pub fn smooth(scan: Scan, dots_per_inch: F64) -> Smoothed {
   blur = blur_pixels(scan, dots_per_inch)
-  blurred(scan.width, scan.height, blur, (top, weights) => blend_rows(scan, top, weights))
+  smoothed =
+    blurred(scan.width, scan.height, blur, (top, weights) => blend_rows(scan, top, weights))
+  Smoothed { ..smoothed, picture: lighting.evened(smoothed.picture) }
 }
 
 // Blurs a picture by a standard deviation of `blur` pixels.
