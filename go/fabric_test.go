@@ -148,6 +148,7 @@ func TestFindRefusesBadInput(t *testing.T) {
 		want           error
 	}{
 		"no scan":      {nil, 300, 0.1, ErrSize},
+		"nil pointer":  {(*image.RGBA)(nil), 300, 0.1, ErrSize},
 		"empty scan":   {image.NewGray(image.Rect(0, 0, 5, 0)), 300, 0.1, ErrSize},
 		"endless scan": {image.White, 300, 0.1, ErrSize},
 		"no scale":     {numbered(), 0, 0.1, ErrScale},
