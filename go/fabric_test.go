@@ -4,6 +4,7 @@ import (
 	"bytes"
 	"errors"
 	"image"
+	"image/color"
 	"image/draw"
 	"math"
 	"math/rand"
@@ -174,4 +175,26 @@ func TestCallersAtOnceGetTheSameAnswer(t *testing.T) {
 		}()
 	}
 	callers.Wait()
+}
+
+func TestNoBadPictureCrashesTheCaller(t *testing.T) {
+	square := image.Rect(0, 0, 9, 9)
+	for name, picture := range map[string]image.Image{
+		"nil RGBA":         (*image.RGBA)(nil),
+		"nil YCbCr":        (*image.YCbCr)(nil),
+		"nil Paletted":     (*image.Paletted)(nil),
+		"pixels cut short": &image.RGBA{Pix: make([]byte, 40), Stride: 36, Rect: square},
+		"no pixels":        &image.Gray{Stride: 9, Rect: square},
+		"short palette":    &image.Paletted{Pix: bytes.Repeat([]byte{7}, 81), Stride: 9, Rect: square, Palette: color.Palette{color.Black}},
+		"beyond memory":    image.Rect(0, 0, 1<<23, 1<<23),
+		"beyond counting":  image.Rectangle{Min: image.Pt(math.MinInt, 0), Max: image.Pt(math.MaxInt, 1)},
+		"endless":          image.White,
+	} {
+		if _, err := Find(picture, 300, UsualTolerance); !errors.Is(err, ErrSize) {
+			t.Errorf("%s as a scan: got %v", name, err)
+		}
+		if _, err := (Tile{Image: picture}).Preview(5, 5); !errors.Is(err, ErrSize) {
+			t.Errorf("%s as a tile: got %v", name, err)
+		}
+	}
 }
