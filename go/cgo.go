@@ -13,6 +13,7 @@ import (
 	"fmt"
 	"image"
 	"image/draw"
+	"math"
 	"runtime"
 	"unsafe"
 )
@@ -24,7 +25,7 @@ var _ string
 
 // The errors for arguments that the library refuses.
 var (
-	ErrSize      = errors.New("fabric: the picture is empty or impossibly large")
+	ErrSize      = errors.New("fabric: the picture is empty, unreadable or impossibly large")
 	ErrScale     = errors.New("fabric: the scale must be finite, and at least 1 dot per inch")
 	ErrTolerance = errors.New("fabric: the tolerance must be above 0 and below 1")
 )
@@ -47,19 +48,18 @@ var layouts = map[C.fabric_Layout]Layout{
 const usualTolerance = float64(C.fabric_usual_tolerance)
 
 func findRepeat(scan image.Image, dotsPerInch, tolerance float64) (Repeat, error) {
-	var pinner runtime.Pinner
-	defer pinner.Unpin()
-	data, count, err := packed(scan, &pinner)
+	data, size, err := packed(scan)
 	if err != nil {
 		return Repeat{}, err
 	}
-	size := scan.Bounds().Size()
+	defer C.free(unsafe.Pointer(data))
+	pixels := C.fabric_RgbSlice{data: data, size: C.size_t(size.X * size.Y)}
 
 	var result C.fabric_RepeatOrProblem
 	var repeat Repeat
 	err = call(func(heap *C.fabric_Heap) C.fabric_TryStatus {
 		return C.fabric_try_find_repeat(heap, C.int64_t(size.X), C.int64_t(size.Y),
-			C.fabric_RgbSlice{data: data, size: count}, C.double(dotsPerInch), C.double(tolerance), &result)
+			pixels, C.double(dotsPerInch), C.double(tolerance), &result)
 	}, func() error {
 		value := unsafe.Pointer(&result.anon0)
 		if result.kind != C.fabric_RepeatOrProblem_ok {
@@ -101,19 +101,20 @@ func measurementOf(found C.fabric_MeasurementOrNone) *Measurement {
 }
 
 func renderPreview(tile Tile, width, height int) (*image.RGBA, error) {
-	var pinner runtime.Pinner
-	defer pinner.Unpin()
-	data, count, err := packed(tile.Image, &pinner)
+	data, size, err := packed(tile.Image)
 	if err != nil {
 		return nil, err
 	}
-	size := tile.Image.Bounds().Size()
+	defer C.free(unsafe.Pointer(data))
+	if !tile.hasValidOffsets(size) {
+		return nil, ErrOffset
+	}
 	input := C.fabric_Tile{
 		grid: C.fabric_Grid{
 			width: C.int64_t(size.X), height: C.int64_t(size.Y),
 			drop: C.int64_t(tile.Drop), shift: C.int64_t(tile.Shift),
 		},
-		pixels: C.fabric_RgbList{data: data, size: count},
+		pixels: C.fabric_RgbList{data: data, size: C.size_t(size.X * size.Y)},
 	}
 
 	var result C.fabric_RgbListOrProblem
@@ -151,28 +152,36 @@ func call(run func(*C.fabric_Heap) C.fabric_TryStatus, read func() error) error 
 	return read()
 }
 
-// No process can address this many pixels. An endless picture, such as an image.Uniform, has more.
-const unaddressablePixels = 1 << 46
+// packed returns a picture's pixels as the library reads them, and its size. The caller frees them.
+// They're in C's memory, since a lack of Go's would end the program.
+func packed(picture image.Image) (data *C.fabric_Rgb, size image.Point, err error) {
+	// A picture that's nil, or has fewer pixels than it says, panics when it's read.
+	defer func() {
+		if cause := recover(); cause != nil {
+			C.free(unsafe.Pointer(data))
+			data, err = nil, fmt.Errorf("%w: %v", ErrSize, cause)
+		}
+	}()
 
-// packed returns a picture's pixels as the library reads them, pinned for use in a call.
-func packed(picture image.Image, pinner *runtime.Pinner) (*C.fabric_Rgb, C.size_t, error) {
-	if picture == nil || picture.Bounds().Empty() {
-		return nil, 0, ErrSize
-	}
 	bounds := picture.Bounds()
-	if float64(bounds.Dx())*float64(bounds.Dy()) > unaddressablePixels {
-		return nil, 0, ErrSize
+	size = bounds.Size()
+	if bounds.Empty() || size.X <= 0 || size.Y <= 0 || size.X > math.MaxInt/size.Y {
+		return nil, size, ErrSize
 	}
-	pixels := make([]C.fabric_Rgb, 0, bounds.Dx()*bounds.Dy())
-	row := image.NewRGBA(image.Rect(0, 0, bounds.Dx(), 1))
-	for y := bounds.Min.Y; y < bounds.Max.Y; y++ {
-		draw.Draw(row, row.Rect, picture, image.Pt(bounds.Min.X, y), draw.Src)
-		for p := row.Pix; len(p) > 0; p = p[4:] {
-			pixels = append(pixels, C.fabric_Rgb{red: C.uint8_t(p[0]), green: C.uint8_t(p[1]), blue: C.uint8_t(p[2])})
+	data = (*C.fabric_Rgb)(C.calloc(C.size_t(size.X*size.Y), C.sizeof_fabric_Rgb))
+	if data == nil {
+		return nil, size, ErrSize
+	}
+	pixels := unsafe.Slice(data, size.X*size.Y)
+	row := image.NewRGBA(image.Rect(0, 0, size.X, 1))
+	for y := range size.Y {
+		draw.Draw(row, row.Rect, picture, bounds.Min.Add(image.Pt(0, y)), draw.Src)
+		for x := range size.X {
+			p := row.Pix[4*x:]
+			pixels[y*size.X+x] = C.fabric_Rgb{red: C.uint8_t(p[0]), green: C.uint8_t(p[1]), blue: C.uint8_t(p[2])}
 		}
 	}
-	pinner.Pin(&pixels[0])
-	return &pixels[0], C.size_t(len(pixels)), nil
+	return data, size, nil
 }
 
 // unpacked copies the library's pixels into an opaque picture.

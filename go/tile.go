@@ -20,12 +20,9 @@ var ErrOffset = errors.New("fabric: a tile may have a drop or a shift, from 0 to
 
 // Preview lays the tile over width by height pixels, starting with a whole one at the top left.
 func (tile Tile) Preview(width, height int) (*image.RGBA, error) {
-	if tile.Image == nil || tile.Image.Bounds().Empty() {
-		return nil, ErrSize
-	}
-	inside := image.Rectangle{Max: tile.Image.Bounds().Size()}
-	if !image.Pt(tile.Shift, tile.Drop).In(inside) || tile.Drop != 0 && tile.Shift != 0 {
-		return nil, ErrOffset
-	}
 	return renderPreview(tile, width, height)
+}
+
+func (tile Tile) hasValidOffsets(size image.Point) bool {
+	return image.Pt(tile.Shift, tile.Drop).In(image.Rectangle{Max: size}) && (tile.Drop == 0 || tile.Shift == 0)
 }
