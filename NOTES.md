@@ -1,6 +1,11 @@
 # Notes
 
 ## Open questions about the spec
+- **If the true repeat is just outside the tolerance and a multiple is inside, is the multiple
+  wanted?** Here it's reported, as the smallest repeat that fits, so wavy cloth can be quoted at twice
+  its repeat with no warning. Giving no size instead would also lose prints whose motifs really alternate.
+- **Should plain cloth with a coarse weave get a size?** Here threads more than about half a millimeter
+  apart are a repeat of a millimeter or two. A least size would hide those, and the finest prints too.
 - **Is a slight wave that the scan shows twice printed, or how the swatch lay?** A scan can't tell.
   Here it's how the swatch lay, and gives no length, if it strays to each side by under about 0.6 mm
   and by under 1% of its own length.
@@ -29,15 +34,19 @@
 - A mismatch is the share of the print's contrast that differs between the scan and a shifted copy,
   from 0 (the same) to about 1 (unrelated). The usual tolerance is 0.1. So if alternate motifs differ
   only in a small detail, the smaller repeat is reported until the tolerance is lowered.
-- A half-drop's repeat across is the width of one column.
+- A half-drop's repeat across is the width of one column. In a scan that's shorter than one repeat,
+  it may be the width of two.
 - A tilted scan's tile is straightened, and its whole-pixel steps are those of the straightened cloth.
 - A lone step within 10° of a side is taken for a tilt, so a shallow drop in a scan that's too short
   for a second step can be measured a few percent too wide. Any other lone step gets no measurement.
 - Two repeats are counted in whole pixels: twice the rounded size has to fit in the scan.
 - A step fits if its own mismatch is within the tolerance, and its multiples average at most 1.5
   times that. The tolerance is above 0 and below 1, and the scale is at least 1 dot per inch.
-- A reported step that the scan shows twice is within 1.5 times the tolerance. If the smallest repeat's
-  isn't, a larger repeat is reported, or none.
+- A reported step that the scan shows twice fits at 1.5 times the tolerance, and so do the repeat's two
+  shortest steps. If the smallest repeat's don't, a larger repeat is reported, or none.
+- A chevron or a herringbone repeats at its whole zigzag, though a shift by a line or two nearly fits.
+- Light that changes steadily across the scan, by up to 40 levels from the middle to a corner, is
+  neither a difference nor part of the print's contrast.
 - A print is described in dropped columns whenever a step goes straight along the cloth, so a
   half-brick or a checkerboard is a half-drop. Otherwise it's a brick, and its repeat along is the
   height of one row.
@@ -59,5 +68,5 @@
   measurement along, and its layout is unknown.
 - Detail finer than about half a millimeter or three pixels may be taken for weave and ignored, as is
   a contrast of only a level or two. That size grows in proportion for a scan larger than A4, or of
-  over a million pixels at a low scale. A coarse weave on plain cloth is reported as a repeat.
+  over a million pixels at a low scale.
 - Pixels are square. Colors are read as 8-bit, and a transparent pixel as black.

@@ -39,7 +39,8 @@ preview, err := repeat.Tile.Preview(1200, 800)
   also get the length of their wave.
 - `Tile` is a picture and its drop or shift, which you can store. It's nil if nothing repeats.
 - The tolerance is the share of the print's contrast that may differ between repeats. Raise it for
-  hand-blocked or worn cloth. Lower it to tell apart motifs that differ in a small detail.
+  hand-blocked or worn cloth, or a pale print that gets no size. Lower it to tell apart motifs that
+  differ in a small detail.
 
 A motif on a regular ground, such as flowers on stripes or on small dots, gets the ground's repeat if
 that fits within the tolerance in every direction, and otherwise the whole print's. So the limit is
@@ -53,7 +54,7 @@ the scan to the cloth. On four cores, an A4 scan takes about 0.4 s at 300 dpi an
 ## How it works
 | Step | Where, in src/ |
 |-|-|
-| Blur out the threads, and score every shifted copy of the scan | smoothing, fft, correlation, mismatch |
+| Blur out the threads, even the light, and score every shifted copy of the scan | smoothing, lighting, fft, correlation, mismatch |
 | Recognize stripes, and tell a waver from a printed wave | search, stripes, wavering |
 | Find the steps that fit, and choose the two shortest | fitting, lattice |
 | If a ground doesn't fit, lift the motif off it and find the steps that carry it | search, motif |
@@ -76,14 +77,15 @@ These are proved of the Stet library, for every call that returns:
 - The reported mismatch is between 0 and the tolerance. That it's the scan's real mismatch at the
   repeat's shortest steps is only tested.
 - Of the steps that were found to fit, the shortest is chosen, and then the shortest that leads off
-  its line. Finding them, leaving out those that only match a ground or a waver or add up to a step
-  that doesn't fit, working out their lengths and lines, and making a tile's steps from those two are
-  only tested. So is choosing the steps of stripes, with or without bands.
+  its line. Finding them, leaving out those that only match a ground, a waver or a fine texture or
+  add up to a step that doesn't fit, working out their lengths and lines, and making a tile's steps
+  from those two are only tested. So is choosing the steps of stripes, with or without bands.
 - A scan is refused just when its size, scale or tolerance is invalid.
 
 These are checked on every call:
-- A reported step that the scan shows twice matches within 1.5 times the tolerance, by the search's
-  own scores. Otherwise the search is tried again more strictly, or nothing is reported.
+- The reported steps, and the two shortest that they add up to, fit at 1.5 times the tolerance by the
+  search's own scores, if the scan shows them twice. That covers their multiples, except on stripes.
+  Otherwise the search is tried again more strictly, or nothing is reported.
 - Indexes and arithmetic. A failed check reaches Go as an error.
 
 The rest is only tested, as is all the Go code. The tests use drawn cloth with known repeats, with
@@ -94,12 +96,20 @@ tilt, threads, noise, waves and uneven light. No real scan has been tried.
 | The reported steps fit, worked out afresh from the pixels. The repeat is the one that a plain search of all shifts finds, if its finest ground fits, and otherwise no larger than the whole print's. These scans are small and flawless | tests/smallest.tests |
 | A flawed scan's tile looks like its cloth, shows no seam, and is cut on bare ground | tests/tiles.tests |
 | Plaids, and stripes crossed by sharp, soft or faint bands, get their true sizes | tests/plaids.tests |
+| Chevrons and herringbones get the width of their zigzag, and dots with a patch at the edge get their own size or none | tests/chance.tests |
+| A pale print gets its true size when the light changes steadily across the scan | tests/light.tests |
 | The size found is the true repeat, a motif on a ground gets one of its two right answers, plain stripes get no length, and odd scans get an answer | fabric.tests, go/ |
 
 These are known to go wrong:
 - If a scan is so wavy or coarse that the print's true step is outside the tolerance, a multiple of it
-  may be reported.
-- Soft bands may be measured a few percent off if the stripes waver or the bands are very faint.
+  may be reported. So it may for a fine print at a tolerance under about 0.01.
+- Soft bands may be measured a few percent off if the stripes waver or the bands are very faint, and
+  at twice their length if the stripes waver. A very pale print may be a few percent off too.
+- A label, a stain or a rim of the scanner's lid often leaves a scan with no size, and now and then
+  gives it a multiple of the true one.
+- A steep herringbone whose lines are about a millimeter apart may get a wrong size or none.
+- A narrow drop of a sixth or so may be read as another layout at a steep tilt. Doubt any size that
+  comes with more tilt than the swatch had.
 - Stripes that fade in turn, and large soft spots that run together, may get a wrong size or none.
 
 [NOTES.md](NOTES.md) has the open questions and the smaller rules.
