@@ -4,6 +4,7 @@ pub module
 
 import ./src/averaging
 import ./src/cutting
+import ./src/doubting
 import ./src/measuring
 import ./src/picture { Scan }
 import ./src/search
@@ -15,6 +16,7 @@ pub type Grid = tiles.Grid
 pub type Tile = tiles.Tile
 pub type Measurement = measuring.Measurement
 pub type Layout = measuring.Layout
+pub type Doubt = doubting.Doubt
 
 pub type Problem = bad_size | bad_scale | bad_tolerance
 
@@ -36,6 +38,9 @@ pub data Repeat {
   // How badly the print matches itself at the worse of the two shortest steps that fit, on the
   // tolerance's scale.
   mismatch: F64 = 0.0,
+  // It's none unless twice the tolerance gives a size under three quarters of one that's reported
+  // here. The cloth may then have lain wavy, and that smaller size may be the true one.
+  doubt: Doubt? = none,
 }
 
 // Measures the print in a scan, whose pixels go row by row from the top left. `tolerance` is the
@@ -77,6 +82,17 @@ export fn find_repeat(
     measuring.describes(result.layout, result.across, result.along)
   }
 
+  // A doubt needs a size to doubt, and a looser tolerance that's valid.
+  claim if succeeds and result.doubt is not none {
+    tolerance < 0.5 and (result.across is not none or result.along is not none)
+  }
+
+  // A doubt gives no size that the scan doesn't show twice.
+  claim if succeeds and result.doubt is some(doubt) {
+    fits_twice(doubt.across_millimeters, width, dots_per_inch)
+      and fits_twice(doubt.along_millimeters, height, dots_per_inch)
+  }
+
   if width < 1 or height < 1 or width.checked_mul(height) != pixels.size { fail :bad_size }
   if not (dots_per_inch >= 1.0 and dots_per_inch.is_finite()) { fail :bad_scale }
   if not (0.0 < tolerance < 1.0) { fail :bad_tolerance }
@@ -92,6 +108,43 @@ export fn find_repeat(
     tilt_degrees: frame.tilt_degrees(),
     mismatch: frame.mismatch,
   }
+}
+
+// The size, if there is one, comes to a whole number of pixels that fits twice into `extent`.
+spec fn fits_twice(millimeters: F64?, extent: Int, dots_per_inch: F64) -> Bool {
+  size = millimeters else return true
+  any pixels in 1..=extent / 2 { measuring.is_to_scale(size, pixels, dots_per_inch) }
+}
+
+// An answer has a doubt just when a second call, at twice the tolerance, would give a clearly
+// smaller size. The doubt is then that call's answer.
+pub proof fn doubt_is_the_looser_answer(
+  width: Int,
+  height: Int,
+  pixels: [Rgb],
+  dots_per_inch: F64,
+  tolerance: F64,
+) {
+  require pixels.size <= Size.max_items()
+
+  claim if find_repeat(width, height, pixels, dots_per_inch, tolerance) returns answer
+    and find_repeat(width, height, pixels, dots_per_inch, 2.0 * tolerance) returns looser {
+    is_doubted_by(answer, looser)
+  }
+}
+
+spec fn is_doubted_by(answer: Repeat, looser: Repeat) -> Bool {
+  is_due = shrinks(answer.across, looser.across) or shrinks(answer.along, looser.along)
+  doubt = answer.doubt else return not is_due
+  is_due
+    and identical(doubt.across_millimeters, looser.across?.millimeters)
+    and identical(doubt.along_millimeters, looser.along?.millimeters)
+    and doubt.layout == looser.layout
+    and identical(doubt.mismatch, looser.mismatch)
+}
+
+spec fn shrinks(reported: Measurement?, looser: Measurement?) -> Bool {
+  reported is some(large) and looser is some(small) and small.millimeters < 0.75 * large.millimeters
 }
 
 // Returns `width` by `height` pixels of cloth, row by row, with a whole tile at the top left.
