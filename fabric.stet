@@ -7,7 +7,7 @@ import ./src/cutting
 import ./src/doubting
 import ./src/measuring
 import ./src/picture { Scan }
-import ./src/search
+import ./src/search { Survey }
 import ./src/tile as tiles
 
 pub type Rgb = tiles.Rgb
@@ -89,8 +89,8 @@ export fn find_repeat(
 
   // A doubt gives no size that the scan doesn't show twice.
   claim if succeeds and result.doubt is some(doubt) {
-    fits_twice(doubt.across_millimeters, width, dots_per_inch)
-      and fits_twice(doubt.along_millimeters, height, dots_per_inch)
+    measuring.fits_twice(doubt.across_millimeters, width, dots_per_inch)
+      and measuring.fits_twice(doubt.along_millimeters, height, dots_per_inch)
   }
 
   if width < 1 or height < 1 or width.checked_mul(height) != pixels.size { fail :bad_size }
@@ -98,8 +98,10 @@ export fn find_repeat(
   if not (0.0 < tolerance < 1.0) { fail :bad_tolerance }
 
   scan = Scan { width, height, pixels }
-  frame = search.find_frame(scan, dots_per_inch, tolerance) else return Repeat {}
+  survey = Survey.of(scan, dots_per_inch)
+  frame = survey.find_frame(tolerance) else return Repeat {}
   measured = measuring.measure(frame, width, height, dots_per_inch)
+  doubt = doubting.doubt_of(measured, survey, tolerance)
   Repeat {
     across: measured.across,
     along: measured.along,
@@ -107,13 +109,8 @@ export fn find_repeat(
     tile: cutting.recut(averaging.average(scan, frame), frame.across.run, frame.along.run),
     tilt_degrees: frame.tilt_degrees(),
     mismatch: frame.mismatch,
+    doubt,
   }
-}
-
-// The size, if there is one, comes to a whole number of pixels that fits twice into `extent`.
-spec fn fits_twice(millimeters: F64?, extent: Int, dots_per_inch: F64) -> Bool {
-  size = millimeters else return true
-  any pixels in 1..=extent / 2 { measuring.is_to_scale(size, pixels, dots_per_inch) }
 }
 
 // An answer has a doubt just when a second call, at twice the tolerance, would give a clearly
@@ -128,7 +125,7 @@ pub proof fn doubt_is_the_looser_answer(
   require pixels.size <= Size.max_items()
 
   claim if find_repeat(width, height, pixels, dots_per_inch, tolerance) returns answer
-    and find_repeat(width, height, pixels, dots_per_inch, 2.0 * tolerance) returns looser {
+      and find_repeat(width, height, pixels, dots_per_inch, 2.0 * tolerance) returns looser {
     is_doubted_by(answer, looser)
   }
 }

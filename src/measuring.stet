@@ -23,6 +23,12 @@ pub spec fn is_to_scale(millimeters: F64, pixels: Int, dots_per_inch: F64) -> Bo
   (max(millimeters / 25.4 * dots_per_inch, 1.0) - F64(pixels)).abs() <= 0.51
 }
 
+// The size, if there is one, comes to a whole number of pixels that fits twice into `extent`.
+pub spec fn fits_twice(millimeters: F64?, extent: Int, dots_per_inch: F64) -> Bool {
+  size = millimeters else return true
+  any pixels in 1..=extent / 2 { is_to_scale(size, pixels, dots_per_inch) }
+}
+
 // The layout is true of the steps that are reported with it, and stripes never get two sizes.
 pub spec fn describes(layout: Layout, across: Measurement?, along: Measurement?) -> Bool {
   if across is some(right) and along is some(down) {
@@ -55,6 +61,9 @@ pub fn measure(frame: Frame, width: Int, height: Int, dots_per_inch: F64) -> Mea
   claim if result.along is some(along) {
     is_to_scale(along.millimeters, along.step.y, dots_per_inch)
   }
+
+  claim fits_twice(result.across?.millimeters, width, dots_per_inch)
+  claim fits_twice(result.along?.millimeters, height, dots_per_inch)
 
   grid = frame.grid
   across = measurement(frame.across, grid.across(), width / grid.width, dots_per_inch)

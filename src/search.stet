@@ -25,23 +25,38 @@ const clearly_worse = 0.05
 // Each try rules out at least one step that fits by chance. It's rare to need a second.
 const most_tries = 8
 
-// Steps are in the pixels of the smoothed picture until they're framed.
-type Search {
+// How a scan matches its shifted copies, which is the same at every tolerance.
+pub type Survey {
+  pub readonly width: Int,
+  pub readonly height: Int,
+  pub readonly dots_per_inch: F64,
   picture: Picture,
   mismatches: Mismatches,
+}
+
+// Steps are in the pixels of the smoothed picture until they're framed.
+type Search {
+  picture: read Picture,
+  mismatches: read Mismatches,
   extent: Vector,
   dots_per_inch: F64,
   tolerance: F64,
 }
 
-pub fn find_frame(scan: Scan, dots_per_inch: F64, tolerance: F64) -> Frame? {
+pub fn Survey.of(scan: Scan, dots_per_inch: F64) -> Survey {
+  smoothed = smoothing.smooth(scan, dots_per_inch)
+  mismatches = Mismatches.of(scan, smoothed)
+  (width, height) = (scan.width, scan.height)
+  Survey { width, height, dots_per_inch, picture: smoothed.picture, mismatches }
+}
+
+pub fn Survey.find_frame(self, tolerance: F64) -> Frame? {
   proved require 0.0 < tolerance < 1.0
   claim if result is some(frame) { is_within(frame.mismatch, tolerance) }
 
-  smoothed = smoothing.smooth(scan, dots_per_inch)
-  mismatches = Mismatches.of(scan, smoothed)
-  extent = vector(scan.width, scan.height)
-  var search = Search { picture: smoothed.picture, mismatches, extent, dots_per_inch, tolerance }
+  Survey { width, height, dots_per_inch, picture, mismatches } = self
+  extent = vector(width, height)
+  var search = Search { picture, mismatches, extent, dots_per_inch, tolerance }
   for _ in 0..most_tries {
     invariant search.tolerance <= tolerance
 
