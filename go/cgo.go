@@ -78,6 +78,7 @@ func repeatOf(found *C.fabric_Repeat) Repeat {
 		Layout:      layouts[found.layout],
 		TiltDegrees: float64(found.tilt_degrees),
 		Mismatch:    float64(found.mismatch),
+		Doubt:       doubtOf(found.doubt),
 	}
 	if found.tile.is_some {
 		grid := found.tile.value.grid
@@ -98,6 +99,26 @@ func measurementOf(found C.fabric_MeasurementOrNone) *Measurement {
 		Step:        image.Pt(int(found.value.step.x), int(found.value.step.y)),
 		Millimeters: float64(found.value.millimeters),
 	}
+}
+
+func doubtOf(found C.fabric_DoubtOrNone) *Doubt {
+	if !found.is_some {
+		return nil
+	}
+	return &Doubt{
+		AcrossMillimeters: sizeOf(found.value.across_millimeters),
+		AlongMillimeters:  sizeOf(found.value.along_millimeters),
+		Layout:            layouts[found.value.layout],
+		Mismatch:          float64(found.value.mismatch),
+	}
+}
+
+func sizeOf(found C.fabric_F64OrNone) *float64 {
+	if !found.is_some {
+		return nil
+	}
+	millimeters := float64(found.value)
+	return &millimeters
 }
 
 func renderPreview(tile Tile, width, height int) (*image.RGBA, error) {

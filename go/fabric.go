@@ -39,6 +39,18 @@ type Repeat struct {
 	TiltDegrees float64
 	// Mismatch is how much the repeats differ, on the tolerance's scale.
 	Mismatch float64
+	// Doubt is nil unless twice the tolerance gives a size under three quarters of one that's
+	// reported here. Then look at the swatch, and take the smaller unless its motifs really alternate.
+	Doubt *Doubt
+}
+
+// A Doubt is what the same scan is given at twice the tolerance. For its tile and steps, call Find
+// again with that tolerance.
+type Doubt struct {
+	// Each size is nil if it wouldn't be measured.
+	AcrossMillimeters, AlongMillimeters *float64
+	Layout                              Layout
+	Mismatch                            float64
 }
 
 // Find measures the print in a scan, which should show nothing but cloth. The tolerance is the

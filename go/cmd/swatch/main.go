@@ -57,6 +57,10 @@ func run(o options, out io.Writer) error {
 	fmt.Fprintln(out, "layout:", repeat.Layout)
 	fmt.Fprintln(out, "across:", describe(repeat.Across, repeat.Layout))
 	fmt.Fprintln(out, "along: ", describe(repeat.Along, repeat.Layout))
+	if doubt := repeat.Doubt; doubt != nil {
+		fmt.Fprintf(out, "doubt:  %s x %s mm, %s, at a tolerance of %v\n",
+			sizeOrDash(doubt.AcrossMillimeters), sizeOrDash(doubt.AlongMillimeters), doubt.Layout, 2*o.tolerance)
+	}
 
 	if o.tile == "" && o.preview == "" {
 		return nil
@@ -88,6 +92,13 @@ func describe(m *fabric.Measurement, layout fabric.Layout) string {
 	default:
 		return "not measured, as the scan doesn't show two repeats"
 	}
+}
+
+func sizeOrDash(millimeters *float64) string {
+	if millimeters == nil {
+		return "-"
+	}
+	return fmt.Sprintf("%.1f", *millimeters)
 }
 
 func load(o options) (image.Image, error) {
