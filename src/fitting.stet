@@ -26,6 +26,10 @@ const shortest_step = 1.5
 // How far apart the shifts on a line are tried.
 const line_pace = 0.125
 
+// A fine print has many thousands of dips, so they're walked down on every core. Stripes have few,
+// each with many lows, and those are skipped once an earlier batch has found their dip.
+const descents_at_once = 1024
+
 const compass = [(1, 0), (-1, 0), (0, 1), (0, -1), (1, 1), (-1, -1), (1, -1), (-1, 1)]
 
 // Returns the steps in the smoothed scan's pixels. Of a step and its opposite, it returns one.
@@ -126,12 +130,14 @@ fn dips(mismatches: Mismatches, tolerance: F64, rim: F64) -> List<Fit> {
   // Any picture matches a copy that has barely moved, so the dip around no shift is no repeat.
   var flooded = Flooded.new(reach_x, reach_y), found = List<Fit>()
   flooded.fill(mismatches, 0, 0, rim)
-  for (x, y) in lows {
-    if flooded.has(x, y) { continue }
-    dip = descend(mismatches, vector(x, y), 1.0)
-    if dip.mismatch > tolerance { continue }
-    flooded.fill(mismatches, x, y, rim)
-    found.push(dip)
+  for batch in lows.chunks(descents_at_once) {
+    starts = batch.filter(((x, y)) => not flooded.has(x, y))
+    bottoms = parallel.map(starts, ((x, y)) => descend(mismatches, vector(x, y), 1.0))
+    for i, (x, y) in starts {
+      if flooded.has(x, y) or bottoms[i].mismatch > tolerance { continue }
+      flooded.fill(mismatches, x, y, rim)
+      found.push(bottoms[i])
+    }
   }
 
   found

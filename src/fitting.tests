@@ -15,6 +15,12 @@ test "the steps that fit are those of the lattice that the scan shows twice" {
   expect whole_steps(cloth) == [(-40, 24), (-20, 12), (0, 24), (20, 12), (40, 0), (40, 24)]
 }
 
+test "a fine print has each of its steps once, though they fill several batches" {
+  steps = whole_steps(tiled(random_tile(Grid { width: 5, height: 5 }), 300, 300))
+  expect steps.size == 61 * 30 + 30 and steps.size > descents_at_once
+  expect Set.of(steps).size == steps.size and steps.all(((x, y)) => x % 5 == 0 and y % 5 == 0)
+}
+
 test "a step is found to a small part of a pixel, despite noise" {
   across = Vector { x: 17.3, y: 0.4 }
   fits = fits_of(printed(100, 40, across, vector(0, 30)).noisy(10.0))
