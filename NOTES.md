@@ -1,34 +1,30 @@
 # Notes
 
 ## Open questions about the spec
-- **If the true repeat is just outside the tolerance and a multiple is inside, is the multiple
-  wanted?** Here it's reported, as the smallest repeat that fits, so wavy cloth can be quoted at twice
-  its repeat with no warning. Giving no size instead would also lose prints whose motifs really alternate.
-- **Should plain cloth with a coarse weave get a size?** Here threads more than about half a millimeter
-  apart are a repeat of a millimeter or two. A least size would hide those, and the finest prints too.
-- **Is a slight wave that the scan shows twice printed, or how the swatch lay?** A scan can't tell.
-  Here it's how the swatch lay, and gives no length, if it strays to each side by under about 0.6 mm
-  and by under 1% of its own length.
-- **May a reported step be a little outside the tolerance, if shorter or diagonal steps that add up
-  to it are inside?** Here it may, by the 1.5 times that a multiple is allowed. On wavy cloth that
-  keeps about one right answer in twenty, which would otherwise mostly get no size.
-- **Is a motif that nearly fills its width a band?** If it's on every second stripe, a shift by one
-  stripe can be within the tolerance. It then gets one stripe across and its own length along. That's
-  the smallest repeat that fits, though rules 3 and 8 would call it a mix.
+- **Does "up to twice as long" hold for very small scans too?** Here the doubt is always exact, so the
+  second search is never cut short. On a scan of a few hundred pixels each way, a call that took a few
+  milliseconds before there were doubts may take several times that, up to about 0.1 s.
 
 ## Rules that must always hold
 1. A preview repeats exactly at the whole-pixel steps that I was given.
 2. I get no measurement for a direction in which the scan shows fewer than two repeats.
 3. When several repeats fit within tolerance, I get the smallest. One size from a ground with the
-   other from its motif isn't a repeat.
+   other from its motif isn't a repeat, unless the motif nearly fills its stripes. It's then a band,
+   and may get one stripe across and its own length along.
 4. The size that I quote from is the print's real repeat, half-drops included. Cloth that doesn't
-   repeat gets no size.
+   repeat gets no size. If the real repeat is outside the tolerance, I may get a multiple of it, with
+   a doubt as in rule 10.
 5. The tile looks like the cloth, and I can't see where two tiles join.
 6. A bad scan or scale gives my catalog program an error, and never crashes it.
 7. Plain stripes get no size in the direction that they run.
 8. A motif on a regular ground gets the whole print's repeat or the ground's, and never a third size
-   or a mix of the two.
+   or a mix of the two. But a motif that nearly fills its stripes is a band, and may get one stripe
+   across and its own length along.
 9. The millimeters that I quote from are those of the reported step, at the scale that I gave.
+10. If twice my tolerance would give me a clearly smaller size, I'm told so by a doubt, and otherwise
+    I'm not. That's a size under three quarters of mine, in a direction that both answers measure.
+11. A doubt never changes the sizes, the tile or the preview that I get.
+12. A doubt gives no size for a direction in which the scan shows fewer than two of its repeats.
 
 ## Other rules
 - A mismatch is the share of the print's contrast that differs between the scan and a shifted copy,
@@ -42,8 +38,9 @@
 - Two repeats are counted in whole pixels: twice the rounded size has to fit in the scan.
 - A step fits if its own mismatch is within the tolerance, and its multiples average at most 1.5
   times that. The tolerance is above 0 and below 1, and the scale is at least 1 dot per inch.
-- A reported step that the scan shows twice fits at 1.5 times the tolerance, and so do the repeat's two
-  shortest steps. If the smallest repeat's don't, a larger repeat is reported, or none.
+- A reported step may be outside the tolerance, if the steps that add up to it fit. One that the scan
+  shows twice fits at 1.5 times the tolerance, and so do the repeat's two shortest steps. If the
+  smallest repeat's don't, a larger repeat is reported, or none.
 - A chevron or a herringbone repeats at its whole zigzag, though a shift by a line or two nearly fits.
 - Light that changes steadily across the scan, by up to 40 levels from the middle to a corner, is
   neither a difference nor part of the print's contrast.
@@ -55,6 +52,8 @@
   scan has room. Stripes that are more slanted are measured both ways.
 - Stripes that waver so much that they no longer fit along themselves keep their size. Within 10° of
   a side their layout is then unknown, and their tile is as long as the scan.
+- A slight wave is how the swatch lay, and gives no length, even if the scan shows it twice.
+- Plain cloth with a coarse weave may get the weave's size. There's no least size.
 - Detail that's within the tolerance doesn't count, so faint dots on bold stripes are just stripes.
 - Stripes of two kinds that nearly repeat at a single stripe are judged as a ground by that stripe. So
   a motif on them may get the whole print's repeat though it's within the tolerance.
@@ -69,4 +68,5 @@
 - Detail finer than about half a millimeter or three pixels may be taken for weave and ignored, as is
   a contrast of only a level or two. That size grows in proportion for a scan larger than A4, or of
   over a million pixels at a low scale.
+- The small caller prints a doubt as a fourth line, and still succeeds. It saves the reported tile.
 - Pixels are square. Colors are read as 8-bit, and a transparent pixel as black.

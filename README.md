@@ -17,6 +17,11 @@ place of `-sample`.
     across: 48.0 mm, a step of (567,378) pixels
     along:  64.0 mm, a step of (0,756) pixels
 
+If the answer has a [doubt](#when-theres-a-doubt), a fourth line gives its sizes across and along,
+with `-` for one that's absent.
+
+    doubt:  14.0 x 20.0 mm, half-drop, at a tolerance of 0.2
+
 ## Call it from Go
 After that build, add the package with `go mod edit -require fabric@v0.0.0 -replace fabric=PATH/go`,
 and import `"fabric"`. Here `scan` is any `image.Image`, at 300 dots per inch.
@@ -30,6 +35,9 @@ if repeat.Along == nil {
 	return errors.New("this scan shows no repeat along the cloth")
 }
 fmt.Printf("%s, repeating every %.1f mm\n", repeat.Layout, repeat.Along.Millimeters)
+if repeat.Doubt != nil {
+	fmt.Println("look at the swatch, which may have a smaller repeat")
+}
 preview, err := repeat.Tile.Preview(1200, 800)
 ```
 
@@ -50,6 +58,33 @@ cream stripes, the limit comes when the spot covers about 5% of the cloth.
 
 Lay the swatch flat, with its length running down the scan and within about 5° of straight, and crop
 the scan to the cloth. On four cores, an A4 scan takes about 0.4 s at 300 dpi and 0.9 s at 600.
+Looking for a doubt is a second search, which usually adds a tenth and seldom more than half. On a
+scan of only a few hundred pixels each way it may add more than the rest takes, up to about 0.1 s.
+
+## When there's a doubt
+A scan can't settle whether the cloth lay wavy or its motifs really alternate, so the smallest repeat
+within the tolerance is always the one that's reported. It has a doubt exactly when the same scan, at
+twice the tolerance, would get a size under three quarters of the reported one, in a direction that
+both answers measure. An answer with no size has none, and nor has any at a tolerance of 0.5 or more.
+
+**Look at the swatch. If its motifs really alternate, keep the reported size. Otherwise take the
+smaller.**
+
+`Doubt` holds what the looser tolerance gives: `Layout`, `Mismatch`, `AcrossMillimeters` and
+`AlongMillimeters`. Each size is nil if it wouldn't be measured. For that repeat's tile and steps, call
+`Find` again with twice the tolerance.
+
+## Limits
+- If the true repeat doesn't fit even at twice the tolerance, a multiple may still come with no
+  warning. So it may at a tolerance of about 0.4 or more, since twice that can be too loose to tell
+  one step from the next.
+- There's no least size. Plain cloth whose threads are more than about half a millimeter apart may get
+  the weave's size, a millimeter or two.
+- A wave that's shown twice is taken for how the swatch lay, and gives no length, if it strays to each
+  side by under about 0.6 mm and by under 1% of its own length.
+- A reported step may mismatch by up to 1.5 times the tolerance, if the steps that add up to it fit.
+- A motif that nearly fills its stripes is a band. If it's on every second stripe, a shift by one
+  stripe can be within the tolerance, and it then gets one stripe across and its own length along.
 
 ## How it works
 | Step | Where, in src/ |
@@ -60,6 +95,7 @@ the scan to the cloth. On four cores, an A4 scan takes about 0.4 s at 300 dpi an
 | If a ground doesn't fit, lift the motif off it and find the steps that carry it | search, motif |
 | Place the steps of stripes that are crossed by soft bands | bands |
 | Straighten them into a grid of whole pixels, check its steps, and measure it | frame, search, measuring |
+| Search again at twice the tolerance, for a doubt | doubting |
 | Average the repeats, blending them where they run off the scan | averaging |
 | Put the tile's edges where the print is calmest, and lay it out | cutting, tile |
 
@@ -80,6 +116,12 @@ These are proved of the Stet library, for every call that returns:
   its line. Finding them, leaving out those that only match a ground, a waver or a fine texture or
   add up to a step that doesn't fit, working out their lengths and lines, and making a tile's steps
   from those two are only tested. So is choosing the steps of stripes, with or without bands.
+- An answer has a doubt exactly when a call at twice the tolerance gives a size under three quarters of
+  its own, in a direction that both measure. The doubt's sizes, layout and mismatch are that call's.
+  There's none without a size, or at a tolerance of 0.5 or more. That the looser call finds the true
+  repeat is only tested.
+- Each of a doubt's sizes, in whole pixels, fits into the scan twice. That a doubt leaves the reported
+  sizes and tile alone is only tested.
 - A scan is refused just when its size, scale or tolerance is invalid.
 
 These are checked on every call:
@@ -98,11 +140,13 @@ tilt, threads, noise, waves and uneven light. No real scan has been tried.
 | Plaids, and stripes crossed by sharp, soft or faint bands, get their true sizes | tests/plaids.tests |
 | Chevrons and herringbones get the width of their zigzag, and dots with a patch at the edge get their own size or none | tests/chance.tests |
 | A pale print gets its true size when the light changes steadily across the scan | tests/light.tests |
+| Wavy dots, alternating rows and a spot on stripes get the right doubt and keep their own answer. Drawn scans get the doubt that a second call gives | tests/doubts.tests, go/cmd/swatch |
 | The size found is the true repeat, a motif on a ground gets one of its two right answers, plain stripes get no length, and odd scans get an answer | fabric.tests, go/ |
 
 These are known to go wrong:
 - If a scan is so wavy or coarse that the print's true step is outside the tolerance, a multiple of it
-  may be reported. So it may for a fine print at a tolerance under about 0.01.
+  may be reported. So it may for a fine print at a tolerance under about 0.01, and for others at
+  about 0.8 or more. It has a doubt only if twice the tolerance gives a clearly smaller size.
 - Soft bands may be measured a few percent off if the stripes waver or the bands are very faint, and
   at twice their length if the stripes waver. A very pale print may be a few percent off too.
 - A label, a stain or a rim of the scanner's lid often leaves a scan with no size, and now and then
@@ -112,4 +156,4 @@ These are known to go wrong:
   comes with more tilt than the swatch had.
 - Stripes that fade in turn, and large soft spots that run together, may get a wrong size or none.
 
-[NOTES.md](NOTES.md) has the open questions and the smaller rules.
+[NOTES.md](NOTES.md) has the rules that must always hold, and the smaller ones.
