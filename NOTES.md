@@ -1,9 +1,7 @@
 # Notes
 
 ## Open questions about the spec
-- **Does "up to twice as long" hold for very small scans too?** Here the doubt is always exact, so the
-  second search is never cut short. On a scan of a few hundred pixels each way, a call that took a few
-  milliseconds before there were doubts may take several times that, up to about 0.1 s.
+None.
 
 ## Rules that must always hold
 1. A preview repeats exactly at the whole-pixel steps that I was given.
@@ -25,8 +23,15 @@
     I'm not. That's a size under three quarters of mine, in a direction that both answers measure.
 11. A doubt never changes the sizes, the tile or the preview that I get.
 12. A doubt gives no size for a direction in which the scan shows fewer than two of its repeats.
+13. What's inside a box never affects the answer. Whatever I paint there, I get the same sizes, doubt,
+    rectangle and tile.
+14. No lid or selvedge that was left out ever shows in the tile.
+15. I get no size, even in a doubt, for a direction in which the kept cloth shows fewer than two
+    repeats.
 
 ## Other rules
+- With boxes, or on an uncropped scan, every rule here is about the kept cloth. The edges of the
+  swatch and of a box are no part of the print.
 - A mismatch is the share of the print's contrast that differs between the scan and a shifted copy,
   from 0 (the same) to about 1 (unrelated). The usual tolerance is 0.1. So if alternate motifs differ
   only in a small detail, the smaller repeat is reported until the tolerance is lowered.
@@ -35,7 +40,8 @@
 - A tilted scan's tile is straightened, and its whole-pixel steps are those of the straightened cloth.
 - A lone step within 10° of a side is taken for a tilt, so a shallow drop in a scan that's too short
   for a second step can be measured a few percent too wide. Any other lone step gets no measurement.
-- Two repeats are counted in whole pixels: twice the rounded size has to fit in the scan.
+- Two repeats are counted in whole pixels: some row of the scan has to keep twice the rounded size
+  across, and some column twice the size along. Those pixels needn't be side by side.
 - A step fits if its own mismatch is within the tolerance, and its multiples average at most 1.5
   times that. The tolerance is above 0 and below 1, and the scale is at least 1 dot per inch.
 - A reported step may be outside the tolerance, if the steps that add up to it fit. One that the scan
@@ -61,12 +67,16 @@
   it shows the motif twice in neither, dots or checks keep their own size in a direction that fits.
 - A motif on a ground may get no size in a direction that shows it only just twice.
 - Bands across stripes are a motif on them, however soft they are.
-- If no step was found in a direction, the tile holds all that the scan shows there. Those two ends
-  aren't blended, so a longer preview shows where they meet.
+- If no step was found in a direction, the tile holds all that the scan shows there, or the longest
+  stretch that the kept cloth fills. Those two ends aren't blended, so a longer preview shows where
+  they meet.
+- A tile has no holes. If some part of the repeat is left out everywhere, there's no size and no tile.
 - A half-drop that the scan doesn't show twice in length may still get a whole tile, but it gets no
   measurement along, and its layout is unknown.
 - Detail finer than about half a millimeter or three pixels may be taken for weave and ignored, as is
   a contrast of only a level or two. That size grows in proportion for a scan larger than A4, or of
   over a million pixels at a low scale.
 - The small caller prints a doubt as a fourth line, and still succeeds. It saves the reported tile.
+- A very small scan may take a tenth of a second longer for its doubt. With boxes or uncropped, an A4
+  scan may take three times as long as without.
 - Pixels are square. Colors are read as 8-bit, and a transparent pixel as black.
