@@ -2,6 +2,7 @@
 
 import math { tau }
 import random
+import ./mask { Mask }
 import ./picture { Scan }
 import ./tile { Grid, Rgb, Tile }
 import ./vector { Vector, vector }
@@ -9,6 +10,8 @@ import ./vector { Vector, vector }
 pub data Cloth { width: Int, height: Int, pixels: List<Rgb> }
 
 pub fn Cloth.scan(self) -> Scan { Scan { width: @width, height: @height, pixels: @pixels } }
+
+pub fn Cloth.scan_of(self, kept: Mask) -> Scan { Scan { ..@scan(), kept } }
 
 pub fn gray(level: F64) -> Rgb {
   byte = u8(level.round().to_int_clamped(0, 255))

@@ -3,6 +3,7 @@
 
 import parallel
 import ./lighting
+import ./mask { Mask }
 import ./picture { Picture, Scan, Tone, add_weighted, tone_of }
 
 pub const millimeters_per_inch = 25.4
@@ -18,14 +19,19 @@ pub data Smoothed { picture: Picture, stride: Int }
 
 pub fn smooth(scan: Scan, dots_per_inch: F64) -> Smoothed {
   blur = blur_pixels(scan, dots_per_inch)
-  smoothed =
-    blurred(scan.width, scan.height, blur, (top, weights) => blend_rows(scan, top, weights))
+  smoothed = blurred(
+    scan.width,
+    scan.height,
+    scan.kept,
+    blur,
+    (top, weights) => blend_rows(scan, top, weights),
+  )
   Smoothed { ..smoothed, picture: lighting.evened(smoothed.picture) }
 }
 
 // Blurs a picture by a standard deviation of `blur` pixels.
 pub fn soften(picture: Picture, blur: F64) -> Smoothed {
-  blurred(picture.width, picture.height, blur, (top, weights) => {
+  blurred(picture.width, picture.height, picture.kept, blur, (top, weights) => {
     var line = List<Tone>.filled(picture.width, [0.0; 3])
     for i, weight in weights {
       for x, tone in picture.row(top + i) { add_weighted(edit line[x], tone, weight) }
@@ -39,6 +45,7 @@ pub fn soften(picture: Picture, blur: F64) -> Smoothed {
 fn blurred(
   full_width: Int,
   full_height: Int,
+  full_kept: read Mask?,
   blur: F64,
   blend: pure fn(Int, [F32]) -> List<Tone>,
 ) -> Smoothed {
@@ -47,19 +54,21 @@ fn blurred(
   across = bell_weights(blur, full_width)
   down = bell_weights(blur, full_height)
 
-  // Only places where the whole bell lies on the scan are kept, so the edges repeat like the rest.
+  // Only places where the whole bell lies on the cloth are kept, so the edges repeat like the rest.
+  kept = full_kept.map(mask => mask.whole_windows(across.size, down.size, stride))
   width = (full_width - across.size) / stride + 1
   height = (full_height - down.size) / stride + 1
   rows = parallel.filled_by(height, y => {
     line = blend(y * stride, down)
     List.filled_by(width, x => {
       var sum: Tone = [0.0; 3]
+      if kept is some(mask) and not mask.has(x, y) { return sum }
       for i, weight in across { add_weighted(edit sum, line[x * stride + i], weight) }
       sum
     })
   })
 
-  Smoothed { picture: Picture { width, height, tones: rows.flatten() }, stride }
+  Smoothed { picture: Picture { width, height, tones: rows.flatten(), kept }, stride }
 }
 
 // Returns the blur's standard deviation. A tiny scan gets less, since it can only show a fine

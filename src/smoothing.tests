@@ -1,4 +1,6 @@
+import ./cloth { gray, painted }
 import ./tile { Rgb }
+import ./vector { Vector, round_int }
 
 type Side = Int where 1 <= it <= 20
 
@@ -36,4 +38,17 @@ test "threads vanish and the print stays" {
 test "a tiny scan keeps its fine print" {
   pixels = lines(40, 4)
   expect contrast(smooth(Scan { width: 40, height: 40, pixels }, 300.0).picture) > 100.0
+}
+
+test "kept cloth comes out plain, whatever is beside it and however it's lit" {
+  kept = Mask.of(90, 120, (x, y) => x + y > 50 and not (30 <= x < 60 and 70 <= y < 80))
+  cloth = painted(90, 120, point => {
+    is_kept = kept.has(round_int(point.x), round_int(point.y))
+    gray(if is_kept { 100.0 + 0.3 * point.x - 0.2 * point.y } else { 255.0 })
+  })
+
+  picture = smooth(cloth.scan_of(kept), 100.0).picture
+  expect picture.kept_count() > 6000 and picture.variance() < 0.1
+  expect picture.between(Vector { x: 42.5, y: 72.5 }) is none
+  expect picture.between(Vector { x: 42.5, y: 52.5 }) is not none
 }
