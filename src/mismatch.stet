@@ -4,7 +4,7 @@
 // variance. It's 0 if they're the same, and about 1 if they're unrelated.
 
 import parallel
-import ./correlation
+import ./correlation { Sums }
 import ./lighting { uneven_light }
 import ./picture { Picture, Scan, Tone }
 import ./smoothing { Smoothed }
@@ -70,6 +70,24 @@ fn scores(
   reach_y: Int,
   score: pure fn(Overlap) -> F64,
 ) -> List<List<F32>> {
+  if picture.kept is some(kept) {
+    return correlation.kept_scores(
+      picture,
+      kept,
+      reach_x,
+      reach_y,
+      (count, here, there, product) => {
+        F32(
+          if count < F64(least_overlap) {
+            1.0
+          } else {
+            score(Overlap { count, here, there, product })
+          }
+        )
+      },
+    )
+  }
+
   products = correlation.products(picture, reach_x, reach_y)
   totals = Totals.of(picture)
   parallel.filled_by(reach_y + 1, y => {
@@ -109,9 +127,6 @@ fn cubic_weights(t: F64) -> [F64; 4] {
   s = 1.0 - t
   [-0.5 * t * s * s, s + t * s * (1.0 - 1.5 * t), t + t * s * (1.0 - 1.5 * s), -0.5 * t * t * s]
 }
-
-// The sums of red, green and blue, and then of all their squares.
-type Sums = [F64; 4]
 
 inline fn add_tone(edit sums: Sums, tone: Tone) {
   for channel in 0..3 {

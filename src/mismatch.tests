@@ -1,4 +1,5 @@
 import ./cloth { Cloth, gray, painted, printed, random_tile, tiled }
+import ./mask { Mask }
 import ./tile { Grid, Rgb }
 import ./vector { vector }
 
@@ -42,4 +43,15 @@ test "each channel counts" {
 
 test "plain cloth matches nothing" {
   expect compared(painted(32, 32, _ => gray(200.0))).at(each(0, 5), 3) > 0.99
+}
+
+test "what's left out is no difference, and its edges are no part of the print" {
+  kept = Mask.of(64, 48, (x, y) => not (20 <= x < 40 and 10 <= y < 25))
+  cloth = printed(64, 48, vector(12, 0), vector(0, 12))
+    .lit(point => if 20.0 <= point.x < 40.0 and 10.0 <= point.y < 25.0 { 255.0 } else { 0.0 })
+  scan = cloth.scan_of(kept)
+  mismatches = Mismatches.of(scan, smoothing.smooth(scan, 100.0))
+  expect compared(cloth).at(12, 0) > 0.3
+  expect mismatches.at(12, 0) < 0.002 and mismatches.at(-12, 12) < 0.002
+  expect mismatches.at(6, 0) > 0.7
 }
