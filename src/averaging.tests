@@ -52,3 +52,25 @@ test "a tilted print is straightened" {
   straight = painted(30, 24, point => print_at(point.plus(start), vector(30, 12), vector(0, 24)))
   expect worst_difference(tile.pixels, straight.pixels) <= 4
 }
+
+test "what's left out of one repeat comes from the others" (width: Side, height: Side, offset: u8) {
+  grid = Grid { width, height, drop: offset % height }
+  original = random_tile(grid)
+  kept = Mask.of(3 * width, 2 * height, (x, y) => not (1 <= x <= 2 * width and 1 <= y <= height))
+  cloth = tiled(original, kept.width, kept.height).painted_outside(kept)
+  expect is_same_cloth(average(cloth.scan_of(kept), frame_of(grid)), original)
+}
+
+test "nothing that's left out shows in a tilted tile, even where there's little else" {
+  kept = Mask.of(90, 80, (x, y) => x % 7 != 3 and not (20 <= x < 70 and 25 <= y < 50))
+  cloth = painted(90, 80, _ => gray(128.0)).painted_outside(kept)
+  tile = average(cloth.scan_of(kept), frame_of(Grid { width: 30, height: 24, drop: 12 }, 7.0))
+  expect tile.pixels.all(color => color == gray(128.0))
+}
+
+test "uneven light leaves no seam around what's left out" {
+  kept = Mask.of(80, 80, (x, y) => not (5 <= x < 33 and 7 <= y < 36))
+  cloth = painted(80, 80, point => gray(50.0 + point.x + point.y)).painted_outside(kept)
+  tile = average(cloth.scan_of(kept), frame_of(Grid { width: 20, height: 20 }))
+  expect worst_difference(tile.pixels, tile.render(1, 1, 20, 20)) <= 2
+}

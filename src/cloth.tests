@@ -82,6 +82,13 @@ pub fn printed(width: Int, height: Int, across: Vector, along: Vector) -> Cloth 
   painted(width, height, point => print_at(point, across, along))
 }
 
+// Paints random colors over all that isn't kept.
+pub fn Cloth.painted_outside(self, kept: Mask, seed: Int = 2) -> Cloth {
+  scribble = random_tile(Grid { width: @width, height: @height }, seed).pixels
+  pixels = List.filled_by(@pixels.size, i => if kept.marks[i] { @pixels[i] } else { scribble[i] })
+  Cloth { ..self, pixels }
+}
+
 // Exchanges across and down.
 pub fn Cloth.transposed(self) -> Cloth {
   pixels = List.filled_by(@pixels.size, i => @pixels[(i % @height) * @width + i / @height])
