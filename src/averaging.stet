@@ -6,21 +6,20 @@
 
 import parallel
 import ./clearance { Clearance }
-import ./frame { Frame, Run }
+import ./frame { Frame }
 import ./mask { Mask }
 import ./picture { Scan, Tone, add_weighted, tone_of }
+import ./placement { Placement, overhang }
 import ./tile { Grid, Rgb, Tile }
-import ./vector { Vector, floor_int, vector }
+import ./vector { Vector, vector }
 
-// A scan of exactly two repeats may be a pixel short of a whole tile. So points this far outside it
-// take the color of its border, with a weight that only counts where there's nothing else.
-const overhang = 2.0
+// A weight that only counts where there's nothing else, such as just outside the scan.
 const least_weight = 1e-6
 
 pub fn average(scan: Scan, frame: Frame) -> Tile {
   claim result.grid == frame.grid
 
-  placement = Placement.of(scan, frame)
+  placement = Placement.of(vector(scan.width, scan.height), frame)
   per_fade = Vector {
     x: 1.0 / min(F64(frame.grid.width), F64(scan.width) / 2.0),
     y: 1.0 / min(F64(frame.grid.height), F64(scan.height) / 2.0),
@@ -43,36 +42,6 @@ pub fn average(scan: Scan, frame: Frame) -> Tile {
   Tile { grid: frame.grid, pixels: rows.flatten() }
 }
 
-// Where the straightened cloth lies in the scan, and which of its tiles may touch the scan.
-type Placement { origin: Vector, right: Vector, down: Vector, columns: Span, rows: Span }
-
-// Both ends are included.
-type Span { first: Int, last: Int }
-
-fn Placement.of(scan: Scan, frame: Frame) -> Placement {
-  (right, down) = frame.pixel_steps()
-  size = vector(scan.width, scan.height)
-  diagonal = right.times(F64(frame.grid.width)).plus(down.times(F64(frame.grid.height)))
-
-  // The first tile is in the middle of the scan, and starts on a whole pixel.
-  corner = size.minus(diagonal).times(0.5)
-  origin = Vector { x: corner.x.floor(), y: corner.y.floor() }
-
-  (half_x, half_y) = (size.x / 2.0 + overhang + 1.0, size.y / 2.0 + overhang + 1.0)
-  area = right.cross(down)
-  reach_x = (half_x * down.y.abs() + half_y * down.x.abs()) / area
-  reach_y = (half_x * right.y.abs() + half_y * right.x.abs()) / area
-  columns = span(frame.across.run, reach_x / F64(frame.grid.width))
-  rows = span(frame.along.run, reach_y / F64(frame.grid.height))
-  Placement { origin, right, down, columns, rows }
-}
-
-// Returns the tiles within `reach` tiles of the first one's middle, even after a drop or a shift.
-fn span(run: Run, reach: F64) -> Span {
-  if run is :never_repeats { return Span { first: 0, last: 0 } }
-  Span { first: floor_int(0.5 - reach) - 1, last: floor_int(0.5 + reach) }
-}
-
 // `tone_at` returns the tone at a point of the scan, and how much it counts.
 fn average_row(
   scan: Scan,
@@ -85,8 +54,7 @@ fn average_row(
   var sums = List.filled(grid.width, [0.0; 3]), weights = List.filled(grid.width, 0.0)
   for row in placement.rows.first..=placement.rows.last {
     for column in placement.columns.first..=placement.columns.last {
-      left = column * grid.width + (row * grid.shift).floor_mod(grid.width)
-      top = row * grid.height + (column * grid.drop).floor_mod(grid.height)
+      (left, top) = grid.corner(column, row)
       start = placement.origin.plus(placement.down.times(F64(top + y)))
       for x in 0..grid.width {
         point = start.plus(placement.right.times(F64(left + x)))

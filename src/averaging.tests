@@ -48,7 +48,7 @@ test "a tilted print is straightened" {
   tile = average(cloth.scan(), frame)
 
   // The straight print, from the same point of the cloth.
-  start = turned(Placement.of(cloth.scan(), frame).origin, -7.0)
+  start = turned(Placement.of(vector(90, 80), frame).origin, -7.0)
   straight = painted(30, 24, point => print_at(point.plus(start), vector(30, 12), vector(0, 24)))
   expect worst_difference(tile.pixels, straight.pixels) <= 4
 }

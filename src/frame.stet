@@ -26,6 +26,8 @@ pub type Frame {
   pub readonly across: Axis,
   pub readonly along: Axis,
   pub readonly mismatch: F64,
+  // Where the tile starts in the scan, if it has to lie on one stretch of it.
+  pub readonly origin: Vector? = none,
 }
   // The tile's whole pixels and the sizes that are quoted never part ways.
   claim rounds_to(@across.size, @grid.width) and rounds_to(@along.size, @grid.height)
@@ -82,6 +84,16 @@ pub fn Frame.of_wavering_stripes(direction: Vector, across: Fit, extent: Vector)
   if is_slanted(direction) { return Frame.of_stripes(direction, across, extent) }
 
   strip(across.step.minus(direction.times(across.step.dot(direction))), extent, across.mismatch)
+}
+
+// Returns a frame that's `length` pixels long in the direction that has no step.
+pub fn Frame.resized(self, length: Int, origin: Vector? = none) -> Frame {
+  Frame { ..Frame(@across.resized(length), @along.resized(length), @mismatch), origin }
+}
+
+fn Axis.resized(self, length: Int) -> Axis {
+  if @run is :repeats { return self }
+  Axis { run: @run, step: @step.times(F64(length) / @size), size: F64(length) }
 }
 
 // Returns the moves in the scan that go one pixel right and one pixel down in the tile.

@@ -19,6 +19,14 @@ pub fn Grid.across(self) -> Step { Step { x: @width, y: @drop } }
 // The step from a tile to its neighbor below.
 pub fn Grid.along(self) -> Step { Step { x: @shift, y: @height } }
 
+// Returns the point of the cloth at which one of its tiles starts.
+pub fn Grid.corner(self, column: Int, row: Int) -> (Int, Int) {
+  (
+    column * @width + (row * @shift).floor_mod(@width),
+    row * @height + (column * @drop).floor_mod(@height),
+  )
+}
+
 // Returns the column and row of the tile that cover a point of the cloth.
 pub fn Grid.locate(self, x: Int, y: Int) -> (Int, Int) {
   claim 0 <= result.0 < @width and 0 <= result.1 < @height
