@@ -5,6 +5,8 @@ pub module
 import ./src/averaging
 import ./src/cutting
 import ./src/doubting
+import ./src/keeping { Kept }
+import ./src/mask
 import ./src/measuring
 import ./src/picture { Scan }
 import ./src/search { Survey }
@@ -14,11 +16,12 @@ pub type Rgb = tiles.Rgb
 pub type Step = tiles.Step
 pub type Grid = tiles.Grid
 pub type Tile = tiles.Tile
+pub type Rectangle = mask.Rectangle
 pub type Measurement = measuring.Measurement
 pub type Layout = measuring.Layout
 pub type Doubt = doubting.Doubt
 
-pub type Problem = bad_size | bad_scale | bad_tolerance
+pub type Problem = bad_size | bad_scale | bad_tolerance | bad_box
 
 // A tolerance that suits a flatbed scan of flat cloth.
 export const usual_tolerance = 0.1
@@ -41,16 +44,21 @@ pub data Repeat {
   // It's none unless twice the tolerance gives a size under three quarters of one that's reported
   // here. The cloth may then have lain wavy, and that smaller size may be the true one.
   doubt: Doubt? = none,
+  // The smallest rectangle around the kept cloth. It's none if nothing was kept, or if the call
+  // didn't ask to leave anything out.
+  cloth: Rectangle? = none,
 }
 
 // Measures the print in a scan, whose pixels go row by row from the top left. `tolerance` is the
-// share of the print's contrast that may differ between repeats, above 0 and below 1.
+// share of the print's contrast that may differ between repeats, above 0 and below 1. What's inside
+// any of the `boxes` is left out. They may overlap or run off the scan.
 export fn find_repeat(
   width: Int,
   height: Int,
   pixels: [Rgb],
   dots_per_inch: F64,
   tolerance: F64 = usual_tolerance,
+  boxes: [Rectangle] = [],
 ) -> Repeat fails Problem {
   claim succeeds
     == (width > 0
@@ -58,7 +66,8 @@ export fn find_repeat(
       and width * height == pixels.size
       and dots_per_inch >= 1.0
       and dots_per_inch.is_finite()
-      and 0.0 < tolerance < 1.0)
+      and 0.0 < tolerance < 1.0
+      and every box in boxes { box.width >= 1 and box.height >= 1 })
   claim if succeeds and result.across is some(across) {
     2 * across.step.x <= width and result.tile is some(tile) and across.step == tile.grid.across()
   }
@@ -96,9 +105,24 @@ export fn find_repeat(
   if width < 1 or height < 1 or width.checked_mul(height) != pixels.size { fail :bad_size }
   if not (dots_per_inch >= 1.0 and dots_per_inch.is_finite()) { fail :bad_scale }
   if not (0.0 < tolerance < 1.0) { fail :bad_tolerance }
+  if boxes.any(box => box.width < 1 or box.height < 1) { fail :bad_box }
 
-  scan = Scan { width, height, pixels }
-  survey = Survey.of(scan, dots_per_inch)
+  if boxes.is_empty() {
+    return repeat_in(Scan { width, height, pixels }, width, height, dots_per_inch, tolerance)
+  }
+
+  unboxed = keeping.outside(boxes, width, height)
+  blanked = keeping.blanked(pixels, unboxed)
+  kept = Kept.of(Scan { width, height, pixels: blanked }, unboxed) else return Repeat {}
+  repeat = repeat_in(kept.scan(), kept.fullest_row, kept.fullest_column, dots_per_inch, tolerance)
+  Repeat { ..repeat, cloth: kept.place }
+}
+
+// `width` and `height` are the most pixels that a row of the scan keeps, and a column.
+fn repeat_in(scan: Scan, width: Int, height: Int, dots_per_inch: F64, tolerance: F64) -> Repeat {
+  proved require 0.0 < tolerance < 1.0
+
+  survey = Survey.of(scan, width, height, dots_per_inch)
   frame = survey.find_frame(tolerance) else return Repeat {}
   measured = measuring.measure(frame, width, height, dots_per_inch)
   doubt = doubting.doubt_of(measured, survey, tolerance)

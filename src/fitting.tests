@@ -3,7 +3,10 @@ import ./smoothing
 import ./tile { Grid }
 
 fn fits_of(cloth: Cloth) -> List<Fit> {
-  fitting_steps(Mismatches.of(cloth.scan(), smoothing.smooth(cloth.scan(), 100.0)), 0.1)
+  fitting_steps(
+    Mismatches.of(smoothing.smooth(cloth.scan(), 100.0), cloth.width, cloth.height),
+    0.1,
+  )
 }
 
 fn whole_steps(cloth: Cloth) -> List<(Int, Int)> {

@@ -6,7 +6,7 @@
 import parallel
 import ./correlation { Sums }
 import ./lighting { uneven_light }
-import ./picture { Picture, Scan, Tone }
+import ./picture { Picture, Tone }
 import ./smoothing { Smoothed }
 import ./vector { Vector, floor_int, vector }
 
@@ -30,11 +30,12 @@ pub type Mismatches {
   rows: List<List<F32>>,
 }
 
-pub fn Mismatches.of(scan: Scan, smoothed: Smoothed) -> Mismatches {
+// `width` and `height` are the most pixels that a row of the scan keeps, and a column.
+pub fn Mismatches.of(smoothed: Smoothed, width: Int, height: Int) -> Mismatches {
   stride = smoothed.stride
 
   // The extra pixel lets in a step that rounds to exactly half of the scan.
-  limit = Vector { x: F64(scan.width + 1), y: F64(scan.height + 1) }.times(0.5 / F64(stride))
+  limit = Vector { x: F64(width + 1), y: F64(height + 1) }.times(0.5 / F64(stride))
   (reach_x, reach_y) = (floor_int(limit.x) + margin, floor_int(limit.y) + margin)
   rows = scores(smoothed.picture, reach_x, reach_y, overlap => overlap.mismatch())
   Mismatches { stride, limit, reach_x, reach_y, rows }

@@ -4,7 +4,7 @@ import ./tile { Grid, Rgb }
 import ./vector { vector }
 
 fn compared(cloth: Cloth) -> Mismatches {
-  Mismatches.of(cloth.scan(), smoothing.smooth(cloth.scan(), 100.0))
+  Mismatches.of(smoothing.smooth(cloth.scan(), 100.0), cloth.width, cloth.height)
 }
 
 test "a repeat matches, in either direction, and other shifts don't" {
@@ -49,8 +49,7 @@ test "what's left out is no difference, and its edges are no part of the print" 
   kept = Mask.of(64, 48, (x, y) => not (20 <= x < 40 and 10 <= y < 25))
   cloth = printed(64, 48, vector(12, 0), vector(0, 12))
     .lit(point => if 20.0 <= point.x < 40.0 and 10.0 <= point.y < 25.0 { 255.0 } else { 0.0 })
-  scan = cloth.scan_of(kept)
-  mismatches = Mismatches.of(scan, smoothing.smooth(scan, 100.0))
+  mismatches = Mismatches.of(smoothing.smooth(cloth.scan_of(kept), 100.0), 64, 48)
   expect compared(cloth).at(12, 0) > 0.3
   expect mismatches.at(12, 0) < 0.002 and mismatches.at(-12, 12) < 0.002
   expect mismatches.at(6, 0) > 0.7

@@ -2,6 +2,7 @@
 // whatever still differs is the motif.
 
 import parallel
+import ./mask { Mask }
 import ./picture { Picture, Tone }
 import ./smoothing { Smoothed }
 import ./vector { Vector, round_int }
@@ -32,6 +33,17 @@ pub fn lifted(picture: Picture, ground_steps: [Vector], tolerance: F64) -> Smoot
   (width, height) = (picture.width - left - right, picture.height - top - bottom)
   if width < 1 or height < 1 { return none }
 
+  // A difference needs its own pixel to be kept, and the nine around each of its copies.
+  kept = picture.kept.map(mask => {
+    nines = mask.whole_windows(3, 3, 1)
+    Mask.of(width, height, (x, y) => {
+      mask.has(left + x, top + y)
+        and shifts.all(
+          ((right_by, down_by)) => nines.has(left + x + right_by - 1, top + y + down_by - 1)
+        )
+    })
+  })
+
   // Noise doesn't repeat, so it would spoil every step. An even level under the motif drowns it.
   faint = F32(faint_share * tolerance * picture.variance())
   rows = parallel.filled_by(height, y => {
@@ -45,7 +57,7 @@ pub fn lifted(picture: Picture, ground_steps: [Vector], tolerance: F64) -> Smoot
   })
 
   blur = max(2.0, F64(picture.tones.size).sqrt() / coarse_side)
-  motif = smoothing.soften(Picture { width, height, tones: rows.flatten() }, blur)
+  motif = smoothing.soften(Picture { width, height, tones: rows.flatten(), kept }, blur)
   if motif.picture.tones.any(tone => tone.sum() > clear_peak * faint) { motif } else { none }
 }
 

@@ -15,8 +15,8 @@ pub type Tone = [F32; 3]
 
 pub fn tone_of(color: Rgb) -> Tone { [F32(color.red), F32(color.green), F32(color.blue)] }
 
-// The tones go row by row from the top left. Any that isn't `kept` is 0, so it adds nothing to a
-// sum.
+// The tones go row by row from the top left. Once it's been blurred, any that isn't `kept` is 0,
+// and so adds nothing to a sum.
 pub data Picture { width: Int, height: Int, tones: List<Tone>, kept: Mask? = none }
   where width > 0, height > 0, tones.size == width * height
 

@@ -5,9 +5,11 @@
 // is judged by its own basic steps, and unless they all fit, a step has to carry the motif too.
 
 import ./bands
+import ./filling
 import ./fitting { Fit, all_within, is_within, leniency }
 import ./frame { Axis, Frame, is_slanted }
 import ./lattice { basic_steps }
+import ./mask { Mask }
 import ./mismatch { Mismatches }
 import ./motif
 import ./picture { Picture, Scan }
@@ -27,9 +29,11 @@ const most_tries = 8
 
 // How a scan matches its shifted copies, which is the same at every tolerance.
 pub type Survey {
+  // The most pixels that a row of the scan keeps, and a column. Two repeats have to fit in those.
   pub readonly width: Int,
   pub readonly height: Int,
   pub readonly dots_per_inch: F64,
+  kept: read Mask?,
   picture: Picture,
   mismatches: Mismatches,
 }
@@ -43,25 +47,26 @@ type Search {
   tolerance: F64,
 }
 
-pub fn Survey.of(scan: Scan, dots_per_inch: F64) -> Survey {
+pub fn Survey.of(scan: Scan, width: Int, height: Int, dots_per_inch: F64) -> Survey {
   smoothed = smoothing.smooth(scan, dots_per_inch)
-  mismatches = Mismatches.of(scan, smoothed)
-  (width, height) = (scan.width, scan.height)
-  Survey { width, height, dots_per_inch, picture: smoothed.picture, mismatches }
+  mismatches = Mismatches.of(smoothed, width, height)
+  Survey { width, height, dots_per_inch, kept: scan.kept, picture: smoothed.picture, mismatches }
 }
 
 pub fn Survey.find_frame(self, tolerance: F64) -> Frame? {
   proved require 0.0 < tolerance < 1.0
   claim if result is some(frame) { is_within(frame.mismatch, tolerance) }
 
-  Survey { width, height, dots_per_inch, picture, mismatches } = self
+  Survey { width, height, dots_per_inch, kept, picture, mismatches } = self
   extent = vector(width, height)
   var search = Search { picture, mismatches, extent, dots_per_inch, tolerance }
   for _ in 0..most_tries {
     invariant search.tolerance <= tolerance
 
     frame = try search.propose()
-    if vouched_steps(frame).all(step => search.holds(step)) { return frame }
+    if vouched_steps(frame).all(step => search.holds(step)) {
+      return if kept is some(mask) { filling.filled(frame, mask) } else { frame }
+    }
 
     // Two steps may fit, though their sum or their difference doesn't. So try without the worse.
     search.tolerance = 0.95 * frame.mismatch

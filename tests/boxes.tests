@@ -1,0 +1,65 @@
+// Scans with boxes to leave out. Lengths are in pixels, four to the millimeter.
+
+import fabric { Repeat }
+import /src/cloth { Cloth, cream, navy, painted, red }
+import /src/keeping
+import ./swatches { alternating, box, check, found, is_in, is_in_dot, is_tile_of, told, white }
+
+const label = box(200, 400, 320, 240)
+
+fn labeled() -> Cloth {
+  painted(800, 1120, point => if is_in(point, label) { white } else { check(point) })
+}
+
+test "a label in a box is left out, whatever is painted on it" {
+  repeat = found(labeled(), [label])
+  expect told(repeat) == "60.0 x 50.0 straight" and repeat.cloth == box(0, 0, 800, 1120)
+  expect is_tile_of(repeat, [navy, red, cream])
+  expect found(labeled().painted_outside(keeping.outside([label], 800, 1120)), [label]) == repeat
+}
+
+test "a box may overlap another and run off the scan, and leave too little for a size" {
+  repeat = found(labeled(), [label, box(440, -10, 1000, 2000)])
+  expect told(repeat) == "- x 50.0 unknown" and repeat.cloth == box(0, 0, 440, 1120)
+  expect is_tile_of(repeat, [navy, red, cream]) and repeat.tile?.grid.width == 440
+}
+
+test "a box over all of the scan leaves nothing, and that's no error" {
+  most = Int.max_value()
+  all = each(box(0, 0, 80, 60), box(-5, -5, most, most))
+  expect found(painted(80, 60, check), [all]) == Repeat {}
+}
+
+test "a box that's off the scan only adds the rectangle" {
+  (least, most) = (Int.min_value(), Int.max_value())
+  cloth = painted(200, 400, alternating)
+  off = each(box(200, 0, 5, 5), box(most, most, most, most), box(least, least, most, most))
+  expect found(cloth, []).cloth is none
+  expect found(cloth, [off]) == Repeat { ..found(cloth, []), cloth: box(0, 0, 200, 400) }
+}
+
+test "a box needs a width and a height" {
+  bad = each(box(10, 10, 0, 5), box(10, 10, 5, 0), box(10, 10, -5, -5))
+  expect found(painted(80, 60, check), [box(0, 0, 1, 1), bad]) fails :bad_box
+}
+
+test "if a part is hidden in every repeat, there's no size and no tile" {
+  boxes = List.filled_by(24, n => box(20 + 240 * (n % 4), 100 + 200 * (n / 4), 40, 40))
+  expect found(painted(800, 1120, check), boxes) == Repeat { cloth: box(0, 0, 800, 1120) }
+}
+
+test "a doubt comes from the same boxes" {
+  (cloth, stain) = (painted(400, 640, alternating), box(100, 150, 130, 170))
+  stained = cloth.painted_outside(keeping.outside([stain], 400, 640))
+  expect told(found(stained, [stain])) == "20.0 x 40.0 straight, or 20.0 x 20.0 straight"
+}
+
+test "a motif is lifted off its ground around a box" {
+  stain = box(150, 230, 170, 200)
+  cloth = painted(500, 700, point => {
+    if is_in_dot(point.x, point.y, 120.0, 160.0, 22.0) { return red }
+    if point.x % 20.0 < 10.0 { navy } else { cream }
+  }).painted_outside(keeping.outside([stain], 500, 700))
+
+  expect told(found(cloth, [stain])) == "30.0 x 40.0 straight, or 5.0 x - stripes"
+}

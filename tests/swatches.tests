@@ -1,0 +1,73 @@
+// What the tests of boxes and uncropped scans share. Lengths are in pixels, four to the millimeter.
+
+import fabric { Layout, Rectangle, Repeat, Rgb, find_repeat }
+import /src/cloth { Cloth, cream, navy, past_nearest, red }
+import /src/vector { Vector }
+
+pub const white = Rgb { red: 250, green: 250, blue: 250 }
+pub const black = Rgb { red: 20, green: 20, blue: 20 }
+
+pub fn box(left: Int, top: Int, width: Int, height: Int) -> Rectangle {
+  Rectangle { left, top, width, height }
+}
+
+pub fn is_in(point: Vector, area: Rectangle) -> Bool {
+  0.0 <= point.x - F64(area.left) < F64(area.width)
+    and 0.0 <= point.y - F64(area.top) < F64(area.height)
+}
+
+// Returns whether a point is within a radius of the middle of its cell.
+pub fn is_in_dot(x: F64, y: F64, width: F64, height: F64, radius: F64) -> Bool {
+  offset = Vector {
+    x: past_nearest(x - width / 2.0, width),
+    y: past_nearest(y - height / 2.0, height),
+  }
+
+  offset.length() <= radius
+}
+
+// A half-drop of 14 by 20 mm.
+pub fn dots(point: Vector, ground: Rgb = cream, ink: Rgb = navy) -> Rgb {
+  down = point.y - 40.0 * (point.x / 56.0).floor()
+  if is_in_dot(point.x, down, 56.0, 80.0, 10.0) { ink } else { ground }
+}
+
+// A straight repeat of 60 by 50 mm.
+pub fn check(point: Vector) -> Rgb {
+  if phase(point.y, 200.0) < 60.0 {
+    navy
+  } else if phase(point.x, 240.0) < 120.0 {
+    red
+  } else {
+    cream
+  }
+}
+
+// Dots 20 mm apart, whose rows are navy and red in turn.
+pub fn alternating(point: Vector) -> Rgb {
+  if not is_in_dot(point.x, point.y, 80.0, 80.0, 16.0) { return cream }
+  if phase(point.y, 160.0) < 80.0 { navy } else { red }
+}
+
+pub fn phase(position: F64, period: F64) -> F64 { position - period * (position / period).floor() }
+
+pub fn found(cloth: Cloth, boxes: [Rectangle], tolerance: F64 = 0.1) -> Repeat {
+  find_repeat(cloth.width, cloth.height, cloth.pixels, 101.6, tolerance, boxes)
+}
+
+// The millimeters across and along, each to one decimal, and the layout. Any doubt follows them.
+pub fn told(repeat: Repeat) -> Text {
+  own = summary(repeat.across?.millimeters, repeat.along?.millimeters, repeat.layout)
+  doubt = repeat.doubt else return own
+  "{own}, or {summary(doubt.across_millimeters, doubt.along_millimeters, doubt.layout)}"
+}
+
+fn summary(across: F64?, along: F64?, layout: Layout) -> Text {
+  sizes = [across, along].map(size => size.map(millimeters => millimeters.to_fixed(1)) else "-")
+  "{sizes.join(" x ")} {layout}"
+}
+
+// Returns whether there's a tile, and it has no color but these.
+pub fn is_tile_of(repeat: Repeat, colors: [Rgb]) -> Bool {
+  repeat.tile is some(tile) and tile.pixels.all(color => colors.has(color))
+}
