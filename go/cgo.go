@@ -28,12 +28,14 @@ var (
 	ErrSize      = errors.New("fabric: the picture is empty, unreadable or impossibly large")
 	ErrScale     = errors.New("fabric: the scale must be finite, and at least 1 dot per inch")
 	ErrTolerance = errors.New("fabric: the tolerance must be above 0 and below 1")
+	ErrBox       = errors.New("fabric: a box must be at least 1 pixel wide and high")
 )
 
 var problems = map[C.fabric_Problem]error{
 	C.fabric_Problem_bad_size:      ErrSize,
 	C.fabric_Problem_bad_scale:     ErrScale,
 	C.fabric_Problem_bad_tolerance: ErrTolerance,
+	C.fabric_Problem_bad_box:       ErrBox,
 }
 
 var layouts = map[C.fabric_Layout]Layout{
@@ -47,19 +49,20 @@ var layouts = map[C.fabric_Layout]Layout{
 
 const usualTolerance = float64(C.fabric_usual_tolerance)
 
-func findRepeat(scan image.Image, dotsPerInch, tolerance float64) (Repeat, error) {
+func findRepeat(scan image.Image, dotsPerInch, tolerance float64, options Options) (Repeat, error) {
 	data, size, err := packed(scan)
 	if err != nil {
 		return Repeat{}, err
 	}
 	defer C.free(unsafe.Pointer(data))
 	pixels := C.fabric_RgbSlice{data: data, size: C.size_t(size.X * size.Y)}
+	boxes := boxesOf(options.Skip)
 
 	var result C.fabric_RepeatOrProblem
 	var repeat Repeat
 	err = call(func(heap *C.fabric_Heap) C.fabric_TryStatus {
 		return C.fabric_try_find_repeat(heap, C.int64_t(size.X), C.int64_t(size.Y),
-			pixels, C.double(dotsPerInch), C.double(tolerance), C.fabric_RectangleSlice{}, &result)
+			pixels, C.double(dotsPerInch), C.double(tolerance), boxes, &result)
 	}, func() error {
 		value := unsafe.Pointer(&result.anon0)
 		if result.kind != C.fabric_RepeatOrProblem_ok {
@@ -71,6 +74,17 @@ func findRepeat(scan image.Image, dotsPerInch, tolerance float64) (Repeat, error
 	return repeat, err
 }
 
+func boxesOf(skip []Rectangle) C.fabric_RectangleSlice {
+	boxes := make([]C.fabric_Rectangle, len(skip))
+	for i, box := range skip {
+		boxes[i] = C.fabric_Rectangle{
+			left: C.int64_t(box.Left), top: C.int64_t(box.Top),
+			width: C.int64_t(box.Width), height: C.int64_t(box.Height),
+		}
+	}
+	return C.fabric_RectangleSlice{data: unsafe.SliceData(boxes), size: C.size_t(len(boxes))}
+}
+
 func repeatOf(found *C.fabric_Repeat) Repeat {
 	repeat := Repeat{
 		Across:      measurementOf(found.across),
@@ -79,6 +93,7 @@ func repeatOf(found *C.fabric_Repeat) Repeat {
 		TiltDegrees: float64(found.tilt_degrees),
 		Mismatch:    float64(found.mismatch),
 		Doubt:       doubtOf(found.doubt),
+		Cloth:       rectangleOf(found.cloth),
 	}
 	if found.tile.is_some {
 		grid := found.tile.value.grid
@@ -110,6 +125,16 @@ func doubtOf(found C.fabric_DoubtOrNone) *Doubt {
 		AlongMillimeters:  sizeOf(found.value.along_millimeters),
 		Layout:            layouts[found.value.layout],
 		Mismatch:          float64(found.value.mismatch),
+	}
+}
+
+func rectangleOf(found C.fabric_RectangleOrNone) *Rectangle {
+	if !found.is_some {
+		return nil
+	}
+	return &Rectangle{
+		Left: int(found.value.left), Top: int(found.value.top),
+		Width: int(found.value.width), Height: int(found.value.height),
 	}
 }
 

@@ -42,10 +42,25 @@ type Repeat struct {
 	// Doubt is nil unless twice the tolerance gives a size under three quarters of one that's
 	// reported here. Then look at the swatch, and take the smaller unless its motifs really alternate.
 	Doubt *Doubt
+	// Cloth is the smallest rectangle around the kept cloth. It's nil if nothing was kept, or if no
+	// option was set.
+	Cloth *Rectangle
 }
 
-// A Doubt is what the same scan is given at twice the tolerance. For its tile and steps, call Find
-// again with that tolerance.
+// A Rectangle is an upright part of a scan, in pixels. The scan's top left pixel is at 0, 0,
+// wherever its Bounds start.
+type Rectangle struct {
+	Left, Top, Width, Height int
+}
+
+// Options leave pixels out of a scan. The rest are the kept cloth.
+type Options struct {
+	// Skip lists boxes to leave out, such as a label or a stain. They may overlap or run off the scan.
+	Skip []Rectangle
+}
+
+// A Doubt is what the same scan is given at twice the tolerance. For its tile and steps, call
+// again with that tolerance and the same options.
 type Doubt struct {
 	// Each size is nil if it wouldn't be measured.
 	AcrossMillimeters, AlongMillimeters *float64
@@ -58,5 +73,11 @@ type Doubt struct {
 // is chosen. A motif on a regular ground gets the ground's repeat if that fits in every direction,
 // and otherwise the whole print's. A scan with no repeat isn't an error.
 func Find(scan image.Image, dotsPerInch, tolerance float64) (Repeat, error) {
-	return findRepeat(scan, dotsPerInch, tolerance)
+	return FindWith(scan, dotsPerInch, tolerance, Options{})
+}
+
+// FindWith is like Find, but measures only the cloth that the options keep. If they keep nothing,
+// that isn't an error.
+func FindWith(scan image.Image, dotsPerInch, tolerance float64, options Options) (Repeat, error) {
+	return findRepeat(scan, dotsPerInch, tolerance, options)
 }

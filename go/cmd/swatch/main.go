@@ -11,6 +11,8 @@ import (
 	"image/png"
 	"io"
 	"os"
+	"strconv"
+	"strings"
 
 	"fabric"
 	"fabric/internal/sample"
@@ -20,6 +22,7 @@ type options struct {
 	dpi, tolerance      float64
 	sample              bool
 	scan, tile, preview string
+	keep                fabric.Options
 }
 
 func main() {
@@ -27,6 +30,7 @@ func main() {
 	flag.Float64Var(&o.dpi, "dpi", 0, "the scan's dots per inch (required)")
 	flag.Float64Var(&o.tolerance, "tolerance", fabric.UsualTolerance, "how much repeats may differ, between 0 and 1")
 	flag.BoolVar(&o.sample, "sample", false, "measure a built-in sample in place of a file")
+	flag.Func("skip", "leave out the box at `LEFT,TOP,WIDTH,HEIGHT`, in pixels (any number of times)", o.addBox)
 	flag.StringVar(&o.tile, "tile", "", "save the tile as this PNG `file`")
 	flag.StringVar(&o.preview, "preview", "", "save a preview of the scan's size as this PNG `file`")
 	flag.Usage = func() {
@@ -45,12 +49,29 @@ func main() {
 	}
 }
 
+func (o *options) addBox(text string) error {
+	fields := strings.Split(text, ",")
+	if len(fields) != 4 {
+		return errors.New("a box is LEFT,TOP,WIDTH,HEIGHT")
+	}
+	var box fabric.Rectangle
+	for i, side := range []*int{&box.Left, &box.Top, &box.Width, &box.Height} {
+		number, err := strconv.Atoi(strings.TrimSpace(fields[i]))
+		if err != nil {
+			return fmt.Errorf("%q isn't a whole number of pixels", fields[i])
+		}
+		*side = number
+	}
+	o.keep.Skip = append(o.keep.Skip, box)
+	return nil
+}
+
 func run(o options, out io.Writer) error {
 	scan, err := load(o)
 	if err != nil {
 		return err
 	}
-	repeat, err := fabric.Find(scan, o.dpi, o.tolerance)
+	repeat, err := fabric.FindWith(scan, o.dpi, o.tolerance, o.keep)
 	if err != nil {
 		return err
 	}
@@ -60,6 +81,9 @@ func run(o options, out io.Writer) error {
 	if doubt := repeat.Doubt; doubt != nil {
 		fmt.Fprintf(out, "doubt:  %s x %s mm, %s, at a tolerance of %v\n",
 			sizeOrDash(doubt.AcrossMillimeters), sizeOrDash(doubt.AlongMillimeters), doubt.Layout, 2*o.tolerance)
+	}
+	if len(o.keep.Skip) > 0 {
+		fmt.Fprintln(out, "cloth: ", describeCloth(repeat.Cloth, o.dpi))
 	}
 
 	if o.tile == "" && o.preview == "" {
@@ -92,6 +116,14 @@ func describe(m *fabric.Measurement, layout fabric.Layout) string {
 	default:
 		return "not measured, as the scan doesn't show two repeats"
 	}
+}
+
+func describeCloth(cloth *fabric.Rectangle, dpi float64) string {
+	if cloth == nil {
+		return "none"
+	}
+	return fmt.Sprintf("%.1f x %.1f mm, at (%d,%d)",
+		float64(cloth.Width)*25.4/dpi, float64(cloth.Height)*25.4/dpi, cloth.Left, cloth.Top)
 }
 
 func sizeOrDash(millimeters *float64) string {
