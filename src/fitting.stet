@@ -191,7 +191,13 @@ pub fn follow(mismatches: Mismatches, dip: Fit, tolerance: F64) -> Fit? {
   // The step is the least-squares fit to the multiples that have matched so far.
   var step = dip.step, weighted = dip.step, weight = 1.0, multiple = 2.0
   var excess = 0.0
-  while mismatches.shows_twice(step.times(multiple)) {
+  while mismatches.has_room_for(step.times(multiple)) {
+    // A multiple that lays the cloth on what's left out says nothing either way.
+    if not mismatches.shows_twice(step.times(multiple)) {
+      multiple += 1.0
+      continue
+    }
+
     found = descend(mismatches, step.times(multiple), step.length() / 4.0)
     excess += found.mismatch - leniency * tolerance
     if found.mismatch <= leniency * tolerance {

@@ -6,6 +6,7 @@
 import parallel
 import ./correlation { Sums }
 import ./lighting { uneven_light }
+import ./pairing { Pairing }
 import ./picture { Picture, Tone }
 import ./smoothing { Smoothed }
 import ./vector { Vector, floor_int, vector }
@@ -15,6 +16,9 @@ const noise_floor = 1.5
 
 // Fewer pixels than this could match by chance.
 const least_overlap = 12
+
+// A step that compares less of a repeat than this isn't shown at all.
+const least_support = 0.1
 
 // The shifts beyond the limit that interpolation needs.
 const margin = 3
@@ -28,6 +32,8 @@ pub type Mismatches {
   pub readonly reach_y: Int,
   // A shift matches as well as its opposite, so only those that don't go up are kept.
   rows: List<List<F32>>,
+  // It's none if nothing is left out.
+  pairing: Frozen<Pairing>?,
 }
 
 // `width` and `height` are the most pixels that a row of the scan keeps, and a column.
@@ -37,8 +43,8 @@ pub fn Mismatches.of(smoothed: Smoothed, width: Int, height: Int) -> Mismatches 
   // The extra pixel lets in a step that rounds to exactly half of the scan.
   limit = Vector { x: F64(width + 1), y: F64(height + 1) }.times(0.5 / F64(stride))
   (reach_x, reach_y) = (floor_int(limit.x) + margin, floor_int(limit.y) + margin)
-  rows = scores(smoothed.picture, reach_x, reach_y, overlap => overlap.mismatch())
-  Mismatches { stride, limit, reach_x, reach_y, rows }
+  (rows, pairing) = scores(smoothed.picture, reach_x, reach_y, overlap => overlap.mismatch())
+  Mismatches { stride, limit, reach_x, reach_y, rows, pairing }
 }
 
 // Returns a copy in which a shift is worse by `penalty` if it lays the motif on bare ground, and by
@@ -47,12 +53,15 @@ pub fn Mismatches.stressing(self, motif: Smoothed, penalty: F64) -> Mismatches {
   scale = 1.0 / F64(motif.stride)
   (reach_x, reach_y) = (@reach_x / motif.stride + margin, @reach_y / motif.stride + margin)
   usual = motif.picture.mean_square()
+  (shares, pairing) =
+    scores(motif.picture, reach_x, reach_y, overlap => overlap.missed_share(usual))
   misses = Mismatches {
     stride: @stride * motif.stride,
     limit: @limit.times(scale),
     reach_x,
     reach_y,
-    rows: scores(motif.picture, reach_x, reach_y, overlap => overlap.missed_share(usual)),
+    rows: shares,
+    pairing,
   }
 
   rows = parallel.filled_by(@reach_y + 1, y => {
@@ -61,41 +70,50 @@ pub fn Mismatches.stressing(self, motif: Smoothed, penalty: F64) -> Mismatches {
     })
   })
 
-  Mismatches { stride: @stride, limit: @limit, reach_x: @reach_x, reach_y: @reach_y, rows }
+  Mismatches {
+    stride: @stride,
+    limit: @limit,
+    reach_x: @reach_x,
+    reach_y: @reach_y,
+    rows,
+    pairing: @pairing,
+  }
 }
 
-// Scores how a picture overlaps each shifted copy of itself.
+// Scores how a picture overlaps each shifted copy of itself. If some of it is left out, this also
+// returns how large those overlaps are.
 fn scores(
   picture: Picture,
   reach_x: Int,
   reach_y: Int,
   score: pure fn(Overlap) -> F64,
-) -> List<List<F32>> {
+) -> (List<List<F32>>, Frozen<Pairing>?) {
   if picture.kept is some(kept) {
-    return correlation.kept_scores(
+    both = correlation.kept_scores(
       picture,
       kept,
       reach_x,
       reach_y,
       (count, here, there, product) => {
-        F32(
-          if count < F64(least_overlap) {
-            1.0
-          } else {
-            score(Overlap { count, here, there, product })
-          }
-        )
+        overlap = Overlap { count, here, there, product }
+        (F32(if count < F64(least_overlap) { 1.0 } else { score(overlap) }), F32(count))
       },
     )
+
+    counts = parallel.map(both, row => row.map(((_, count)) => count))
+    rows = parallel.map(both, row => row.map(((scored, _)) => scored))
+    return (rows, Frozen.of(Pairing(kept, counts)))
   }
 
   products = correlation.products(picture, reach_x, reach_y)
   totals = Totals.of(picture)
-  parallel.filled_by(reach_y + 1, y => {
+  rows = parallel.filled_by(reach_y + 1, y => {
     List.filled_by(2 * reach_x + 1, i => {
       F32(totals.overlap(i - reach_x, y, products[y][i]).map(overlap => score(overlap)) else 1.0)
     })
   })
+
+  (rows, none)
 }
 
 // Returns the mismatch at a shift within the reach.
@@ -104,6 +122,13 @@ pub fn Mismatches.at(self, x: Int, y: Int) -> F64 {
 }
 
 pub fn Mismatches.shows_twice(self, shift: Vector) -> Bool {
+  @has_room_for(shift) and @support(shift) >= least_support
+}
+
+// Returns how much of a repeat is compared by a step that's covered.
+fn Mismatches.support(self, step: Vector) -> F64 { @pairing?.value.support(step) else 1.0 }
+
+pub fn Mismatches.has_room_for(self, shift: Vector) -> Bool {
   shift.x.abs() <= @limit.x and shift.y.abs() <= @limit.y
 }
 

@@ -3,7 +3,9 @@
 import fabric { Repeat }
 import /src/cloth { Cloth, cream, navy, painted, red }
 import /src/keeping
-import ./swatches { alternating, box, check, found, is_in, is_in_dot, is_tile_of, told, white }
+import ./swatches {
+  alternating, box, check, dots, found, is_in, is_in_dot, is_tile_of, told, white,
+}
 
 const label = box(200, 400, 320, 240)
 
@@ -62,4 +64,9 @@ test "a motif is lifted off its ground around a box" {
   }).painted_outside(keeping.outside([stain], 500, 700))
 
   expect told(found(cloth, [stain])) == "30.0 x 40.0 straight, or 5.0 x - stripes"
+}
+
+test "a step isn't spoiled by multiples that land in a box" {
+  corner = each(box(138, 239, 2000, 2000), box(284, 62, 2000, 2000))
+  expect told(found(painted(800, 1120, point => dots(point)), [corner])) == "14.0 x 20.0 half_drop"
 }
