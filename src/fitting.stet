@@ -26,6 +26,9 @@ const shortest_step = 1.5
 // How far apart the shifts on a line are tried.
 const line_pace = 0.125
 
+// A move is long enough to test a dip's walls if it takes the mismatch this far up from no shift.
+const telling_rise = 0.1
+
 // A fine print has many thousands of dips, so they're walked down on every core. Stripes have few,
 // each with many lows, and those are skipped once an earlier batch has found their dip.
 const descents_at_once = 1024
@@ -187,6 +190,7 @@ pub fn follow(mismatches: Mismatches, dip: Fit, tolerance: F64) -> Fit? {
   // Interpolation can take a close match a little below 0.
   mismatch = max(0.0, dip.mismatch)
   if not (mismatch <= tolerance and is_step(mismatches, dip.step)) { return none }
+  if not is_pinned(mismatches, dip.step) { return none }
 
   // The step is the least-squares fit to the multiples that have matched so far.
   var step = dip.step, weighted = dip.step, weight = 1.0, multiple = 2.0
@@ -200,7 +204,7 @@ pub fn follow(mismatches: Mismatches, dip: Fit, tolerance: F64) -> Fit? {
 
     found = descend(mismatches, step.times(multiple), step.length() / 4.0)
     excess += found.mismatch - leniency * tolerance
-    if found.mismatch <= leniency * tolerance {
+    if found.mismatch <= leniency * tolerance and is_pinned(mismatches, found.step) {
       weighted = weighted.plus(found.step.times(multiple))
       weight += multiple * multiple
       step = weighted.times(1.0 / weight)
@@ -214,6 +218,22 @@ pub fn follow(mismatches: Mismatches, dip: Fit, tolerance: F64) -> Fit? {
   if excess > 0.0 { return none }
 
   Fit { step, mismatch }
+}
+
+// A thin step may compare only parts that are plain in one direction, and then matches as well a
+// long way to each side. A real one gets worse on every side, much as no shift does.
+fn is_pinned(mismatches: Mismatches, step: Vector) -> Bool {
+  if not mismatches.is_thin(step) { return true }
+
+  compass.all(((x, y)) => {
+    var move = vector(x, y)
+    while mismatches.covers(move) and mismatches.between(move) < telling_rise {
+      move = move.times(1.5)
+    }
+
+    if not (mismatches.covers(move) and mismatches.covers(step.plus(move))) { return true }
+    mismatches.between(step.plus(move)) - mismatches.between(step) >= mismatches.between(move) / 8.0
+  })
 }
 
 // Walks downhill by ever smaller moves, no further than `radius` from the start.

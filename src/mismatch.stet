@@ -3,6 +3,8 @@
 // A mismatch is the squared difference between the two overlapping parts, as a share of their
 // variance. It's 0 if they're the same, and about 1 if they're unrelated.
 
+part thin_steps
+
 import parallel
 import ./correlation { Sums }
 import ./lighting { uneven_light }
@@ -44,7 +46,8 @@ pub fn Mismatches.of(smoothed: Smoothed, width: Int, height: Int) -> Mismatches 
   limit = Vector { x: F64(width + 1), y: F64(height + 1) }.times(0.5 / F64(stride))
   (reach_x, reach_y) = (floor_int(limit.x) + margin, floor_int(limit.y) + margin)
   (rows, pairing) = scores(smoothed.picture, reach_x, reach_y, overlap => overlap.mismatch())
-  Mismatches { stride, limit, reach_x, reach_y, rows, pairing }
+  near = Mismatches { stride, limit, reach_x, reach_y, rows, pairing }
+  if near.has_thin_step() { near.with_far_multiples(smoothed.picture) } else { near }
 }
 
 // Returns a copy in which a shift is worse by `penalty` if it lays the motif on bare ground, and by
@@ -70,14 +73,7 @@ pub fn Mismatches.stressing(self, motif: Smoothed, penalty: F64) -> Mismatches {
     })
   })
 
-  Mismatches {
-    stride: @stride,
-    limit: @limit,
-    reach_x: @reach_x,
-    reach_y: @reach_y,
-    rows,
-    pairing: @pairing,
-  }
+  Mismatches { ..self, rows }
 }
 
 // Scores how a picture overlaps each shifted copy of itself. If some of it is left out, this also
@@ -227,14 +223,24 @@ fn Overlap.missed_share(self, usual: F64) -> F64 {
 }
 
 pub fn Overlap.mismatch(self) -> F64 {
-  Overlap { count, here, there, product } = self
-  var variance = here[3] + there[3], difference = here[3] + there[3] - 2.0 * product
+  Overlap { count, here, there, .. } = self
+  var variance = here[3] + there[3]
   for channel in 0..3 {
     variance -= (here[channel].powi(2) + there[channel].powi(2)) / count
+  }
+
+  (@difference() + noise_floor * count) / (variance + noise_floor * count)
+}
+
+// Returns the sum of the squared differences, less what uneven light could account for.
+inline fn Overlap.difference(self) -> F64 {
+  Overlap { count, here, there, product } = self
+  var difference = here[3] + there[3] - 2.0 * product
+  for channel in 0..3 {
     offset = (here[channel] - there[channel]) / count
     light = offset.clamp(-uneven_light, uneven_light)
     difference -= count * light * (2.0 * offset - light)
   }
 
-  (difference + noise_floor * count) / (variance + noise_floor * count)
+  difference
 }

@@ -1,7 +1,8 @@
 // Scans with boxes to leave out. Lengths are in pixels, four to the millimeter.
 
 import fabric { Repeat }
-import /src/cloth { Cloth, cream, navy, painted, red }
+import random
+import /src/cloth { Cloth, cream, drawn, navy, painted, red, scanned }
 import /src/keeping
 import ./swatches {
   alternating, box, check, dots, found, is_in, is_in_dot, is_tile_of, told, white,
@@ -69,4 +70,35 @@ test "a motif is lifted off its ground around a box" {
 test "a step isn't spoiled by multiples that land in a box" {
   corner = each(box(138, 239, 2000, 2000), box(284, 62, 2000, 2000))
   expect told(found(painted(800, 1120, point => dots(point)), [corner])) == "14.0 x 20.0 half_drop"
+}
+
+test "two repeats are counted on the kept pixels of a row, on both sides of a box" {
+  (band, size) = each(
+    (box(100, 0, 320, 500), "60.0 x 50.0 straight"),
+    (box(100, 0, 321, 500), "- x 50.0 unknown"),
+    // One step lays only red on red here, and so does a shift that's much shorter.
+    (box(300, 0, 200, 500), "60.0 x 50.0 straight"),
+    (box(200, 0, 330, 500), "- x 50.0 unknown"),
+    (box(165, 0, 408, 500), "- x 50.0 unknown"),
+  )
+
+  expect told(found(painted(800, 500, check), [band])) == size
+}
+
+test "a check that's cut by any two bands gets its true sizes or none" {
+  var rng = random.new(each(0..40))
+  degrees = drawn(edit rng, -4.0, 4.0)
+  cloth = scanned(400, 400, degrees, point => check(point.times(2.0)))
+  (wide, high) = (rng.between(50, 230), rng.between(50, 230))
+  bands = [box(rng.below(400 - wide), 0, wide, 400), box(0, rng.below(400 - high), 400, high)]
+  repeat = found(cloth, bands)
+  if repeat.across is some(across) {
+    expect (across.millimeters - 30.0).abs() < 0.2 and 400 - wide >= 240
+  }
+
+  if repeat.along is some(along) {
+    expect (along.millimeters - 25.0).abs() < 0.2 and 400 - high >= 200
+  }
+
+  if wide < 100 and high < 100 { expect repeat.layout == :straight }
 }
