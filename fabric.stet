@@ -10,6 +10,7 @@ import ./src/mask
 import ./src/measuring
 import ./src/picture { Scan }
 import ./src/search { Survey }
+import ./src/swatch
 import ./src/tile as tiles
 
 pub type Rgb = tiles.Rgb
@@ -51,7 +52,8 @@ pub data Repeat {
 
 // Measures the print in a scan, whose pixels go row by row from the top left. `tolerance` is the
 // share of the print's contrast that may differ between repeats, above 0 and below 1. What's inside
-// any of the `boxes` is left out. They may overlap or run off the scan.
+// any of the `boxes` is left out. They may overlap or run off the scan. If the scan is
+// `uncropped`, so are the lid around the swatch and any plain selvedge.
 export fn find_repeat(
   width: Int,
   height: Int,
@@ -59,6 +61,7 @@ export fn find_repeat(
   dots_per_inch: F64,
   tolerance: F64 = usual_tolerance,
   boxes: [Rectangle] = [],
+  uncropped: Bool = false,
 ) -> Repeat fails Problem {
   claim succeeds
     == (width > 0
@@ -107,13 +110,20 @@ export fn find_repeat(
   if not (0.0 < tolerance < 1.0) { fail :bad_tolerance }
   if boxes.any(box => box.width < 1 or box.height < 1) { fail :bad_box }
 
-  if boxes.is_empty() {
+  if boxes.is_empty() and not uncropped {
     return repeat_in(Scan { width, height, pixels }, width, height, dots_per_inch, tolerance)
   }
 
   unboxed = keeping.outside(boxes, width, height)
   blanked = keeping.blanked(pixels, unboxed)
-  kept = Kept.of(Scan { width, height, pixels: blanked }, unboxed) else return Repeat {}
+  scan = Scan { width, height, pixels: blanked, kept: unboxed }
+  found = if uncropped {
+    Kept.of(scan, swatch.pixels_of(scan, dots_per_inch))
+  } else {
+    Kept.of(scan, unboxed)
+  }
+
+  kept = found else return Repeat {}
   repeat = repeat_in(kept.scan(), kept.fullest_row, kept.fullest_column, dots_per_inch, tolerance)
   Repeat { ..repeat, cloth: kept.place }
 }

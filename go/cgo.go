@@ -62,7 +62,7 @@ func findRepeat(scan image.Image, dotsPerInch, tolerance float64, options Option
 	var repeat Repeat
 	err = call(func(heap *C.fabric_Heap) C.fabric_TryStatus {
 		return C.fabric_try_find_repeat(heap, C.int64_t(size.X), C.int64_t(size.Y),
-			pixels, C.double(dotsPerInch), C.double(tolerance), boxes, &result)
+			pixels, C.double(dotsPerInch), C.double(tolerance), boxes, C.bool(options.Uncropped), &result)
 	}, func() error {
 		value := unsafe.Pointer(&result.anon0)
 		if result.kind != C.fabric_RepeatOrProblem_ok {

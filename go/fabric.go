@@ -55,6 +55,8 @@ type Rectangle struct {
 
 // Options leave pixels out of a scan. The rest are the kept cloth.
 type Options struct {
+	// Uncropped finds the swatch, and leaves out the lid around it and any plain selvedge.
+	Uncropped bool
 	// Skip lists boxes to leave out, such as a label or a stain. They may overlap or run off the scan.
 	Skip []Rectangle
 }

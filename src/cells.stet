@@ -4,6 +4,7 @@ import arrays
 import parallel
 import ./mask { Mask }
 import ./picture { Picture, Scan, Tone, add_weighted, tone_of }
+import ./shapes { Part }
 import ./smoothing { millimeters_per_inch }
 
 const cell_millimeters = 0.5
@@ -22,6 +23,15 @@ const noise_factor: F32 = 3.0
 
 // Neighboring cells that usually differ by more than this show a fine print, and not noise.
 const greatest_noise: F32 = 8.0
+
+const dust_millimeters = 1.0
+
+// Specks that touch, or are blurred, make a mark of up to this size.
+const clump_millimeters = 3.0
+
+// A print's small motifs are at least this many, and have this share of its ink.
+const least_small_motifs = 8
+const least_small_share = 0.02
 
 // Each cell is the mean of the kept pixels in a square, and is kept if there are any.
 pub type Cells {
@@ -115,6 +125,23 @@ pub fn Cells.seed(self, places: [(Int, Int)]) -> Seed? {
   (x, y) = try places.get(places.size / 2)
   tones = places.map(((column, row)) => @picture.row(row)[column])
   Seed { x, y, tone: arrays.map([0, 1, 2], channel => median(tones.map(tone => tone[channel]))) }
+}
+
+// Returns whether a seed is within `reach` cells of another, and has its color.
+pub fn Cells.is_repeated(self, seed: Seed, other: Seed, reach: Int) -> Bool {
+  max((seed.x - other.x).abs(), (seed.y - other.y).abs()) <= reach
+    and is_within(seed.tone, other.tone, @leeways[@block_of(seed.x, seed.y)])
+}
+
+// Returns the connected parts of some marks, less those that are dust.
+pub fn Cells.without_dust(self, marks: Mask) -> List<Part> {
+  // A speck may reach into a cell at each end.
+  parts = shapes.parts(marks).filter(part => part.span() > @within(0.999 * dust_millimeters) + 2)
+  large = parts.filter(part => part.span() > @within(clump_millimeters))
+  (all_ink, large_ink) = (parts.sum(part => part.area()), large.sum(part => part.area()))
+  are_motifs = parts.size - large.size >= least_small_motifs
+    and F64(all_ink - large_ink) >= least_small_share * F64(all_ink)
+  if are_motifs { parts } else { large }
 }
 
 // Marks the kept cells that have a seed's color, in the light that falls on them.

@@ -74,6 +74,15 @@ pub fn Part.any(self, test: fn(Int, Int) -> Bool) -> Bool {
   false
 }
 
+pub fn Part.count(self, test: fn(Int, Int) -> Bool) -> Int {
+  var count = 0
+  for run in @runs {
+    for x in run.left..run.right { if test(x, run.y) { count += 1 } }
+  }
+
+  count
+}
+
 pub fn mask_of(found: [Part], width: Int, height: Int) -> Mask {
   var marks = List.filled(width * height, false)
   for part in found {

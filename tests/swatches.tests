@@ -1,7 +1,7 @@
 // What the tests of boxes and uncropped scans share. Lengths are in pixels, four to the millimeter.
 
 import fabric { Layout, Rectangle, Repeat, Rgb, find_repeat }
-import /src/cloth { Cloth, cream, navy, past_nearest, red }
+import /src/cloth { Cloth, cream, navy, painted, past_nearest, red }
 import /src/vector { Vector }
 
 pub const white = Rgb { red: 250, green: 250, blue: 250 }
@@ -53,6 +53,25 @@ pub fn phase(position: F64, period: F64) -> F64 { position - period * (position 
 
 pub fn found(cloth: Cloth, boxes: [Rectangle], tolerance: F64 = 0.1) -> Repeat {
   find_repeat(cloth.width, cloth.height, cloth.pixels, 101.6, tolerance, boxes)
+}
+
+pub fn uncropped(cloth: Cloth, boxes: [Rectangle] = [], tolerance: F64 = 0.1) -> Repeat {
+  find_repeat(cloth.width, cloth.height, cloth.pixels, 101.6, tolerance, boxes, uncropped: true)
+}
+
+pub const usual_swatch = box(160, 240, 480, 640)
+
+// Scans the whole bed.
+pub fn on_lid(swatch: Rectangle, lid: Rgb, print: fn(Vector) -> Rgb) -> Cloth {
+  painted(800, 1120, point => if is_in(point, swatch) { print(point) } else { lid })
+}
+
+// Returns whether the kept cloth is inside a swatch, and within `slack` of each of its edges.
+pub fn is_kept_of(repeat: Repeat, swatch: Rectangle, slack: Int = 12) -> Bool {
+  kept = repeat.cloth else return false
+  (left, top) = (kept.left - swatch.left, kept.top - swatch.top)
+  losses = [left, top, swatch.width - kept.width - left, swatch.height - kept.height - top]
+  losses.all(loss => 0 <= loss <= slack)
 }
 
 // The millimeters across and along, each to one decimal, and the layout. Any doubt follows them.

@@ -1,0 +1,149 @@
+// Finds the scanner's lid around a swatch.
+//
+// A swatch is convex, so each piece of the lid holds a corner of the scan. Each corner's color is
+// tried as the lid's, and the swatch is then the hull around all that has another color.
+
+import parallel
+import ./cells { Cells, Seed }
+import ./lighting { uneven_light }
+import ./mask { Mask }
+import ./shapes { Hull, grown }
+
+// How much is given up inside an edge, at most, to be rid of shadow and fray.
+pub const inset_millimeters = 2.75
+
+pub const widest_selvedge_millimeters = 20.0
+
+// How deep pinking or an uneven edge may cut into a swatch.
+const deepest_notch_millimeters = 6.0
+
+// How many cells along the scan's border give a corner its color.
+const seed_length = 7
+
+// Light changes the three channels alike, to within this many levels.
+const greatest_tint: F32 = 12.0
+
+// A color that covers more of the swatch's middle than this is in its print.
+const least_print_share = 0.002
+
+// A corner's color, the cells that have it, and the hull around the others.
+type Candidate { seed: Seed, like: Mask, hull: Hull }
+
+// Marks the cells that are well inside the swatch.
+pub fn swatch_cells(cells: Cells) -> Mask {
+  Mask { width, height, .. } = cells.kept
+  candidates = parallel.map(corner_seeds(cells), seed => {
+    like = cells.like(seed)
+    others = Mask.of(width, height, (x, y) => cells.kept.has(x, y) and not like.has(x, y))
+    Candidate { seed, like, hull: Hull.of(cells.without_dust(others), width, height) }
+  })
+
+  middle = middle_of(cells, candidates)
+  is_printed = candidates.map(candidate => is_in_print(candidate.like, middle))
+  lid = likeliest(cells, candidates, is_printed) else return cells.kept
+
+  // The lid may be in several pieces. Another color that's not in the print is a selvedge's.
+  var swatch = copy cells.kept
+  for i, candidate in candidates {
+    if is_printed[i] and not is_same_color(candidate.seed, lid) { continue }
+    inside = inside_of(cells, candidate, is_printed[i])
+    for at, edit mark in swatch.marks { mark = mark and inside.marks[at] }
+  }
+
+  swatch
+}
+
+// Returns a seed from each end of each side of the scan, or of what the boxes leave of it. Of the
+// two at a corner, the second is only needed if it has another color.
+fn corner_seeds(cells: Cells) -> List<Seed> {
+  (rows, columns) = (cells.kept.row_counts(), cells.kept.column_counts())
+  top = rows.find_where(count => count > 0) else return []
+  left = columns.find_where(count => count > 0) else return []
+  bottom = rows.find_last_where(count => count > 0) else return []
+  right = columns.find_last_where(count => count > 0) else return []
+  sides = [top, bottom].map(y => List.filled_by(columns.size, x => (x, y)))
+    + [left, right].map(x => List.filled_by(rows.size, y => (x, y)))
+
+  var seeds = List<Seed>()
+  for side in sides {
+    places = side.filter(((x, y)) => cells.kept.has(x, y))
+    for end in [places.first_items(seed_length), places.last_items(seed_length)] {
+      seed = cells.seed(end) else panic("an outermost line keeps a cell")
+      if not seeds.any(other => cells.is_repeated(seed, other, seed_length)) { seeds.push(seed) }
+    }
+  }
+
+  seeds
+}
+
+// Returns the cells in the middle half, each way, of what's inside every hull. That's cloth, and it
+// holds a whole repeat if the swatch shows two.
+fn middle_of(cells: Cells, candidates: [Candidate]) -> Mask {
+  Mask { width, height, .. } = cells.kept
+  core = Mask.of(width, height, (x, y) => candidates.all(own => own.hull.depth(x, y) >= 0))
+  (left, right) = middle_half(core.column_counts())
+  (top, bottom) = middle_half(core.row_counts())
+  Mask.of(width, height, (x, y) => left <= x < right and top <= y < bottom and cells.kept.has(x, y))
+}
+
+fn middle_half(counts: [Int]) -> (Int, Int) {
+  start = counts.find_where(count => count > 0) else return (0, 0)
+  length = counts.count(count => count > 0)
+  (start + length / 4, start + length - length / 4)
+}
+
+// With no middle to look at, any color may be in the print.
+fn is_in_print(like: Mask, middle: Mask) -> Bool {
+  shown = Mask.of(like.width, like.height, (x, y) => like.has(x, y) and middle.has(x, y))
+  F64(shown.count()) >= least_print_share * F64(middle.count())
+}
+
+// The lid's color is the one that leaves out the most. But a bare margin of the print may be larger
+// than a rim of lid, which is known by being neither in the print nor where a selvedge could be.
+fn likeliest(cells: Cells, candidates: [Candidate], is_printed: [Bool]) -> Seed? {
+  scores = List.filled_by(candidates.size, i => {
+    hull = candidates[i].hull
+    reach = cells.within(widest_selvedge_millimeters + inset_millimeters)
+    is_beyond_selvedge = hull.rows.any(row => {
+      ends = row else return true
+      ends.first > reach or ends.last < cells.kept.width - 1 - reach
+    })
+
+    left_out = cells.kept.marks.size - hull.area()
+    if is_beyond_selvedge and not is_printed[i] { 10 * left_out } else { left_out }
+  })
+
+  candidates[try scores.find_max_by(score => score)].seed
+}
+
+// Returns whether two colors differ by no more than the light may, from corner to corner.
+fn is_same_color(a: Seed, b: Seed) -> Bool {
+  differences = [0, 1, 2].map(channel => a.tone[channel] - b.tone[channel])
+  light = differences.sum() / 3.0
+  light.abs() <= 2.0 * uneven_light + greatest_tint
+    and differences.all(difference => (difference - light).abs() <= greatest_tint)
+}
+
+// Marks the cells that are in a candidate's hull, and clear of the lid that's around and in it.
+fn inside_of(cells: Cells, candidate: Candidate, is_printed: Bool) -> Mask {
+  Candidate { like, hull, .. } = candidate
+  Mask { width, height, .. } = like
+  (inset, deepest) = (cells.within(inset_millimeters), cells.within(deepest_notch_millimeters))
+
+  // If the print has the lid's color, only a shallow, open bay of it is a notch. The rest is ground.
+  // Leaving out the hull's rim keeps one bay from running into the next.
+  rim = if is_printed { 2 } else { 0 }
+  bays = shapes.parts(Mask.of(width, height, (x, y) => like.has(x, y) and hull.depth(x, y) >= rim))
+  notches = bays.filter(bay => {
+    if not is_printed { return bay.any((x, y) => hull.depth(x, y) <= deepest) }
+    mouth = bay.count((x, y) => hull.depth(x, y) == rim)
+    3 * mouth >= bay.span() and not bay.any((x, y) => hull.depth(x, y) > deepest)
+  })
+
+  // A notch that may be a motif isn't worth giving up the cloth around it.
+  notched =
+    grown(shapes.mask_of(notches, width, height), if is_printed { min(1, inset) } else { inset })
+  edged =
+    grown(Mask.of(width, height, (x, y) => cells.kept.has(x, y) and hull.depth(x, y) < 0), inset)
+  Mask.of(width, height, (x, y) => not (notched.has(x, y) or edged.has(x, y)))
+}

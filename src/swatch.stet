@@ -1,0 +1,17 @@
+// Finds the swatch in a scan of the scanner's whole bed.
+
+import ./cells { Cells }
+import ./lid
+import ./mask { Mask }
+import ./picture { Scan }
+
+// Marks the pixels that are on the swatch, away from its edges.
+pub fn pixels_of(scan: Scan, dots_per_inch: F64) -> Mask {
+  cells = Cells.of(scan, dots_per_inch)
+  cloth = lid.swatch_cells(cells)
+  columns = List.filled_by(scan.width, x => x / cells.side)
+  rows = List.filled_by(scan.height, y => y / cells.side)
+  Mask.of(scan.width, scan.height, (x, y) => {
+    cloth.has(columns[x], rows[y]) and (scan.kept?.has(x, y) else true)
+  })
+}

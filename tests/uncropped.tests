@@ -1,0 +1,115 @@
+// Scans of the scanner's whole bed. Lengths are in pixels, four to the millimeter.
+
+import fabric { Repeat, Rgb }
+import /src/cloth { Cloth, cream, inked, navy, painted, past_nearest, red, turned }
+import /src/keeping
+import /src/vector { Vector, vector }
+import ./swatches {
+  alternating, black, box, check, dots, found, is_in, is_kept_of, is_tile_of, on_lid, phase, told,
+  uncropped, usual_swatch, white,
+}
+
+fn dusty(lid: Rgb) -> Cloth {
+  specks = [box(40, 60, 2, 2), box(760, 100, 2, 2), box(700, 1060, 2, 2)]
+  painted(800, 1120, point => {
+    if is_in(point, usual_swatch) { return dots(point) }
+    if specks.any(speck => is_in(point, speck)) { black } else { lid }
+  })
+}
+
+test "a swatch is found on a dusty lid" {
+  repeat = uncropped(dusty(each(white, black)))
+  expect told(repeat) == "14.0 x 20.0 half_drop" and is_kept_of(repeat, usual_swatch)
+  expect is_tile_of(repeat, [navy, cream])
+}
+
+test "without the option, the whole bed gets no size" {
+  expect found(dusty(white), []) == Repeat {}
+}
+
+test "a pinked swatch is found at a tilt" {
+  middle = vector(400, 560)
+  cloth = painted(800, 1120, point => {
+    place = turned(point.minus(middle), -4.0)
+    is_cloth = 240.0 - place.x.abs() >= past_nearest(place.y, 16.0).abs()
+      and 320.0 - place.y.abs() >= past_nearest(place.x, 16.0).abs()
+    if is_cloth { dots(place.plus(middle)) } else { white }
+  })
+
+  repeat = uncropped(cloth)
+  expect told(repeat) == "14.0 x 20.0 half_drop" and (repeat.tilt_degrees - 4.0).abs() < 0.2
+  expect repeat.tile is some(tile) and tile.pixels.all(color => color.blue <= cream.blue)
+}
+
+test "two repeats are counted on the swatch, and not on the scan" {
+  wide = uncropped(on_lid(box(160, 240, 520, 640), white, check))
+  expect told(wide) == "60.0 x 50.0 straight"
+
+  narrow = uncropped(on_lid(box(160, 240, 440, 640), white, check))
+  expect told(narrow) == "- x 50.0 unknown" and is_tile_of(narrow, [navy, red, cream])
+  expect narrow.tile is some(tile) and 416 <= tile.grid.width <= 440
+}
+
+test "ground between stripes is cloth, though it has the lid's color" {
+  cloth =
+    on_lid(usual_swatch, white, point => if phase(point.x, 40.0) < 20.0 { navy } else { white })
+  repeat = uncropped(cloth)
+  expect told(repeat) == "10.0 x - stripes" and is_kept_of(repeat, box(160, 240, 460, 640))
+  expect repeat.tile is some(tile)
+    and 2 * tile.pixels.count(color => color == white) == tile.pixels.size
+}
+
+test "so is the ground behind the outermost stripe, however near the edge it is" {
+  cloth =
+    on_lid(usual_swatch, white, point => if phase(point.x, 20.0) < 8.0 { navy } else { white })
+  repeat = uncropped(cloth)
+  expect told(repeat) == "5.0 x - stripes" and is_kept_of(repeat, box(160, 240, 468, 640))
+}
+
+test "so is ground between motifs, and the cloth ends at the outermost ones" {
+  repeat = uncropped(on_lid(usual_swatch, white, point => dots(point, ground: white)))
+  expect told(repeat) == "14.0 x 20.0 half_drop" and is_tile_of(repeat, [navy, white])
+  expect is_kept_of(repeat, box(186, 240, 454, 640))
+}
+
+test "motifs of the lid's color are cloth too" {
+  repeat = uncropped(on_lid(usual_swatch, white, point => dots(point, ground: navy, ink: white)))
+  expect told(repeat) == "14.0 x 20.0 half_drop" and is_kept_of(repeat, usual_swatch)
+}
+
+test "a label that hangs over the edge is left out by its box, whatever is painted on it" {
+  label = box(600, 500, 150, 80)
+  cloth = painted(800, 1120, point => {
+    if is_in(point, label) {
+      black
+    } else if is_in(point, usual_swatch) {
+      alternating(point)
+    } else {
+      white
+    }
+  })
+
+  repeat = uncropped(cloth, [label])
+  expect told(repeat) == "20.0 x 40.0 straight, or 20.0 x 20.0 straight"
+  expect is_kept_of(repeat, usual_swatch)
+  expect uncropped(cloth.painted_outside(keeping.outside([label], 800, 1120)), [label]) == repeat
+}
+
+test "a swatch may run off any sides of the scan" {
+  (left, right) = (each(0, 50), each(400, 350))
+  (top, bottom) = each((0, 440), (0, 400), (30, 440), (30, 400))
+  swatch = box(left, top, right - left, bottom - top)
+  cloth = painted(400, 440, point => {
+    if is_in(point, swatch) { dots(point.plus(vector(24, 0))) } else { black }
+  })
+
+  repeat = uncropped(cloth)
+  expect told(repeat) == "14.0 x 20.0 half_drop" and is_kept_of(repeat, swatch)
+}
+
+test "a bare lid has no cloth, and nor has a scan that's all in a box" {
+  expect uncropped(painted(800, 1120, _ => white)) == Repeat {}
+  expect uncropped(painted(200, 300, _ => white).lit(point => -0.1 * point.y).noisy(5.0))
+    == Repeat {}
+  expect uncropped(dusty(white), [box(0, 0, 800, 1120)]) == Repeat {}
+}
