@@ -133,6 +133,13 @@ pub fn Cells.is_repeated(self, seed: Seed, other: Seed, reach: Int) -> Bool {
     and is_within(seed.tone, other.tone, @leeways[@block_of(seed.x, seed.y)])
 }
 
+// Returns whether two kept cells that are near each other have different colors.
+pub fn Cells.differ(self, place: (Int, Int), other: (Int, Int)) -> Bool {
+  (x, y) = place
+  (own, others) = (@picture.row(y)[x], @picture.row(other.1)[other.0])
+  @kept.has(x, y) and @kept.has(other.0, other.1) and not is_within(own, others, @leeways[@block_of(x, y)])
+}
+
 // Returns the connected parts of some marks, less those that are dust.
 pub fn Cells.without_dust(self, marks: Mask) -> List<Part> {
   // A speck may reach into a cell at each end.

@@ -43,7 +43,8 @@ pub fn swatch_cells(cells: Cells) -> Mask {
   lid = likeliest(cells, candidates, is_printed) else return cells.kept
 
   // The lid may be in several pieces. Another color that's not in the print is a selvedge's.
-  var swatch = copy cells.kept
+  edged = grown(edges_at_border(cells), max(0, cells.within(inset_millimeters) - 1))
+  var swatch = Mask.of(width, height, (x, y) => cells.kept.has(x, y) and not edged.has(x, y))
   for i, candidate in candidates {
     if is_printed[i] and not is_same_color(candidate.seed, lid) { continue }
     inside = inside_of(cells, candidate, is_printed[i])
@@ -51,6 +52,23 @@ pub fn swatch_cells(cells: Cells) -> Mask {
   }
 
   swatch
+}
+
+// If a swatch lies against the bed's side, the scan may show only its shadow there, or a sliver of
+// lid that's narrower than a cell. This marks the long stretches of the border that differ from the
+// cells just inside them.
+fn edges_at_border(cells: Cells) -> Mask {
+  Mask { width, height, .. } = cells.kept
+  inset = cells.within(inset_millimeters)
+  (across, down) = (min(inset, width - 1), min(inset, height - 1))
+  unlike = Mask.of(width, height, (x, y) => {
+    (x == 0 and cells.differ((x, y), (across, y)))
+      or (x == width - 1 and cells.differ((x, y), (x - across, y)))
+      or (y == 0 and cells.differ((x, y), (x, down)))
+      or (y == height - 1 and cells.differ((x, y), (x, y - down)))
+  })
+
+  shapes.mask_of(shapes.parts(unlike).filter(part => part.span() > 2 * inset), width, height)
 }
 
 // Returns a seed from each end of each side of the scan, or of what the boxes leave of it. Of the

@@ -1,7 +1,7 @@
 // Scans of the scanner's whole bed. Lengths are in pixels, four to the millimeter.
 
 import fabric { Repeat, Rgb }
-import /src/cloth { Cloth, cream, inked, navy, painted, past_nearest, red, turned }
+import /src/cloth { Cloth, cream, gray, navy, painted, past_nearest, red, turned }
 import /src/keeping
 import /src/vector { Vector, vector }
 import ./swatches {
@@ -112,4 +112,20 @@ test "a bare lid has no cloth, and nor has a scan that's all in a box" {
   expect uncropped(painted(200, 300, _ => white).lit(point => -0.1 * point.y).noisy(5.0))
     == Repeat {}
   expect uncropped(dusty(white), [box(0, 0, 800, 1120)]) == Repeat {}
+}
+
+test "an edge is found against the side of the bed, where only a sliver or a shadow shows" {
+  (gap, beside) = each((1, white), (6, gray(150.0)))
+  swatch = box(gap, 40, 300, 400 - gap)
+  shadow = box(0, 34, 306, 406)
+  cloth = painted(400, 440, point => {
+    if is_in(point, swatch) { dots(point) } else if is_in(point, shadow) { beside } else { white }
+  })
+
+  expect is_kept_of(uncropped(cloth), swatch)
+}
+
+test "a swatch that runs off the scan gives up nothing there" {
+  cloth = painted(480, 500, point => if point.y < 440.0 { check(point) } else { white })
+  expect told(uncropped(cloth)) == "60.0 x 50.0 straight"
 }
