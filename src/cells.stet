@@ -65,6 +65,19 @@ pub fn Cells.of(scan: Scan, dots_per_inch: F64) -> Cells {
   Cells { side, kept, picture, millimeters: F64(side) / per_millimeter, leeways }
 }
 
+// Swaps left and right, so that code for one side also serves for the other.
+pub fn Cells.mirrored(self) -> Cells {
+  kept = @kept.mirrored()
+  tones = @picture.tones.chunks(kept.width).map(row => row.reversed()).flatten()
+  leeways = @leeways.chunks(block_count).map(row => row.reversed()).flatten()
+  Cells {
+    ..self,
+    kept,
+    picture: Picture { width: kept.width, height: kept.height, tones, kept },
+    leeways,
+  }
+}
+
 fn mean_row(scan: Scan, side: Int, row: Int) -> List<Tone?> {
   var sums = List<Tone>.filled(scan.width, [0.0; 3]), counts = List<F32>.filled(scan.width, 0.0)
   for y in row * side..min(scan.height, (row + 1) * side) {
@@ -137,7 +150,9 @@ pub fn Cells.is_repeated(self, seed: Seed, other: Seed, reach: Int) -> Bool {
 pub fn Cells.differ(self, place: (Int, Int), other: (Int, Int)) -> Bool {
   (x, y) = place
   (own, others) = (@picture.row(y)[x], @picture.row(other.1)[other.0])
-  @kept.has(x, y) and @kept.has(other.0, other.1) and not is_within(own, others, @leeways[@block_of(x, y)])
+  @kept.has(x, y)
+    and @kept.has(other.0, other.1)
+    and not is_within(own, others, @leeways[@block_of(x, y)])
 }
 
 // Returns the connected parts of some marks, less those that are dust.
@@ -181,22 +196,21 @@ inline fn around(block: Int) -> [Int; 4] {
 
 // Follows a seed's color from block to block as the light changes, and returns it for each.
 fn Cells.lit(self, seed: Seed) -> List<Tone> {
-  start = @block_of(seed.x, seed.y)
-  var colors = List<Tone?>.filled(block_count * block_count, none), reached: List<Int> = [start]
-  colors[start] = @color_near(start, seed.tone) else seed.tone
+  var colors = List<Tone?>.filled(block_count * block_count, none)
 
-  // First through the blocks that show it, and then on through those that don't.
-  for must_show in [true, false] {
-    var next = 0
-    while reached.get(next) is some(from) {
-      color = colors[from] else panic("a block that was reached has a color")
-      for block in around(from) {
-        if colors[block] is not none { continue }
-        colors[block] = if must_show { @color_near(block, color) } else { color }
-        if colors[block] is not none { reached.push(block) }
-      }
-
-      next += 1
+  // A block that doesn't show the color takes a neighbor's, but only once no other way is left.
+  var waiting = Deque<(Int, Tone)>()
+  waiting.push_back((@block_of(seed.x, seed.y), seed.tone))
+  var bare = Deque<(Int, Tone)>()
+  loop {
+    must_show = not waiting.is_empty()
+    (block, nearby) = (waiting.pop_front() else bare.pop_front()) else break
+    if colors[block] is not none { continue }
+    color = if must_show { @color_near(block, nearby) } else { nearby }
+    colors[block] = color
+    match color {
+      some(tone) => for next in around(block) { waiting.push_back((next, tone)) }
+      none => bare.push_back((block, nearby))
     }
   }
 

@@ -26,6 +26,11 @@ const greatest_tint: F32 = 12.0
 // A color that covers more of the swatch's middle than this is in its print.
 const least_print_share = 0.002
 
+// What's surely lid counts this many times its area. A color may be the lid's unless another's
+// score is `rival_factor` times its own.
+const sure_factor = 100
+const rival_factor = 10
+
 // A corner's color, the cells that have it, and the hull around the others.
 type Candidate { seed: Seed, like: Mask, hull: Hull }
 
@@ -34,21 +39,24 @@ pub fn swatch_cells(cells: Cells) -> Mask {
   Mask { width, height, .. } = cells.kept
   candidates = parallel.map(corner_seeds(cells), seed => {
     like = cells.like(seed)
-    others = Mask.of(width, height, (x, y) => cells.kept.has(x, y) and not like.has(x, y))
-    Candidate { seed, like, hull: Hull.of(cells.without_dust(others), width, height) }
+    others = cells.without_dust(cells.kept.without(like))
+    Candidate { seed, like, hull: Hull.of(others, width, height) }
   })
 
   middle = middle_of(cells, candidates)
   is_printed = candidates.map(candidate => is_in_print(candidate.like, middle))
-  lid = likeliest(cells, candidates, is_printed) else return cells.kept
+  scores = List.filled_by(candidates.size, i => score(cells, candidates[i].hull, is_printed[i]))
+  best = scores.find_max_by(own => own) else return cells.kept
 
-  // The lid may be in several pieces. Another color that's not in the print is a selvedge's.
   edged = grown(edges_at_border(cells), max(0, cells.within(inset_millimeters) - 1))
-  var swatch = Mask.of(width, height, (x, y) => cells.kept.has(x, y) and not edged.has(x, y))
+  var swatch = cells.kept.without(edged)
   for i, candidate in candidates {
-    if is_printed[i] and not is_same_color(candidate.seed, lid) { continue }
-    inside = inside_of(cells, candidate, is_printed[i])
-    for at, edit mark in swatch.marks { mark = mark and inside.marks[at] }
+    // The lid may be in several pieces, and a color that isn't in the print is at least a selvedge.
+    may_be_lid = rival_factor * scores[i] >= scores[best]
+      or is_same_color(candidate.seed, candidates[best].seed)
+    if may_be_lid or not is_printed[i] {
+      swatch = swatch.within(inside_of(cells, candidate, is_printed[i]))
+    }
   }
 
   swatch
@@ -112,26 +120,21 @@ fn middle_half(counts: [Int]) -> (Int, Int) {
 
 // With no middle to look at, any color may be in the print.
 fn is_in_print(like: Mask, middle: Mask) -> Bool {
-  shown = Mask.of(like.width, like.height, (x, y) => like.has(x, y) and middle.has(x, y))
-  F64(shown.count()) >= least_print_share * F64(middle.count())
+  F64(like.within(middle).count()) >= least_print_share * F64(middle.count())
 }
 
-// The lid's color is the one that leaves out the most. But a bare margin of the print may be larger
-// than a rim of lid, which is known by being neither in the print nor where a selvedge could be.
-fn likeliest(cells: Cells, candidates: [Candidate], is_printed: [Bool]) -> Seed? {
-  scores = List.filled_by(candidates.size, i => {
-    hull = candidates[i].hull
-    reach = cells.within(widest_selvedge_millimeters + inset_millimeters)
-    is_beyond_selvedge = hull.rows.any(row => {
-      ends = row else return true
-      ends.first > reach or ends.last < cells.kept.width - 1 - reach
-    })
-
-    left_out = cells.kept.marks.size - hull.area()
-    if is_beyond_selvedge and not is_printed[i] { 10 * left_out } else { left_out }
+// The likeliest lid is the color that leaves out the most. But a bare margin of the print may be
+// larger than a rim of lid, which is known by being neither in the print nor where a selvedge may
+// be.
+fn score(cells: Cells, hull: Hull, is_printed: Bool) -> Int {
+  reach = cells.within(widest_selvedge_millimeters + inset_millimeters)
+  is_beyond_selvedge = hull.rows.any(row => {
+    ends = row else return true
+    ends.first > reach or ends.last < cells.kept.width - 1 - reach
   })
 
-  candidates[try scores.find_max_by(score => score)].seed
+  left_out = cells.kept.marks.size - hull.area()
+  if is_beyond_selvedge and not is_printed { sure_factor * left_out } else { left_out }
 }
 
 // Returns whether two colors differ by no more than the light may, from corner to corner.
@@ -148,20 +151,21 @@ fn inside_of(cells: Cells, candidate: Candidate, is_printed: Bool) -> Mask {
   Mask { width, height, .. } = like
   (inset, deepest) = (cells.within(inset_millimeters), cells.within(deepest_notch_millimeters))
 
-  // If the print has the lid's color, only a shallow, open bay of it is a notch. The rest is ground.
-  // Leaving out the hull's rim keeps one bay from running into the next.
+  // If the print has the lid's color, only a shallow, open bay of it is a notch. The rest is
+  // ground. Leaving out the hull's rim keeps one bay from running into the next.
   rim = if is_printed { 2 } else { 0 }
   bays = shapes.parts(Mask.of(width, height, (x, y) => like.has(x, y) and hull.depth(x, y) >= rim))
   notches = bays.filter(bay => {
     if not is_printed { return bay.any((x, y) => hull.depth(x, y) <= deepest) }
+    depth = bay.max((x, y) => hull.depth(x, y))
     mouth = bay.count((x, y) => hull.depth(x, y) == rim)
-    3 * mouth >= bay.span() and not bay.any((x, y) => hull.depth(x, y) > deepest)
+    depth <= deepest and 3 * bay.area() <= 2 * mouth * (depth + 2 - rim)
   })
 
   // A notch that may be a motif isn't worth giving up the cloth around it.
   notched =
-    grown(shapes.mask_of(notches, width, height), if is_printed { min(1, inset) } else { inset })
+    grown(shapes.mask_of(notches, width, height), if is_printed { min(rim, inset) } else { inset })
   edged =
     grown(Mask.of(width, height, (x, y) => cells.kept.has(x, y) and hull.depth(x, y) < 0), inset)
-  Mask.of(width, height, (x, y) => not (notched.has(x, y) or edged.has(x, y)))
+  cells.kept.without(notched).without(edged)
 }

@@ -39,6 +39,18 @@ pub simd fn Mask.column_counts(self) -> List<Int> {
   counts
 }
 
+// Returns the marks that another mask of the same size has too.
+pub fn Mask.within(self, other: Mask) -> Mask {
+  Mask.of(@width, @height, (x, y) => @has(x, y) and other.has(x, y))
+}
+
+pub fn Mask.without(self, other: Mask) -> Mask {
+  Mask.of(@width, @height, (x, y) => @has(x, y) and not other.has(x, y))
+}
+
+// Swaps left and right.
+pub fn Mask.mirrored(self) -> Mask { Mask.of(@width, @height, (x, y) => @has(@width - 1 - x, y)) }
+
 // Returns a mark for each window of `across` by `down` pixels that's wholly marked. The windows
 // are `stride` pixels apart.
 pub fn Mask.whole_windows(self, across: Int, down: Int, stride: Int) -> Mask {

@@ -77,10 +77,21 @@ pub fn Part.any(self, test: fn(Int, Int) -> Bool) -> Bool {
 pub fn Part.count(self, test: fn(Int, Int) -> Bool) -> Int {
   var count = 0
   for run in @runs {
-    for x in run.left..run.right { if test(x, run.y) { count += 1 } }
+    for x in run.left..run.right {
+      if test(x, run.y) { count += 1 }
+    }
   }
 
   count
+}
+
+pub fn Part.max(self, level: fn(Int, Int) -> Int) -> Int {
+  var most = Int.min_value()
+  for run in @runs {
+    for x in run.left..run.right { most = max(most, level(x, run.y)) }
+  }
+
+  most
 }
 
 pub fn mask_of(found: [Part], width: Int, height: Int) -> Mask {

@@ -4,11 +4,12 @@ import ./cells { Cells }
 import ./lid
 import ./mask { Mask }
 import ./picture { Scan }
+import ./selvedge
 
-// Marks the pixels that are on the swatch, away from its edges.
+// Marks the pixels that are on the swatch, away from its edges and its selvedge.
 pub fn pixels_of(scan: Scan, dots_per_inch: F64) -> Mask {
   cells = Cells.of(scan, dots_per_inch)
-  cloth = lid.swatch_cells(cells)
+  cloth = selvedge.trimmed(cells, lid.swatch_cells(cells))
   columns = List.filled_by(scan.width, x => x / cells.side)
   rows = List.filled_by(scan.height, y => y / cells.side)
   Mask.of(scan.width, scan.height, (x, y) => {

@@ -1,0 +1,187 @@
+// Finds a plain selvedge down the left or the right of a swatch.
+//
+// Any band of one color there may be a selvedge. It's cloth if the print has such a band of its
+// own, with the same motifs beside it.
+
+import arrays
+import parallel
+import ./cells { Cells, Seed }
+import ./lid { inset_millimeters, widest_selvedge_millimeters }
+import ./mask { Mask }
+import ./shapes { grown }
+import ./vector { round_int }
+
+// A band is looked for from the inset edge. A narrow one is nearly gone there, and shadow may be
+// left between teeth, so it's also looked for from this much further out, and twice further in.
+const depth_millimeters = 1.5
+
+// A color that covers less of the cloth than this isn't in its print.
+const least_print_share = 0.01
+
+// How much two bands or two columns of motifs may differ in width, and still be the same.
+const slack_millimeters = 1.5
+
+// About the tangent of 10°, which is the most that a swatch may be tilted.
+const steepest_slope = 0.18
+
+// How many rows give a band its color.
+const seed_length = 7
+
+// The line that's at `x` in the top row, and moves `slope` to the right with each row.
+type Line { x: F64, slope: F64 }
+
+fn Line.at(self, y: Int) -> F64 { @x + @slope * F64(y) }
+
+// Returns a swatch's cells without its selvedges.
+pub fn trimmed(cells: Cells, swatch: Mask) -> Mask {
+  (right, bottom) = (swatch.width - 1, swatch.height - 1)
+  around = Mask.of(swatch.width, swatch.height, (x, y) => {
+    x == 0 or x == right or y == 0 or y == bottom or (cells.kept.has(x, y) and not swatch.has(x, y))
+  })
+
+  pace = cells.within(depth_millimeters)
+  depths = [
+    grown(swatch, pace).within(cells.kept),
+    copy swatch,
+    swatch.without(grown(around, pace)),
+    swatch.without(grown(around, 2 * pace)),
+  ]
+
+  (left, mirrored_right) = parallel.both_complete(
+    () => trimmed_left(cells, depths),
+    () => trimmed_left(cells.mirrored(), arrays.map(depths, mask => mask.mirrored())),
+  )
+
+  left.within(mirrored_right.mirrored())
+}
+
+// `depths` is the swatch with a little more of its edges, as it is, and with ever less.
+fn trimmed_left(cells: Cells, depths: [Mask; 4]) -> Mask {
+  [wider, swatch, ..] = depths
+  edges = depths.map(mask => starts(mask))
+  var lines = List<Line>(), tried = List<Mask>()
+  for seed in edges.reversed().flat_map(edge => seeds(cells, edge)) {
+    if tried.any(like => like.has(seed.x, seed.y)) { continue }
+    like = cells.like(seed)
+    print = shapes.mask_of(cells.without_dust(wider.without(like)), like.width, like.height)
+    for i, edge in edges {
+      line = band_end(print, edge) else continue
+      band = Band.of(cells, line, depths[max(1, i)], like, print)
+
+      // With the print's own color, a band outside the inset may end at a scrap of lid, and a
+      // narrow one further in may be a gap between motifs.
+      is_clear =
+        not band.is_printed or i == 1 or (i > 1 and band.width > cells.within(slack_millimeters))
+      if is_clear and band.is_selvedge(cells) { lines.push(line) }
+    }
+
+    tried.push(like)
+  }
+
+  inset = F64(cells.within(inset_millimeters))
+  Mask.of(swatch.width, swatch.height, (x, y) => {
+    swatch.has(x, y) and lines.all(line => F64(x) >= line.at(y) + inset - 0.5)
+  })
+}
+
+// Returns the first marked place of each row that has one.
+fn starts(mask: Mask) -> List<(Int, Int)> {
+  List
+    .filled_by(mask.height, y => mask.row(y).find(true).map(x => (x, y)))
+    .filter_map(place => place)
+}
+
+// A tilted selvedge may run off the scan, so its color is looked for near each end too.
+fn seeds(cells: Cells, edge: [(Int, Int)]) -> List<Seed> {
+  [4, 1, 7].filter_map(
+    eighth => cells.seed(edge[edge.size * eighth / 8..].first_items(seed_length))
+  )
+}
+
+// Returns the line that leaves the most cells between an edge and the print, if they make a band.
+fn band_end(print: Mask, edge: [(Int, Int)]) -> Line? {
+  ends = edge.filter_map(((x, y)) => print.row(y)[x..].find(true).map(gap => (x + gap, y)))
+  if ends.is_empty() { return none }
+
+  // From one slope to the next, the line moves by a cell at each end of the edge.
+  pace = 2.0 / F64(edge.size)
+  count = (steepest_slope / pace).to_int() else panic("an edge is no longer than the scan")
+  lines = List.filled_by(2 * count + 1, i => {
+    slope = pace * F64(i - count)
+    Line {
+      x: ends.map(((x, y)) => F64(x) - slope * F64(y)).min() else panic("there are ends"),
+      slope,
+    }
+  })
+
+  best = try lines.max_by(line => edge.sum(((x, y)) => max(0.0, line.at(y) - F64(x))))
+
+  // A tilted edge goes in steps, so it's a cell from any line here and there.
+  if edge.any(((x, y)) => best.at(y) - F64(x) >= 2.0) { best } else { none }
+}
+
+// A band of one color down the left of a swatch. Its widths are in cells.
+type Band {
+  // Three quarters of its rows are at least this wide.
+  width: Int,
+  // Whether the rest of the cloth has its color.
+  is_printed: Bool,
+  // The width of the print between it and the first gap.
+  beside: Int,
+  // Each gap in the print that has its color all the way down, and the print beside that.
+  gaps: List<(Int, Int)>,
+}
+
+fn Band.of(cells: Cells, line: Line, swatch: Mask, like: Mask, print: Mask) -> Band {
+  // A tilted swatch's first and last rows start on its top and bottom. Other rows may start where
+  // the scan or a box cuts the band off.
+  edge = starts(swatch)
+  corner = min(edge.size / 8 + round_int(line.slope.abs() * F64(swatch.width)), 3 * edge.size / 8)
+  widths = edge[corner..edge.size - corner].filter_map(((x, y)) => {
+    width = round_int(line.at(y)) - x
+    if width < 1 and (x == 0 or not cells.kept.has(x - 1, y)) { none } else { width }
+  })
+
+  // The cells of the color and of the print in each column, which leans as the line does.
+  var colored = List.filled(2 * swatch.width + swatch.height, 0), printed = copy colored
+  margin = 2 * cells.within(depth_millimeters)
+  for y in margin..swatch.height - margin {
+    start = round_int(line.at(y))
+    for x in max(0, start)..swatch.width {
+      // Any shadow that's left at the top or the bottom would close a gap.
+      if not (swatch.has(x, y - margin) and swatch.has(x, y) and swatch.has(x, y + margin)) {
+        continue
+      }
+
+      if like.has(x, y) { colored[x - start] += 1 }
+      if print.has(x, y) { printed[x - start] += 1 }
+    }
+  }
+
+  // The runs of columns begin with the print, and then gaps and print take turns.
+  first = printed.find_where(count => count > 0) else 0
+  last = printed.find_last_where(count => count > 0) else 0
+  is_gap = List.filled_by(last + 1 - first, i => colored[first + i] > 0 and printed[first + i] == 0)
+  runs = is_gap.chunks_by(gap => gap).map(run => run.size)
+  Band {
+    width: widths.sorted().get(widths.size / 4) else 0,
+    is_printed: F64(colored.sum()) >= least_print_share * F64(swatch.count()),
+    beside: first + runs[0],
+    gaps: List.filled_by(runs.size / 2, i => (runs[2 * i + 1], runs[2 * i + 2])),
+  }
+}
+
+fn Band.is_selvedge(self, cells: Cells) -> Bool {
+  slack = cells.within(slack_millimeters)
+  widest_gap = @gaps.map(((gap, _)) => gap).max() else 0
+  if @width > cells.within(widest_selvedge_millimeters) + widest_gap + slack { return false }
+  if not @is_printed { return true }
+
+  // A selvedge of the ground's color makes a band that's too wide, or cuts the motifs short. The
+  // swatch's far edge may cut the last ones short too, which matters if there are no others.
+  @width >= 1 and not @gaps.any(((gap, beside)) => {
+    @width <= gap + slack
+      and beside <= @beside + slack
+      and (@gaps.size == 1 or @beside <= beside + slack)
+  })
+}

@@ -1,0 +1,75 @@
+// Uncropped scans of swatches with a selvedge. Lengths are in pixels, four to the millimeter.
+
+import fabric { Rectangle, Rgb }
+import /src/cloth { Cloth, cream, navy, painted, red, turned }
+import /src/vector { Vector, vector }
+import ./swatches {
+  black, box, check, dots, is_in, is_kept_of, is_tile_of, on_lid, phase, told, uncropped, white,
+}
+
+test "a white selvedge is left out on a black lid" {
+  cloth =
+    on_lid(box(0, 0, 600, 800), black, point => if point.x >= 552.0 { white } else { check(point) })
+  repeat = uncropped(cloth)
+  expect told(repeat) == "60.0 x 50.0 straight" and is_tile_of(repeat, [navy, red, cream])
+  expect is_kept_of(repeat, box(0, 0, 552, 800))
+}
+
+// A swatch of 340 by 300 on a black lid, whose print is only in `printed`.
+fn edged(printed: Rectangle, selvedge: Rgb, print: fn(Vector) -> Rgb) -> Cloth {
+  painted(400, 360, point => {
+    if is_in(point, printed) {
+      print(point)
+    } else if is_in(point, box(30, 30, 340, 300)) {
+      selvedge
+    } else {
+      black
+    }
+  })
+}
+
+test "a selvedge of any width up to 20 mm is left out, on either side or both" {
+  width = each(3, 11, 13, 30, 80)
+  (left, right) = each((width, 0), (0, width), (width, width))
+  printed = box(30 + left, 30, 340 - left - right, 300)
+  repeat = uncropped(edged(printed, white, point => dots(point)))
+  expect told(repeat) == "14.0 x 20.0 half_drop" and is_tile_of(repeat, [navy, cream])
+  expect is_kept_of(repeat, printed)
+}
+
+test "a selvedge of the ground's color is known by the motifs that it hides or cuts short" {
+  // The dots at 84 reach from 74 to 94.
+  (start, outermost) = each((110, 130), (88, 88))
+  repeat = uncropped(edged(box(start, 30, 370 - start, 300), cream, point => dots(point)))
+  expect told(repeat) == "14.0 x 20.0 half_drop" and is_tile_of(repeat, [navy, cream])
+  expect is_kept_of(repeat, box(outermost, 30, 370 - outermost, 300))
+}
+
+test "bare ground at the side is no selvedge, and nor is a stripe" {
+  (whole, offset) = (box(30, 30, 340, 300), F64(each(0..8) * 7))
+  dotted = edged(whole, white, point => dots(point.plus(Vector { x: offset, y: 0.0 })))
+  striped =
+    edged(whole, white, point => if phase(point.x + offset, 56.0) < 36.0 { red } else { cream })
+  expect is_kept_of(uncropped(dotted), whole) and is_kept_of(uncropped(striped), whole)
+}
+
+test "a tilted selvedge is left out, even where it runs off the scan" {
+  (degrees, left, selvedge) = (each(-4.0, 3.0), each(-25.0, 30.0), each(white, navy))
+  cloth = painted(400, 440, point => {
+    place = turned(point.minus(vector(0, 220)), -degrees)
+    if place.y.abs() > 180.0 or not (left <= place.x < 370.0) { return black }
+    if place.x < left + 50.0 { selvedge } else { check(place.times(2.0)) }
+  })
+
+  repeat = uncropped(cloth)
+  expect told(repeat) == "30.0 x 25.0 straight"
+  expect repeat.cloth is some(kept) and left + 38.0 <= F64(kept.left) <= left + 62.0
+}
+
+test "a selvedge is left out behind a label's box" {
+  label = box(10, 120, 120, 60)
+  printed = box(90, 30, 280, 300)
+  cloth = edged(printed, navy, point => dots(point))
+  repeat = uncropped(cloth, [label])
+  expect told(repeat) == "14.0 x 20.0 half_drop" and is_kept_of(repeat, printed)
+}
