@@ -6,13 +6,17 @@ import (
 	"image/color"
 	"io"
 	"math"
+	"slices"
 	"strings"
 	"testing"
 
 	"fabric"
 )
 
-var white = color.RGBA{250, 250, 250, 255}
+var (
+	white = color.RGBA{250, 250, 250, 255}
+	black = color.RGBA{20, 20, 20, 255}
+)
 
 // check is a print that repeats every 240 by 200 pixels.
 func check(x, y float64) color.RGBA {
@@ -60,6 +64,49 @@ func TestABoxOverEverythingLeavesNoCloth(t *testing.T) {
 	o := skipping(t, painted(t, 80, 60, 101.6, check), "0,0,80,60")
 	if got := report(t, o); !strings.HasSuffix(got, "two repeats\ncloth:  none\n") {
 		t.Errorf("got %q", got)
+	}
+}
+
+func TestClothIsPrintedAfterTheDoubt(t *testing.T) {
+	o := painted(t, 800, 1120, 101.6, func(x, y float64) color.RGBA {
+		switch {
+		case isIn(x, y, 600, 500, 150, 80):
+			return black
+		case isIn(x, y, 160, 240, 480, 640):
+			return alternating(x, y)
+		default:
+			return white
+		}
+	})
+	o.keep.Uncropped = true
+	want := "layout: straight\n" +
+		"across: 20.0 mm, a step of (80,0) pixels\n" +
+		"along:  40.0 mm, a step of (0,160) pixels\n" +
+		"doubt:  20.0 x 20.0 mm, straight, at a tolerance of 0.2\n" +
+		"cloth:  115.0 x 155.0 mm, at (170,250)\n"
+	if got := report(t, skipping(t, o, "600,500,150,80")); got != want {
+		t.Errorf("got %q", got)
+	}
+}
+
+func TestABareLidLeavesNoCloth(t *testing.T) {
+	o := painted(t, 800, 1120, 101.6, func(x, y float64) color.RGBA { return white })
+	o.keep.Uncropped = true
+	if got := report(t, o); !strings.HasSuffix(got, "two repeats\ncloth:  none\n") {
+		t.Errorf("got %q", got)
+	}
+}
+
+func TestUncroppedSampleLiesOnALid(t *testing.T) {
+	o := options{sample: true, dpi: 127, keep: fabric.Options{Uncropped: true}}
+	lines := strings.Split(report(t, o), "\n")
+	want := []string{
+		"layout: half-drop",
+		"across: 48.0 mm, a step of (240,160) pixels",
+		"along:  64.0 mm, a step of (0,320) pixels",
+	}
+	if len(lines) != 5 || !slices.Equal(lines[:3], want) || !strings.HasPrefix(lines[3], "cloth:  13") {
+		t.Errorf("got %q", lines)
 	}
 }
 

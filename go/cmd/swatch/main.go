@@ -30,6 +30,7 @@ func main() {
 	flag.Float64Var(&o.dpi, "dpi", 0, "the scan's dots per inch (required)")
 	flag.Float64Var(&o.tolerance, "tolerance", fabric.UsualTolerance, "how much repeats may differ, between 0 and 1")
 	flag.BoolVar(&o.sample, "sample", false, "measure a built-in sample in place of a file")
+	flag.BoolVar(&o.keep.Uncropped, "uncropped", false, "find the swatch, and leave out the lid and any selvedge")
 	flag.Func("skip", "leave out the box at `LEFT,TOP,WIDTH,HEIGHT`, in pixels (any number of times)", o.addBox)
 	flag.StringVar(&o.tile, "tile", "", "save the tile as this PNG `file`")
 	flag.StringVar(&o.preview, "preview", "", "save a preview of the scan's size as this PNG `file`")
@@ -82,7 +83,7 @@ func run(o options, out io.Writer) error {
 		fmt.Fprintf(out, "doubt:  %s x %s mm, %s, at a tolerance of %v\n",
 			sizeOrDash(doubt.AcrossMillimeters), sizeOrDash(doubt.AlongMillimeters), doubt.Layout, 2*o.tolerance)
 	}
-	if len(o.keep.Skip) > 0 {
+	if o.keep.Uncropped || len(o.keep.Skip) > 0 {
 		fmt.Fprintln(out, "cloth: ", describeCloth(repeat.Cloth, o.dpi))
 	}
 
@@ -138,10 +139,14 @@ func load(o options) (image.Image, error) {
 		if !(1 <= o.dpi && o.dpi <= 1200) {
 			return nil, errors.New("the sample is drawn at 1 to 1200 dots per inch")
 		}
-		return sample.Swatch{
+		swatch := sample.Swatch{
 			Width: 210, Height: 297, RepeatWidth: 48, RepeatHeight: 64, Drop: 0.5,
 			DotsPerInch: o.dpi, TiltDegrees: 2, Flaws: 1,
-		}.Scan(), nil
+		}
+		if o.keep.Uncropped {
+			swatch.Margin = 40
+		}
+		return swatch.Scan(), nil
 	}
 	file, err := os.Open(o.scan)
 	if err != nil {

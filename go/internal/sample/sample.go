@@ -15,6 +15,8 @@ type Swatch struct {
 	Drop                      float64 // as a share of RepeatHeight
 	DotsPerInch               float64
 	TiltDegrees               float64
+	// Margin is how much of the scanner's lid shows on each side. With 0, the cloth fills the scan.
+	Margin float64
 	// Flaws scales the threads, noise, uneven light and waviness. A fair scan has 1.
 	Flaws float64
 	Seed  int64
@@ -28,6 +30,7 @@ type flower struct {
 
 var (
 	ground  = [3]float64{228, 214, 184}
+	lid     = [3]float64{60, 62, 66}
 	heart   = [3]float64{222, 160, 40}
 	palette = [][3]float64{{150, 30, 44}, {32, 52, 104}, {44, 104, 84}}
 )
@@ -47,15 +50,25 @@ func (s Swatch) Scan() *image.RGBA {
 
 			// A pixel that's wider than a thread averages it away.
 			threads := 0.2 * math.Exp(-10*pixel*pixel) * math.Sin(x*9.1) * math.Sin(y*8.3)
+			tone := s.colorAt(flowers, x, y, pixel)
+			if s.Margin > 0 && !s.isCloth(px, py, sin, cos) {
+				tone, threads = lid, 0
+			}
 			light := 1 + s.Flaws*(threads+0.08*(px/s.Width-py/s.Height))
 			var levels [3]uint8
-			for i, level := range s.colorAt(flowers, x, y, pixel) {
+			for i, level := range tone {
 				levels[i] = uint8(min(max(level*light+s.Flaws*5*random.NormFloat64(), 0), 255))
 			}
 			scan.SetRGBA(column, row, color.RGBA{levels[0], levels[1], levels[2], 255})
 		}
 	}
 	return scan
+}
+
+// isCloth returns whether a point of the scan is on the swatch, which is tilted about its middle.
+func (s Swatch) isCloth(x, y, sin, cos float64) bool {
+	x, y = x-s.Width/2, y-s.Height/2
+	return math.Abs(x*cos+y*sin) < s.Width/2-s.Margin && math.Abs(y*cos-x*sin) < s.Height/2-s.Margin
 }
 
 // flowers places one flower of each color, on a diagonal so that they seldom overlap.
