@@ -140,12 +140,6 @@ pub fn Cells.seed(self, places: [(Int, Int)]) -> Seed? {
   Seed { x, y, tone: arrays.map([0, 1, 2], channel => median(tones.map(tone => tone[channel]))) }
 }
 
-// Returns whether a seed is within `reach` cells of another, and has its color.
-pub fn Cells.is_repeated(self, seed: Seed, other: Seed, reach: Int) -> Bool {
-  max((seed.x - other.x).abs(), (seed.y - other.y).abs()) <= reach
-    and is_within(seed.tone, other.tone, @leeways[@block_of(seed.x, seed.y)])
-}
-
 // Returns whether two kept cells that are near each other have different colors.
 pub fn Cells.differ(self, place: (Int, Int), other: (Int, Int)) -> Bool {
   (x, y) = place
@@ -169,11 +163,13 @@ pub fn Cells.without_dust(self, marks: Mask) -> List<Part> {
 // Marks the kept cells that have a seed's color, in the light that falls on them.
 pub fn Cells.like(self, seed: Seed) -> Mask {
   colors = @lit(seed)
+  columns = List.filled_by(@kept.width, x => @block_of(x, 0))
+  rows = List.filled_by(@kept.height, y => @block_of(0, y))
   Mask.of(@kept.width, @kept.height, (x, y) => {
     if not @kept.has(x, y) { return false }
 
     // A block that also holds a similar color may have followed that, so its neighbors count too.
-    (tone, block) = (@picture.row(y)[x], @block_of(x, y))
+    (tone, block) = (@picture.row(y)[x], rows[y] + columns[x])
     is_within(tone, colors[block], @leeways[block])
       or around(block).any(other => is_within(tone, colors[other], @leeways[block]))
   })

@@ -3,7 +3,6 @@
 // A swatch is convex, so each piece of the lid holds a corner of the scan. Each corner's color is
 // tried as the lid's, and the swatch is then the hull around all that has another color.
 
-import parallel
 import ./cells { Cells, Seed }
 import ./lighting { uneven_light }
 import ./mask { Mask }
@@ -37,11 +36,14 @@ type Candidate { seed: Seed, like: Mask, hull: Hull }
 // Marks the cells that are well inside the swatch.
 pub fn swatch_cells(cells: Cells) -> Mask {
   Mask { width, height, .. } = cells.kept
-  candidates = parallel.map(corner_seeds(cells), seed => {
+  var candidates = List<Candidate>()
+  for places in corners(cells) {
+    if candidates.any(earlier => places.all(((x, y)) => earlier.like.has(x, y))) { continue }
+    seed = cells.seed(places) else panic("a corner has cells")
     like = cells.like(seed)
     others = cells.without_dust(cells.kept.without(like))
-    Candidate { seed, like, hull: Hull.of(others, width, height) }
-  })
+    candidates.push(Candidate { seed, like, hull: Hull.of(others, width, height) })
+  }
 
   middle = middle_of(cells, candidates)
   is_printed = candidates.map(candidate => is_in_print(candidate.like, middle))
@@ -79,9 +81,8 @@ fn edges_at_border(cells: Cells) -> Mask {
   shapes.mask_of(shapes.parts(unlike).filter(part => part.span() > 2 * inset), width, height)
 }
 
-// Returns a seed from each end of each side of the scan, or of what the boxes leave of it. Of the
-// two at a corner, the second is only needed if it has another color.
-fn corner_seeds(cells: Cells) -> List<Seed> {
+// Returns the cells at each end of each side of the scan, or of what the boxes leave of it.
+fn corners(cells: Cells) -> List<List<(Int, Int)>> {
   (rows, columns) = (cells.kept.row_counts(), cells.kept.column_counts())
   top = rows.find_where(count => count > 0) else return []
   left = columns.find_where(count => count > 0) else return []
@@ -90,16 +91,10 @@ fn corner_seeds(cells: Cells) -> List<Seed> {
   sides = [top, bottom].map(y => List.filled_by(columns.size, x => (x, y)))
     + [left, right].map(x => List.filled_by(rows.size, y => (x, y)))
 
-  var seeds = List<Seed>()
-  for side in sides {
+  sides.flat_map(side => {
     places = side.filter(((x, y)) => cells.kept.has(x, y))
-    for end in [places.first_items(seed_length), places.last_items(seed_length)] {
-      seed = cells.seed(end) else panic("an outermost line keeps a cell")
-      if not seeds.any(other => cells.is_repeated(seed, other, seed_length)) { seeds.push(seed) }
-    }
-  }
-
-  seeds
+    [places.first_items(seed_length).list(), places.last_items(seed_length).list()]
+  })
 }
 
 // Returns the cells in the middle half, each way, of what's inside every hull. That's cloth, and it

@@ -58,8 +58,14 @@ pub fn Mask.whole_windows(self, across: Int, down: Int, stride: Int) -> Mask {
   var marks = List.filled(width * height, false)
   parallel.each_index(height, y => {
     line = @whole_columns(y * stride, down)
+    var unbroken = 0, end = 0
     for x, edit mark in marks.chunk(y, width) {
-      mark = not line[x * stride..x * stride + across].has(false)
+      for is_whole in line[end..x * stride + across] {
+        unbroken = if is_whole { unbroken + 1 } else { 0 }
+      }
+
+      end = x * stride + across
+      mark = unbroken >= across
     }
   })
 
