@@ -15,6 +15,7 @@ pub data Kept {
   // The most pixels that any row keeps, and any column.
   fullest_row: Int,
   fullest_column: Int,
+  whole_size: Int,
 }
 
 // It's none if the mask keeps nothing.
@@ -34,11 +35,18 @@ pub fn Kept.of(scan: Scan, mask: Mask) -> Kept? {
     },
     fullest_row: try rows.max(),
     fullest_column: try columns.max(),
+    whole_size: scan.pixels.size,
   }
 }
 
 pub fn Kept.scan(self) -> Scan {
-  Scan { width: @place.width, height: @place.height, pixels: @pixels, kept: @mask }
+  Scan {
+    width: @place.width,
+    height: @place.height,
+    pixels: @pixels,
+    kept: @mask,
+    whole_size: @whole_size,
+  }
 }
 
 // Returns the first line that keeps anything, and how many there are from it to the last.

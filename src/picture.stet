@@ -4,9 +4,16 @@ import ./mask { Mask }
 import ./tile { Rgb }
 import ./vector { Vector, floor_int }
 
-// The pixels go row by row from the top left. Only the `kept` ones count, or all if that's none.
-pub data Scan { width: Int, height: Int, pixels: [Rgb], kept: read Mask? = none }
-  where width > 0, height > 0, pixels.size == width * height
+pub data Scan {
+  width: Int,
+  height: Int,
+  // They go row by row from the top left.
+  pixels: [Rgb],
+  // Which of them count. It's none if they all do.
+  kept: read Mask? = none,
+  // How many pixels the caller's scan has, if this is only a part of it.
+  whole_size: Int? = none,
+} where width > 0, height > 0, pixels.size == width * height
 
 pub fn Scan.row(self, y: Int) -> [Rgb] { @pixels[y * @width..(y + 1) * @width] }
 

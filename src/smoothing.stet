@@ -76,7 +76,10 @@ fn blurred(
 fn blur_pixels(scan: Scan, dots_per_inch: F64) -> F64 {
   side = F64(scan.pixels.size).sqrt()
   threads = thread_blur_millimeters * dots_per_inch / millimeters_per_inch
-  max(least_blur_pixels, threads.clamp(side / 1200.0, side / 250.0))
+
+  // A part of a scan gets no less than the whole would, or it could take far longer.
+  whole_side = F64(scan.whole_size else scan.pixels.size).sqrt()
+  max(least_blur_pixels, min(max(threads, whole_side / 1200.0), side / 250.0))
 }
 
 // Returns a bell curve that adds up to 1, and covers at most about an eighth of `extent`.

@@ -52,3 +52,9 @@ test "kept cloth comes out plain, whatever is beside it and however it's lit" {
   expect picture.between(Vector { x: 42.5, y: 72.5 }) is none
   expect picture.between(Vector { x: 42.5, y: 52.5 }) is not none
 }
+
+test "a part of a scan is smoothed as coarsely as the whole would be" {
+  part = painted(600, 600, _ => gray(128.0))
+  expect smooth(part.scan(), 250.0).stride == 1
+  expect smooth(Scan { ..part.scan(), whole_size: 2067 * 2923 }, 250.0).stride == 2
+}
