@@ -2,15 +2,16 @@
 
 pub module
 
+part proofs/doubts
+
 import ./src/averaging
 import ./src/cutting
 import ./src/doubting
 import ./src/keeping { Kept }
-import ./src/mask
+import ./src/mask { Mask }
 import ./src/measuring
 import ./src/picture { Scan }
 import ./src/search { Survey }
-import ./src/swatch
 import ./src/tile as tiles
 
 pub type Rgb = tiles.Rgb
@@ -114,23 +115,44 @@ export fn find_repeat(
     return repeat_in(Scan { width, height, pixels }, width, height, dots_per_inch, tolerance)
   }
 
-  unboxed = keeping.outside(boxes, width, height)
-  blanked = keeping.blanked(pixels, unboxed)
-  scan = Scan { width, height, pixels: blanked, kept: unboxed }
-  found = if uncropped {
-    Kept.of(scan, swatch.pixels_of(scan, dots_per_inch))
-  } else {
-    Kept.of(scan, unboxed)
-  }
+  blanked = keeping.blanked(width, height, pixels, boxes)
+  scan = Scan { width, height, pixels: blanked }
+  repeat_of_kept(
+    scan,
+    keeping.kept_pixels(scan, dots_per_inch, boxes, uncropped),
+    dots_per_inch,
+    tolerance,
+  )
+}
 
-  kept = found else return Repeat {}
+fn repeat_of_kept(scan: Scan, cloth: Mask, dots_per_inch: F64, tolerance: F64) -> Repeat {
+  proved require 0.0 < tolerance < 1.0
+  claim is_shown_twice(result, cloth, dots_per_inch)
+  claim fits_across(result, cloth.width, dots_per_inch)
+    and fits_along(result, cloth.height, dots_per_inch)
+  claim if result.cloth is some(place) { cloth.is_framed_by(place) }
+
+  kept = Kept.of(scan, cloth) else return Repeat {}
   repeat = repeat_in(kept.scan(), kept.fullest_row, kept.fullest_column, dots_per_inch, tolerance)
+  proof measuring.fits_any_more(
+    repeat.doubt?.across_millimeters,
+    kept.fullest_row,
+    cloth.width,
+    dots_per_inch,
+  )
+  proof measuring.fits_any_more(
+    repeat.doubt?.along_millimeters,
+    kept.fullest_column,
+    cloth.height,
+    dots_per_inch,
+  )
   Repeat { ..repeat, cloth: kept.place }
 }
 
 // `width` and `height` are the most pixels that a row of the scan keeps, and a column.
-fn repeat_in(scan: Scan, width: Int, height: Int, dots_per_inch: F64, tolerance: F64) -> Repeat {
+fn repeat_in(scan: Scan, width: Size, height: Size, dots_per_inch: F64, tolerance: F64) -> Repeat {
   proved require 0.0 < tolerance < 1.0
+  claim fits_across(result, width, dots_per_inch) and fits_along(result, height, dots_per_inch)
 
   survey = Survey.of(scan, width, height, dots_per_inch)
   frame = survey.find_frame(tolerance) else return Repeat {}
@@ -155,12 +177,35 @@ pub proof fn doubt_is_the_looser_answer(
   pixels: [Rgb],
   dots_per_inch: F64,
   tolerance: F64,
+  boxes: [Rectangle],
+  uncropped: Bool,
 ) {
-  require pixels.size <= Size.max_items()
+  require pixels.size <= Size.max_items(), boxes.size <= Size.max_items()
 
-  claim if find_repeat(width, height, pixels, dots_per_inch, tolerance) returns answer
-      and find_repeat(width, height, pixels, dots_per_inch, 2.0 * tolerance) returns looser {
+  claim if find_repeat(
+    width, height, pixels, dots_per_inch, tolerance, boxes, uncropped,
+  ) returns answer
+      and find_repeat(
+        width,
+        height,
+        pixels,
+        dots_per_inch,
+        2.0 * tolerance,
+        boxes,
+        uncropped,
+      ) returns looser {
     is_doubted_by(answer, looser)
+  }
+
+  is_valid = 0.0 < tolerance < 1.0 and 0.0 < 2.0 * tolerance < 1.0
+  if is_valid and width > 0 and height > 0 and pixels.size == width * height {
+    looser_in(Scan { width, height, pixels }, width, height, dots_per_inch, tolerance)
+    if keeping.blanked(width, height, pixels, boxes) returns blanked {
+      scan = Scan { width, height, pixels: blanked }
+      if keeping.kept_pixels(scan, dots_per_inch, boxes, uncropped) returns cloth {
+        looser_of_kept(scan, cloth, dots_per_inch, tolerance)
+      }
+    }
   }
 }
 
@@ -176,6 +221,85 @@ spec fn is_doubted_by(answer: Repeat, looser: Repeat) -> Bool {
 
 spec fn shrinks(reported: Measurement?, looser: Measurement?) -> Bool {
   reported is some(large) and looser is some(small) and small.millimeters < 0.75 * large.millimeters
+}
+
+// Two scans that differ only inside the boxes get the same answer, to the last bit of its tile.
+pub proof fn boxed_pixels_are_ignored(
+  width: Int,
+  height: Int,
+  pixels: [Rgb],
+  repainted: [Rgb],
+  dots_per_inch: F64,
+  tolerance: F64,
+  boxes: [Rectangle],
+  uncropped: Bool,
+) {
+  require pixels.size <= Size.max_items(), boxes.size <= Size.max_items()
+  require width > 0, height > 0, pixels.size == width * height, repainted.size == pixels.size
+  require every i in 0..pixels.size {
+    keeping.is_boxed(boxes, i % width, i / width) or repainted[i] == pixels[i]
+  }
+
+  claim if find_repeat(
+    width, height, pixels, dots_per_inch, tolerance, boxes, uncropped,
+  ) returns answer
+      and find_repeat(
+        width, height, repainted, dots_per_inch, tolerance, boxes, uncropped,
+      ) returns other {
+    identical(answer, other)
+  }
+
+  prove if keeping.blanked(width, height, pixels, boxes) returns own
+      and keeping.blanked(width, height, repainted, boxes) returns others {
+    own == others
+  }
+}
+
+// Each size, even in a doubt, fits twice into the kept pixels of some row or column. The rectangle
+// is the smallest around those pixels.
+pub proof fn answer_is_of_the_kept_cloth(
+  width: Int,
+  height: Int,
+  pixels: [Rgb],
+  dots_per_inch: F64,
+  tolerance: F64,
+  boxes: [Rectangle],
+  uncropped: Bool,
+) {
+  require pixels.size <= Size.max_items(), boxes.size <= Size.max_items()
+  require uncropped or boxes.size > 0
+
+  claim if find_repeat(
+    width, height, pixels, dots_per_inch, tolerance, boxes, uncropped,
+  ) returns answer
+      and keeping.blanked(width, height, pixels, boxes) returns blanked
+      and keeping.kept_pixels(
+        Scan { width, height, pixels: blanked },
+        dots_per_inch,
+        boxes,
+        uncropped,
+      ) returns kept {
+    is_shown_twice(answer, kept, dots_per_inch)
+      and if answer.cloth is some(place) { kept.is_framed_by(place) }
+  }
+}
+
+spec fn is_shown_twice(answer: Repeat, kept: Mask, dots_per_inch: F64) -> Bool {
+  (any y in 0..kept.height { fits_across(answer, kept.in_row(y), dots_per_inch) })
+    and any x in 0..kept.width {
+      fits_along(answer, kept.in_column(x, kept.height), dots_per_inch)
+    }
+}
+
+// Any size across, and any in the doubt, fits twice into this many pixels.
+spec fn fits_across(answer: Repeat, pixels: Int, dots_per_inch: F64) -> Bool {
+  2 * (answer.across?.step.x else 0) <= pixels
+    and measuring.fits_twice(answer.doubt?.across_millimeters, pixels, dots_per_inch)
+}
+
+spec fn fits_along(answer: Repeat, pixels: Int, dots_per_inch: F64) -> Bool {
+  2 * (answer.along?.step.y else 0) <= pixels
+    and measuring.fits_twice(answer.doubt?.along_millimeters, pixels, dots_per_inch)
 }
 
 // Returns `width` by `height` pixels of cloth, row by row, with a whole tile at the top left.

@@ -3,7 +3,10 @@
 import parallel
 import ./mask { Mask, Rectangle }
 import ./picture { Scan }
+import ./swatch
 import ./tile { Rgb }
+
+const black = Rgb { red: 0, green: 0, blue: 0 }
 
 // The part of a scan that holds all of its kept cloth.
 pub data Kept {
@@ -16,10 +19,19 @@ pub data Kept {
   fullest_row: Int,
   fullest_column: Int,
   whole_size: Int,
-}
+} where place.width > 0, place.height > 0, pixels.size == place.width * place.height
 
 // It's none if the mask keeps nothing.
 pub fn Kept.of(scan: Scan, mask: Mask) -> Kept? {
+  claim if result is some(kept) { mask.is_framed_by(kept.place) }
+  claim if result is some(kept) {
+    any y in 0..mask.height { kept.fullest_row == mask.in_row(y) }
+  }
+
+  claim if result is some(kept) {
+    any x in 0..mask.width { kept.fullest_column == mask.in_column(x, mask.height) }
+  }
+
   (rows, columns) = (mask.row_counts(), mask.column_counts())
   (top, height) = try occupied(rows)
   (left, width) = try occupied(columns)
@@ -65,28 +77,78 @@ fn cropped<T: Plain>(items: [T], full_width: Int, place: Rectangle) -> List<T> {
   part
 }
 
+pub spec fn is_boxed(boxes: [Rectangle], x: Int, y: Int) -> Bool {
+  any box in boxes {
+    box.left <= x < box.left + box.width and box.top <= y < box.top + box.height
+  }
+}
+
+// Marks the kept cloth.
+pub fn kept_pixels(scan: Scan, dots_per_inch: F64, boxes: [Rectangle], uncropped: Bool) -> Mask {
+  claim result.width == scan.width and result.height == scan.height
+  claim every i in 0..result.marks.size {
+    if is_boxed(boxes, i % scan.width, i / scan.width) {
+      not result.marks[i]
+    } else {
+      result.marks[i] or uncropped
+    }
+  }
+
+  unboxed = outside(boxes, scan.width, scan.height)
+  if not uncropped { return unboxed }
+  on_swatch = swatch.pixels_of(Scan { ..scan, kept: unboxed }, dots_per_inch)
+  Mask {
+    ..unboxed,
+    marks: parallel.filled_by(unboxed.marks.size, i => unboxed.marks[i] and on_swatch.marks[i]),
+  }
+}
+
 // Marks the pixels that are in no box.
 pub fn outside(boxes: [Rectangle], width: Int, height: Int) -> Mask {
-  var marks = List.filled(width * height, true)
-  for box in boxes {
-    (left, right) = clipped(box.left, box.width, width)
-    (top, bottom) = clipped(box.top, box.height, height)
-    for y in top..bottom { marks[y * width + left..y * width + right].fill(false) }
+  require width > 0, height > 0
+  claim result.width == width and result.height == height
+  claim every i in 0..result.marks.size {
+    result.marks[i] == not is_boxed(boxes, i % width, i / width)
+  }
+
+  var marks = List<Bool>()
+  marks.reserve(width * height)
+  for y in 0..height {
+    invariant marks.size == y * width
+    invariant every i in 0..marks.size { marks[i] == not is_boxed(boxes, i % width, i / width) }
+
+    marks.extend(row_outside(boxes, width, y))
   }
 
   Mask { width, height, marks }
 }
 
-// Returns where the part of a stretch that's on the scan starts and ends.
-fn clipped(start: Int, length: Int, extent: Int) -> (Int, Int) {
-  (start.clamp(0, extent), start.saturating_add(length).clamp(0, extent))
+fn row_outside(boxes: [Rectangle], width: Size, y: Size) -> List<Bool> {
+  claim result.size == width
+  claim every x in 0..width { result[x] == not is_boxed(boxes, x, y) }
+
+  var row = List.filled(width, true)
+  for done, box in boxes {
+    invariant row.size == width
+    invariant every x in 0..width { row[x] == not is_boxed(boxes[..done], x, y) }
+
+    if box.top <= y < box.top.saturating_add(box.height) {
+      left = box.left.clamp(0, width)
+      row[left..box.left.saturating_add(box.width).clamp(left, width)].fill(false)
+    }
+  }
+
+  row
 }
 
-// Returns the pixels with black for each that's left out, so that no later step can see those.
-pub fn blanked(pixels: [Rgb], kept: Mask) -> List<Rgb> {
-  parallel.filled_by(pixels.size, i => if kept.marks[i] {
-    pixels[i]
-  } else {
-    Rgb { red: 0, green: 0, blue: 0 }
-  })
+// Returns the pixels with black for each that's in a box, so that no later step can see those.
+pub fn blanked(width: Int, height: Int, pixels: [Rgb], boxes: [Rectangle]) -> List<Rgb> {
+  require width > 0, height > 0, pixels.size == width * height
+  claim result.size == pixels.size
+  claim every i in 0..pixels.size {
+    result[i] == if is_boxed(boxes, i % width, i / width) { black } else { pixels[i] }
+  }
+
+  unboxed = outside(boxes, width, height)
+  parallel.filled_by(pixels.size, i => if unboxed.marks[i] { pixels[i] } else { black })
 }

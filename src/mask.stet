@@ -24,16 +24,53 @@ pub inline fn Mask.has(self, x: Int, y: Int) -> Bool { @marks[y * @width + x] }
 
 pub fn Mask.count(self) -> Int { @marks.count(mark => mark) }
 
+// How many marks a row has.
+pub spec fn Mask.in_row(self, y: Int) -> Int {
+  claim 0 <= result <= @width
+
+  if 0 <= y < @height { @marks[y * @width..(y + 1) * @width].count(mark => mark) } else { 0 }
+}
+
+// How many marks a column has in the first `rows`.
+pub spec fn Mask.in_column(self, x: Int, rows: Int) -> Int {
+  claim 0 <= result <= max(rows, 0)
+
+  if rows <= 0 { return 0 }
+  @in_column(x, rows - 1) + (if @marks.get((rows - 1) * @width + x) == true { 1 } else { 0 })
+}
+
+// The rectangle holds every mark, and has one on each of its sides.
+pub spec fn Mask.is_framed_by(self, place: Rectangle) -> Bool {
+  Rectangle { left, top, width, height } = place
+  (every y in 0..@height {
+    if @in_row(y) > 0 { top <= y < top + height }
+  })
+    and (every x in 0..@width {
+      if @in_column(x, @height) > 0 { left <= x < left + width }
+    })
+    and 0 <= top < top + height <= @height
+    and 0 <= left < left + width <= @width
+    and @in_row(top) > 0
+    and @in_row(top + height - 1) > 0
+    and @in_column(left, @height) > 0
+    and @in_column(left + width - 1, @height) > 0
+}
+
 pub fn Mask.row_counts(self) -> List<Int> {
+  claim result.size == @height and every y in 0..@height { result[y] == @in_row(y) }
+
   parallel.filled_by(@height, y => @row(y).count(mark => mark))
 }
 
 pub simd fn Mask.column_counts(self) -> List<Int> {
+  claim result.size == @width and every x in 0..@width { result[x] == @in_column(x, @height) }
+
   var counts = List.filled(@width, 0)
   for y in 0..@height {
-    for x, mark in @row(y) {
-      counts[x] += if mark { 1 } else { 0 }
-    }
+    invariant counts.size == @width and every x in 0..@width { counts[x] == @in_column(x, y) }
+
+    row = @row(y)
+    counts = List.filled_by(@width, x => counts[x] + (if row[x] { 1 } else { 0 }))
   }
 
   counts
