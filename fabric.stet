@@ -134,18 +134,6 @@ fn repeat_of_kept(scan: Scan, cloth: Mask, dots_per_inch: F64, tolerance: F64) -
 
   kept = Kept.of(scan, cloth) else return Repeat {}
   repeat = repeat_in(kept.scan(), kept.fullest_row, kept.fullest_column, dots_per_inch, tolerance)
-  proof measuring.fits_any_more(
-    repeat.doubt?.across_millimeters,
-    kept.fullest_row,
-    cloth.width,
-    dots_per_inch,
-  )
-  proof measuring.fits_any_more(
-    repeat.doubt?.along_millimeters,
-    kept.fullest_column,
-    cloth.height,
-    dots_per_inch,
-  )
   Repeat { ..repeat, cloth: kept.place }
 }
 

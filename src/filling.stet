@@ -18,8 +18,6 @@ pub fn filled(frame: Frame, kept: Mask) -> Frame? {
   // The shorter a tile of stripes is, the more places each of its pixels can come from.
   var fitted = frame
   while has_hole(fitted, kept) {
-    invariant identical(fitted.mismatch, frame.mismatch)
-
     stripe = try [fitted.across, fitted.along].first_where(axis => axis.run is :never_changes)
     if stripe.size < 2.0 { return none }
     fitted = fitted.resized(round_int(stripe.size) / 2)

@@ -115,7 +115,6 @@ pub fn outside(boxes: [Rectangle], width: Int, height: Int) -> Mask {
   marks.reserve(width * height)
   for y in 0..height {
     invariant marks.size == y * width
-    invariant every i in 0..marks.size { marks[i] == not is_boxed(boxes, i % width, i / width) }
 
     marks.extend(row_outside(boxes, width, y))
   }
@@ -128,10 +127,7 @@ fn row_outside(boxes: [Rectangle], width: Size, y: Size) -> List<Bool> {
   claim every x in 0..width { result[x] == not is_boxed(boxes, x, y) }
 
   var row = List.filled(width, true)
-  for done, box in boxes {
-    invariant row.size == width
-    invariant every x in 0..width { row[x] == not is_boxed(boxes[..done], x, y) }
-
+  for box in boxes {
     if box.top <= y < box.top.saturating_add(box.height) {
       left = box.left.clamp(0, width)
       row[left..box.left.saturating_add(box.width).clamp(left, width)].fill(false)

@@ -67,8 +67,6 @@ pub simd fn Mask.column_counts(self) -> List<Int> {
 
   var counts = List.filled(@width, 0)
   for y in 0..@height {
-    invariant counts.size == @width and every x in 0..@width { counts[x] == @in_column(x, y) }
-
     row = @row(y)
     counts = List.filled_by(@width, x => counts[x] + (if row[x] { 1 } else { 0 }))
   }

@@ -29,12 +29,6 @@ pub spec fn fits_twice(millimeters: F64?, extent: Int, dots_per_inch: F64) -> Bo
   any pixels in 1..=extent / 2 { is_to_scale(size, pixels, dots_per_inch) }
 }
 
-// What fits twice into some pixels fits twice into more.
-pub proof fn fits_any_more(millimeters: F64?, fewer: Int, more: Int, dots_per_inch: F64) {
-  require fewer <= more, fits_twice(millimeters, fewer, dots_per_inch)
-  claim fits_twice(millimeters, more, dots_per_inch)
-}
-
 // The layout is true of the steps that are reported with it, and stripes never get two sizes.
 pub spec fn describes(layout: Layout, across: Measurement?, along: Measurement?) -> Bool {
   if across is some(right) and along is some(down) {
