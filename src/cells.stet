@@ -149,10 +149,14 @@ pub fn Cells.differ(self, place: (Int, Int), other: (Int, Int)) -> Bool {
     and not is_within(own, others, @leeways[@block_of(x, y)])
 }
 
-// Returns the connected parts of some marks, less those that are dust.
-pub fn Cells.without_dust(self, marks: Mask) -> List<Part> {
+// Returns the connected parts of some marks, less those that are specks of dust.
+pub fn Cells.without_specks(self, marks: Mask) -> List<Part> {
   // A speck may reach into a cell at each end.
-  parts = shapes.parts(marks).filter(part => part.span() > @within(0.999 * dust_millimeters) + 2)
+  shapes.parts(marks).filter(part => part.span() > @within(0.999 * dust_millimeters) + 2)
+}
+
+// Leaves out the small parts too, if they're too few to be the print's.
+pub fn Cells.without_clumps(self, parts: [Part]) -> List<Part> {
   large = parts.filter(part => part.span() > @within(clump_millimeters))
   (all_ink, large_ink) = (parts.sum(part => part.area()), large.sum(part => part.area()))
   are_motifs = parts.size - large.size >= least_small_motifs
@@ -190,23 +194,32 @@ inline fn around(block: Int) -> [Int; 4] {
   ]
 }
 
+fn is_outermost(block: Int) -> Bool { around(block).has(block) }
+
 // Follows a seed's color from block to block as the light changes, and returns it for each.
 fn Cells.lit(self, seed: Seed) -> List<Tone> {
   var colors = List<Tone?>.filled(block_count * block_count, none)
+  var is_shown = List.filled(colors.size, false)
 
-  // A block that doesn't show the color takes a neighbor's, but only once no other way is left.
-  var waiting = Deque<(Int, Tone)>()
+  // A block that doesn't show the color takes a neighbor's once no other way is left, and keeps
+  // that unless the color is picked up again beside it.
+  var waiting = Deque<(Int, Tone)>(), bare = Deque<(Int, Tone)>()
   waiting.push_back((@block_of(seed.x, seed.y), seed.tone))
-  var bare = Deque<(Int, Tone)>()
   loop {
     must_show = not waiting.is_empty()
     (block, nearby) = (waiting.pop_front() else bare.pop_front()) else break
-    if colors[block] is not none { continue }
-    color = if must_show { @color_near(block, nearby) } else { nearby }
+    if is_shown[block] or (not must_show and colors[block] is not none) { continue }
+    color = (if must_show { @color_near(block, nearby) } else { nearby }) else {
+      bare.push_back((block, nearby))
+      continue
+    }
+
     colors[block] = color
-    match color {
-      some(tone) => for next in around(block) { waiting.push_back((next, tone)) }
-      none => bare.push_back((block, nearby))
+    is_shown[block] = must_show
+
+    // A narrow rim of lid has to be followed before a similar color in the cloth takes its blocks.
+    for next in around(block) {
+      if must_show and is_outermost(block) and is_outermost(next) { waiting.push_front((next, color)) } else { waiting.push_back((next, color)) }
     }
   }
 

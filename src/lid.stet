@@ -6,7 +6,7 @@
 import ./cells { Cells, Seed }
 import ./lighting { uneven_light }
 import ./mask { Mask }
-import ./shapes { Hull, grown }
+import ./shapes { Hull, Part, grown }
 
 // How much is given up inside an edge, at most, to be rid of shadow and fray.
 pub const inset_millimeters = 2.75
@@ -31,19 +31,23 @@ const sure_factor = 100
 const rival_factor = 10
 
 // A corner's color, the cells that have it, and the hull around the others.
-type Candidate { seed: Seed, like: Mask, hull: Hull }
+type Candidate { seed: Seed, like: read Mask, hull: Hull }
 
 // Marks the cells that are well inside the swatch.
 pub fn swatch_cells(cells: Cells) -> Mask {
   Mask { width, height, .. } = cells.kept
-  var candidates = List<Candidate>()
+  var seeds = List<Seed>(), likes = List<Mask>()
   for places in corners(cells) {
-    if candidates.any(earlier => places.all(((x, y)) => earlier.like.has(x, y))) { continue }
+    if likes.any(like => places.all(((x, y)) => like.has(x, y))) { continue }
     seed = cells.seed(places) else panic("a corner has cells")
-    like = cells.like(seed)
-    others = cells.without_dust(cells.kept.without(like))
-    candidates.push(Candidate { seed, like, hull: Hull.of(others, width, height) })
+    seeds.push(seed)
+    likes.push(cells.like(seed))
   }
+
+  candidates = List.filled_by(seeds.size, i => {
+    others = without_dust(cells, cells.kept.without(likes[i]), likes)
+    Candidate { seed: seeds[i], like: likes[i], hull: Hull.of(others, width, height) }
+  })
 
   middle = middle_of(cells, candidates)
   is_printed = candidates.map(candidate => is_in_print(candidate.like, middle))
@@ -62,6 +66,30 @@ pub fn swatch_cells(cells: Cells) -> Mask {
   }
 
   swatch
+}
+
+// Returns the parts of some marks that aren't dust. Motifs would pass for that beside a wide piece of
+// lid, so a part that has a corner's color all over isn't weighed against them.
+fn without_dust(cells: Cells, marks: Mask, corner_colors: [Mask]) -> List<Part> {
+  var parts = cells.without_specks(marks), plain = List<Part>()
+  if parts.find_max_by(part => part.area()) is some(largest) {
+    body = parts[largest]
+    if corner_colors.any(like => 20 * body.count((x, y) => like.has(x, y)) >= 19 * body.area()) {
+      plain.push(parts.swap_remove(largest))
+    }
+  }
+
+  plain + without_strays(cells, cells.without_clumps(parts))
+}
+
+// Compression may blur a speck until it's as large as a motif. It's still no part of a solid
+// swatch.
+fn without_strays(cells: Cells, parts: [Part]) -> List<Part> {
+  body = parts.max_by(part => part.area()) else return []
+  area = body.area()
+  is_solid = 10 * area >= 9 * parts.sum(part => part.area())
+    and area > body.height() * cells.within(widest_selvedge_millimeters + inset_millimeters)
+  parts.filter(part => not is_solid or 200 * part.area() >= area)
 }
 
 // If a swatch lies against the bed's side, the scan may show only its shadow there, or a sliver of

@@ -63,18 +63,13 @@ fn trimmed_left(cells: Cells, depths: [Mask; 4]) -> Mask {
   for seed in edges.reversed().flat_map(edge => seeds(cells, edge)) {
     if tried.any(like => like.has(seed.x, seed.y)) { continue }
     like = cells.like(seed)
-    print = shapes.mask_of(cells.without_dust(wider.without(like)), like.width, like.height)
-    for i, edge in edges {
-      line = band_end(print, edge) else continue
-      band = Band.of(cells, line, depths[max(1, i)], like, print)
+    motifs = cells.without_clumps(cells.without_specks(wider.without(like)))
+    print = shapes.mask_of(motifs, like.width, like.height)
+    bands = List.filled_by(edges.size, i => {
+      band_end(print, edges[i]).map(line => Band.of(cells, line, depths[max(1, i)], like, print))
+    })
 
-      // With the print's own color, a band outside the inset may end at a scrap of lid, and a
-      // narrow one further in may be a gap between motifs.
-      is_clear =
-        not band.is_printed or i == 1 or (i > 1 and band.width > cells.within(slack_millimeters))
-      if is_clear and band.is_selvedge(cells) { lines.push(line) }
-    }
-
+    lines.extend(selvedge_ends(cells, bands))
     tried.push(like)
   }
 
@@ -82,6 +77,28 @@ fn trimmed_left(cells: Cells, depths: [Mask; 4]) -> Mask {
   Mask.of(swatch.width, swatch.height, (x, y) => {
     swatch.has(x, y) and lines.all(line => F64(x) >= line.at(y) + inset - 0.5)
   })
+}
+
+// `bands` are those of one color, as they were found from each depth.
+fn selvedge_ends(cells: Cells, bands: [Band?]) -> List<Line> {
+  // A line that stops at a scrap of shadow counts the selvedge itself among its gaps.
+  most_gaps = (bands.filter_map(band => band?.all_gaps()).max() else 0)
+    - cells.within(widest_selvedge_millimeters)
+  var lines = List<Line>()
+  for depth, found in bands {
+    band = found else continue
+    if band.is_printed {
+      // Outside the inset it may end at a scrap of lid, and further in it may be a narrow gap.
+      if depth == 0 or (depth > 1 and band.width <= cells.within(slack_millimeters)) { continue }
+
+      // A line that a motif at the edge has turned aside doesn't find the print's gaps.
+      if 2 * band.all_gaps() < most_gaps { continue }
+    }
+
+    if band.is_selvedge(cells) { lines.push(band.end) }
+  }
+
+  lines
 }
 
 // Returns the first marked place of each row that has one.
@@ -122,6 +139,7 @@ fn band_end(print: Mask, edge: [(Int, Int)]) -> Line? {
 
 // A band of one color down the left of a swatch. Its widths are in cells.
 type Band {
+  end: Line,
   // Three quarters of its rows are at least this wide.
   width: Int,
   // Whether the rest of the cloth has its color.
@@ -164,12 +182,15 @@ fn Band.of(cells: Cells, line: Line, swatch: Mask, like: Mask, print: Mask) -> B
   is_gap = List.filled_by(last + 1 - first, i => colored[first + i] > 0 and printed[first + i] == 0)
   runs = is_gap.chunks_by(gap => gap).map(run => run.size)
   Band {
+    end: line,
     width: widths.sorted().get(widths.size / 4) else 0,
     is_printed: F64(colored.sum()) >= least_print_share * F64(swatch.count()),
     beside: first + runs[0],
     gaps: List.filled_by(runs.size / 2, i => (runs[2 * i + 1], runs[2 * i + 2])),
   }
 }
+
+fn Band.all_gaps(self) -> Int { @gaps.sum(((gap, _)) => gap) }
 
 fn Band.is_selvedge(self, cells: Cells) -> Bool {
   slack = cells.within(slack_millimeters)

@@ -57,11 +57,13 @@ fn first_of(edit leaders: [Int], run: Int) -> Int {
 
 pub fn Part.area(self) -> Int { @runs.sum(run => run.right - run.left) }
 
+pub fn Part.height(self) -> Int { @runs[@runs.size - 1].y + 1 - @runs[0].y }
+
 // Returns its width or its height, whichever is greater.
 pub fn Part.span(self) -> Int {
   var left = @runs[0].left, right = @runs[0].right
   for run in @runs { (left, right) = (min(left, run.left), max(right, run.right)) }
-  max(right - left, @runs[@runs.size - 1].y + 1 - @runs[0].y)
+  max(right - left, @height())
 }
 
 pub fn Part.any(self, test: fn(Int, Int) -> Bool) -> Bool {

@@ -5,8 +5,8 @@ import /src/cloth { Cloth, cream, gray, navy, painted, past_nearest, red, turned
 import /src/keeping
 import /src/vector { Vector, vector }
 import ./swatches {
-  alternating, black, box, check, dots, found, is_in, is_kept_of, is_tile_of, on_lid, phase, told,
-  uncropped, usual_swatch, white,
+  alternating, black, box, check, dots, found, is_in, is_in_dot, is_kept_of, is_tile_of, on_lid,
+  phase, told, uncropped, usual_swatch, white,
 }
 
 fn dusty(lid: Rgb) -> Cloth {
@@ -128,4 +128,37 @@ test "an edge is found against the side of the bed, where only a sliver or a sha
 test "a swatch that runs off the scan gives up nothing there" {
   cloth = painted(480, 500, point => if point.y < 440.0 { check(point) } else { white })
   expect told(uncropped(cloth)) == "60.0 x 50.0 straight"
+}
+
+test "the lid is followed from a scrap of it in one corner to the rest, in uneven light" {
+  blue = Rgb { red: 40, green: 90, blue: 200 }
+  cloth = painted(800, 1120, point => {
+    place = turned(point, 3.0)
+    if place.x > 697.0 or not (4.0 <= place.y < 517.0) { return blue }
+    if phase(place.y, 69.0) < 40.0 { cream } else { navy }
+  })
+
+  repeat = uncropped(cloth.lit(point => 0.036 * point.y - 20.0).noisy(2.0))
+  expect repeat.layout == :stripes and repeat.cloth is some(kept) and kept.top + kept.height <= 518
+}
+
+test "a blurred speck is no part of a swatch, even if the print has the lid's color" {
+  blots = [box(40, 60, 16, 16), box(740, 100, 16, 16), box(700, 1060, 16, 16)]
+  cloth = painted(800, 1120, point => {
+    if is_in(point, usual_swatch) { return dots(point, ground: navy, ink: white) }
+    if blots.any(blot => is_in(point, blot)) { gray(200.0) } else { white }
+  })
+
+  expect is_kept_of(uncropped(cloth), usual_swatch)
+}
+
+test "small motifs aren't taken for dust where the lid is on one side only" {
+  (lid, radius) = (each(navy, white), each(3.5, 10.0))
+  cloth = on_lid(box(0, 0, 800, 400), lid, point => {
+    if is_in_dot(point.x, point.y, 80.0, 80.0, radius) { navy } else { cream }
+  })
+
+  repeat = uncropped(cloth)
+  expect told(repeat) == "20.0 x 20.0 straight"
+    and is_kept_of(repeat, box(0, 0, 800, 400), slack: 48)
 }
