@@ -1,7 +1,10 @@
 # Notes
 
 ## Open questions about the spec
-None.
+- **Should a call with no options give a rectangle too?** Its answer has to be as before, so it has
+  none. That includes a call whose list of boxes is empty.
+- **Is a selvedge cloth if it looks just like one of the print's own gaps or stripes?** It's kept,
+  since a bare margin has to be, and the scan can't tell them apart.
 
 ## Rules that must always hold
 1. A preview repeats exactly at the whole-pixel steps that I was given.
@@ -77,6 +80,12 @@ None.
   a contrast of only a level or two. That size grows in proportion for a scan larger than A4, or of
   over a million pixels at a low scale.
 - The small caller prints a doubt as a fourth line, and still succeeds. It saves the reported tile.
+- A selvedge may be on both sides. A plain band that's wider than 20 mm and the print's widest gap of
+  its color together is cloth.
+- Where a swatch runs off the scan, nothing is given up, unless a line there could be its edge or its
+  shadow. Nothing is given up beside a box.
+- A tile of stripes is shorter than it's wide if the kept cloth can't fill a square.
+- In Go, a rectangle is counted from the scan's top left pixel, wherever its bounds start.
 - A very small scan may take a tenth of a second longer for its doubt. With boxes or uncropped, an A4
   scan may take three times as long as without.
 - Pixels are square. Colors are read as 8-bit, and a transparent pixel as black.

@@ -22,6 +22,30 @@ with `-` for one that's absent.
 
     doubt:  14.0 x 20.0 mm, half-drop, at a tolerance of 0.2
 
+## Measure an uncropped scan
+With `-uncropped`, the library finds the swatch on the scanner's bed, and leaves out the lid and any
+plain selvedge. Each `-skip LEFT,TOP,WIDTH,HEIGHT` leaves out a box of the scan's pixels, such as a
+label, a stain or a border print. They work alone or together, and the rest is the **kept cloth**.
+Here the sample lies on a dark lid.
+
+    go run ./cmd/swatch -dpi 300 -sample -uncropped -skip 1500,900,700,400
+
+With either option, the last line gives the smallest upright rectangle around the kept cloth, and its
+top left pixel. It says `none` if nothing is kept, which isn't an error.
+
+    layout: half-drop
+    across: 48.0 mm, a step of (567,378) pixels
+    along:  64.0 mm, a step of (0,756) pixels
+    cloth:  132.6 x 215.9 mm, at (456,480)
+
+- The lid may be any one plain color, with noise, uneven light and specks of dust under 1 mm.
+- There's one swatch, roughly a rectangle. It may be tilted, be pinked and run off the scan, and have
+  a plain selvedge of up to 20 mm on its left or right. About 2.5 mm is given up inside each edge.
+- Boxes may overlap or run off the scan. A width or height under 1 is an error.
+- A size needs a row or a column of the scan that keeps twice as many pixels.
+- What's hidden in one repeat comes from the others. If some part is hidden in every one, there's no
+  size and no tile.
+
 ## Call it from Go
 After that build, add the package with `go mod edit -require fabric@v0.0.0 -replace fabric=PATH/go`,
 and import `"fabric"`. Here `scan` is any `image.Image`, at 300 dots per inch.
@@ -41,6 +65,18 @@ if repeat.Doubt != nil {
 preview, err := repeat.Tile.Preview(1200, 800)
 ```
 
+For an uncropped scan or boxes, call `FindWith`. A `Rectangle` is counted from the scan's top left
+pixel. `Cloth` is nil if nothing was kept, or if no option was set.
+
+```go
+label := fabric.Rectangle{Left: 1500, Top: 900, Width: 700, Height: 400}
+options := fabric.Options{Uncropped: true, Skip: []fabric.Rectangle{label}}
+repeat, err := fabric.FindWith(scan, 300, fabric.UsualTolerance, options)
+if err == nil && repeat.Cloth != nil {
+	fmt.Printf("measured %+v\n", *repeat.Cloth)
+}
+```
+
 - `Across` and `Along` each have a size in millimeters and a step in whole pixels. Each is nil unless
   the scan shows two repeats in that direction.
 - Plain stripes are measured across themselves only, even if they waver. Stripes that are printed wavy
@@ -56,8 +92,9 @@ the tolerance: usually, a shift by one of the ground's steps may change a tenth 
 contrast. As for any repeat, longer shifts are allowed 1.5 times that. For a red spot on navy and
 cream stripes, the limit comes when the spot covers about 5% of the cloth.
 
-Lay the swatch flat, with its length running down the scan and within about 5° of straight, and crop
-the scan to the cloth. On four cores, an A4 scan takes about 0.4 s at 300 dpi and 0.9 s at 600.
+Lay the swatch flat, with its length running down the scan and within about 5° of straight. Crop the
+scan to the cloth, or say that it's uncropped. On four cores, an A4 scan takes about 0.4 s at 300 dpi
+and 0.9 s at 600. Either option makes that about 1.5 times as long, or up to 2.6 at a low scale.
 Looking for a doubt is a second search, which usually adds a tenth and seldom more than half. On a
 scan of only a few hundred pixels each way it may add more than the rest takes, up to about 0.1 s.
 
@@ -72,7 +109,7 @@ smaller.**
 
 `Doubt` holds what the looser tolerance gives: `Layout`, `Mismatch`, `AcrossMillimeters` and
 `AlongMillimeters`. Each size is nil if it wouldn't be measured. For that repeat's tile and steps, call
-`Find` again with twice the tolerance.
+again with twice the tolerance and the same options.
 
 ## Limits
 - If the true repeat doesn't fit even at twice the tolerance, a multiple may still come with no
@@ -85,18 +122,31 @@ smaller.**
 - A reported step may mismatch by up to 1.5 times the tolerance, if the steps that add up to it fit.
 - A motif that nearly fills its stripes is a band. If it's on every second stripe, a shift by one
   stripe can be within the tolerance, and it then gets one stripe across and its own length along.
+- **A scan can't always tell bare ground from lid or selvedge.** The cloth is then taken to end at its
+  outermost motifs, less the 2.5 mm. That's so if the ground is near the lid's color, and may be so
+  where the swatch runs off the scan, or has a bare margin that's unlike the print's other gaps.
+- For the same reason, a selvedge that looks like one of the print's own gaps or stripes, to within a
+  few millimeters, is kept. So may a narrow one be if it's pinked, or a rim of lid a millimeter or two
+  wide whose color is in the print. A box leaves those out.
+- On a ground of the lid's color, motifs of up to about 1.5 mm are taken for dust.
+- A label isn't found for you, even on the lid. Give it a box.
+- If boxes leave only strips that are narrower than the repeat, there may be no size though a row keeps
+  enough pixels, and now and then a wrong one.
 
 ## How it works
 | Step | Where, in src/ |
 |-|-|
+| Leave out the boxes, and find the lid and any selvedge | keeping, swatch, cells, shapes, lid, selvedge |
 | Blur out the threads, even the light, and score every shifted copy of the scan | smoothing, lighting, fft, correlation, mismatch |
+| Check the shifts that compare only a sliver of the kept cloth | pairing, thin_steps, fitting |
 | Recognize stripes, and tell a waver from a printed wave | search, stripes, wavering |
 | Find the steps that fit, and choose the two shortest | fitting, lattice |
 | If a ground doesn't fit, lift the motif off it and find the steps that carry it | search, motif |
 | Place the steps of stripes that are crossed by soft bands | bands |
 | Straighten them into a grid of whole pixels, check its steps, and measure it | frame, search, measuring |
+| Fit the tile to the kept cloth, so that it has no holes | placement, filling |
 | Search again at twice the tolerance, for a doubt | doubting |
-| Average the repeats, blending them where they run off the scan | averaging |
+| Average the repeats, blending them where they run off the kept cloth | averaging, clearance |
 | Put the tile's edges where the print is calmest, and lay it out | cutting, tile |
 
 ## What's proved and what's tested
@@ -116,13 +166,22 @@ These are proved of the Stet library, for every call that returns:
   its line. Finding them, leaving out those that only match a ground, a waver or a fine texture or
   add up to a step that doesn't fit, working out their lengths and lines, and making a tile's steps
   from those two are only tested. So is choosing the steps of stripes, with or without bands.
-- An answer has a doubt exactly when a call at twice the tolerance gives a size under three quarters of
-  its own, in a direction that both measure. The doubt's sizes, layout and mismatch are that call's.
+- An answer has a doubt exactly when a call with the same options, at twice the tolerance, gives a
+  size under three quarters of its own, in a direction that both measure. The doubt's sizes, layout
+  and mismatch are that call's.
   There's none without a size, or at a tolerance of 0.5 or more. That the looser call finds the true
   repeat is only tested.
 - Each of a doubt's sizes, in whole pixels, fits into the scan twice. That a doubt leaves the reported
   sizes and tile alone is only tested.
-- A scan is refused just when its size, scale or tolerance is invalid.
+- Two scans that differ only inside the boxes get the same answer, with the same doubt, rectangle and
+  tile.
+- No pixel in a box is kept, and unless the scan is uncropped, every other one is. Finding the lid and
+  the selvedge is only tested.
+- Each size across, even in a doubt, fits twice into the kept pixels of some row, and each size along
+  into those of some column.
+- If there's a rectangle, it's the smallest around the kept pixels. That there is one whenever any are
+  kept is only tested. So is that the tile has no holes, and shows nothing that was left out.
+- A scan is refused just when its size, scale, tolerance or a box is invalid.
 
 These are checked on every call:
 - The reported steps, and the two shortest that they add up to, fit at 1.5 times the tolerance by the
@@ -141,6 +200,8 @@ tilt, threads, noise, waves and uneven light. No real scan has been tried.
 | Chevrons and herringbones get the width of their zigzag, and dots with a patch at the edge get their own size or none | tests/chance.tests |
 | A pale print gets its true size when the light changes steadily across the scan | tests/light.tests |
 | Wavy dots, alternating rows and a spot on stripes get the right doubt and keep their own answer. Drawn scans get the doubt that a second call gives | tests/doubts.tests, go/cmd/swatch |
+| Labels, bands and corners in boxes are left out, and a check that's cut by bands gets its true sizes or none | tests/boxes.tests |
+| Swatches on several lids, with tilt, teeth, shadow, dust and selvedges, get their true sizes and rectangles, and no lid in the tile | tests/uncropped.tests, tests/selvedges.tests, tests/beds.tests |
 | The size found is the true repeat, a motif on a ground gets one of its two right answers, plain stripes get no length, and odd scans get an answer | fabric.tests, go/ |
 
 These are known to go wrong:
@@ -149,8 +210,8 @@ These are known to go wrong:
   about 0.8 or more. It has a doubt only if twice the tolerance gives a clearly smaller size.
 - Soft bands may be measured a few percent off if the stripes waver or the bands are very faint, and
   at twice their length if the stripes waver. A very pale print may be a few percent off too.
-- A label, a stain or a rim of the scanner's lid often leaves a scan with no size, and now and then
-  gives it a multiple of the true one.
+- A label, a stain or a rim of the scanner's lid that isn't left out often leaves a scan with no size,
+  and now and then gives it a multiple of the true one. So may a selvedge that's mistaken for cloth.
 - A steep herringbone whose lines are about a millimeter apart may get a wrong size or none.
 - A narrow drop of a sixth or so may be read as another layout at a steep tilt. Doubt any size that
   comes with more tilt than the swatch had.
