@@ -1,6 +1,5 @@
 // A coarse picture of a scan, in which to tell plain parts such as the lid from the print.
 
-import arrays
 import parallel
 import ./mask { Mask }
 import ./picture { Picture, Scan, Tone, add_weighted, tone_of }
@@ -137,7 +136,9 @@ pub fn Cells.within(self, millimeters: F64) -> Int {
 pub fn Cells.seed(self, places: [(Int, Int)]) -> Seed? {
   (x, y) = try places.get(places.size / 2)
   tones = places.map(((column, row)) => @picture.row(row)[column])
-  Seed { x, y, tone: arrays.map([0, 1, 2], channel => median(tones.map(tone => tone[channel]))) }
+  var usual: Tone = [0.0; 3]
+  for channel, edit level in usual { level = median(tones.map(tone => tone[channel])) }
+  Seed { x, y, tone: usual }
 }
 
 // Returns whether two kept cells that are near each other have different colors.
@@ -219,7 +220,11 @@ fn Cells.lit(self, seed: Seed) -> List<Tone> {
 
     // A narrow rim of lid has to be followed before a similar color in the cloth takes its blocks.
     for next in around(block) {
-      if must_show and is_outermost(block) and is_outermost(next) { waiting.push_front((next, color)) } else { waiting.push_back((next, color)) }
+      if must_show and is_outermost(block) and is_outermost(next) {
+        waiting.push_front((next, color))
+      } else {
+        waiting.push_back((next, color))
+      }
     }
   }
 
@@ -243,6 +248,6 @@ fn Cells.color_near(self, block: Int, color: Tone) -> Tone? {
   }
 
   if 2 * count < min(right - left, bottom - top) { return none }
-  mean = arrays.map(sum, level => level / F32(count))
+  mean = [sum[0] / F32(count), sum[1] / F32(count), sum[2] / F32(count)]
   if is_within(mean, color, light_per_block) { mean } else { none }
 }

@@ -68,8 +68,8 @@ pub fn swatch_cells(cells: Cells) -> Mask {
   swatch
 }
 
-// Returns the parts of some marks that aren't dust. Motifs would pass for that beside a wide piece of
-// lid, so a part that has a corner's color all over isn't weighed against them.
+// Returns the parts of some marks that aren't dust. Motifs would pass for that beside a wide piece
+// of lid, so a part that has a corner's color all over isn't weighed against them.
 fn without_dust(cells: Cells, marks: Mask, corner_colors: [Mask]) -> List<Part> {
   var parts = cells.without_specks(marks), plain = List<Part>()
   if parts.find_max_by(part => part.area()) is some(largest) {

@@ -3,7 +3,6 @@
 // Any band of one color there may be a selvedge. It's cloth if the print has such a band of its
 // own, with the same motifs beside it.
 
-import arrays
 import parallel
 import ./cells { Cells, Seed }
 import ./lid { inset_millimeters, widest_selvedge_millimeters }
@@ -49,15 +48,15 @@ pub fn trimmed(cells: Cells, swatch: Mask) -> Mask {
 
   (left, mirrored_right) = parallel.both_complete(
     () => trimmed_left(cells, depths),
-    () => trimmed_left(cells.mirrored(), arrays.map(depths, mask => mask.mirrored())),
+    () => trimmed_left(cells.mirrored(), depths.map(mask => mask.mirrored())),
   )
 
   left.within(mirrored_right.mirrored())
 }
 
 // `depths` is the swatch with a little more of its edges, as it is, and with ever less.
-fn trimmed_left(cells: Cells, depths: [Mask; 4]) -> Mask {
-  [wider, swatch, ..] = depths
+fn trimmed_left(cells: Cells, depths: [Mask]) -> Mask {
+  (wider, swatch) = (depths[0], depths[1])
   edges = depths.map(mask => starts(mask))
   var lines = List<Line>(), tried = List<Mask>()
   for seed in edges.reversed().flat_map(edge => seeds(cells, edge)) {
