@@ -30,12 +30,11 @@ const least_print_share = 0.002
 const sure_factor = 100
 const rival_factor = 10
 
-// A corner's color, the cells that have it, and the hull around the others.
-type Candidate { seed: Seed, like: read Mask, hull: Hull }
-
 // Marks the cells that are well inside the swatch.
 pub fn swatch_cells(cells: Cells) -> Mask {
   Mask { width, height, .. } = cells.kept
+
+  // Each color at a corner, and the cells that have it.
   var seeds = List<Seed>(), likes = List<Mask>()
   for places in corners(cells) {
     if likes.any(like => places.all(((x, y)) => like.has(x, y))) { continue }
@@ -44,25 +43,32 @@ pub fn swatch_cells(cells: Cells) -> Mask {
     likes.push(cells.like(seed))
   }
 
-  candidates = List.filled_by(seeds.size, i => {
-    others = without_dust(cells, cells.kept.without(likes[i]), likes)
-    Candidate { seed: seeds[i], like: likes[i], hull: Hull.of(others, width, height) }
-  })
-
-  middle = middle_of(cells, candidates)
-  is_printed = candidates.map(candidate => is_in_print(candidate.like, middle))
-  scores = List.filled_by(candidates.size, i => score(cells, candidates[i].hull, is_printed[i]))
+  hulls =
+    likes.map(like => Hull.of(without_dust(cells, cells.kept.without(like), likes), width, height))
+  middle = middle_of(cells, hulls)
+  is_printed = likes.map(like => is_in_print(like, middle))
+  scores = List.filled_by(hulls.size, i => score(cells, hulls[i], is_printed[i]))
   best = scores.find_max_by(own => own) else return cells.kept
+
+  // The lid may be in several pieces, and a color that isn't in the print is at least a selvedge.
+  chosen = List.filled_by(hulls.size, i => i).filter(i => {
+    rival_factor * scores[i] >= scores[best]
+      or is_same_color(seeds[i], seeds[best])
+      or not is_printed[i]
+  })
 
   edged = grown(edges_at_border(cells), max(0, cells.within(inset_millimeters) - 1))
   var swatch = cells.kept.without(edged)
-  for i, candidate in candidates {
-    // The lid may be in several pieces, and a color that isn't in the print is at least a selvedge.
-    may_be_lid = rival_factor * scores[i] >= scores[best]
-      or is_same_color(candidate.seed, candidates[best].seed)
-    if may_be_lid or not is_printed[i] {
-      swatch = swatch.within(inside_of(cells, candidate, is_printed[i]))
-    }
+  if chosen.size == 1 {
+    return swatch.within(inside_of(cells, likes[best], hulls[best], is_printed[best]))
+  }
+
+  // One piece of lid may have stretched the hull for another, so each is drawn again.
+  core =
+    Mask.of(width, height, (x, y) => chosen.all(i => hulls[i].depth(x, y) >= 0)).within(cells.kept)
+  for i in chosen {
+    hull = Hull.of(without_dust(cells, core.without(likes[i]), likes), width, height)
+    swatch = swatch.within(inside_of(cells, likes[i], hull, is_printed[i]))
   }
 
   swatch
@@ -127,9 +133,9 @@ fn corners(cells: Cells) -> List<List<(Int, Int)>> {
 
 // Returns the cells in the middle half, each way, of what's inside every hull. That's cloth, and it
 // holds a whole repeat if the swatch shows two.
-fn middle_of(cells: Cells, candidates: [Candidate]) -> Mask {
+fn middle_of(cells: Cells, hulls: [Hull]) -> Mask {
   Mask { width, height, .. } = cells.kept
-  core = Mask.of(width, height, (x, y) => candidates.all(own => own.hull.depth(x, y) >= 0))
+  core = Mask.of(width, height, (x, y) => hulls.all(hull => hull.depth(x, y) >= 0))
   (left, right) = middle_half(core.column_counts())
   (top, bottom) = middle_half(core.row_counts())
   Mask.of(width, height, (x, y) => left <= x < right and top <= y < bottom and cells.kept.has(x, y))
@@ -168,9 +174,9 @@ fn is_same_color(a: Seed, b: Seed) -> Bool {
     and differences.all(difference => (difference - light).abs() <= greatest_tint)
 }
 
-// Marks the cells that are in a candidate's hull, and clear of the lid that's around and in it.
-fn inside_of(cells: Cells, candidate: Candidate, is_printed: Bool) -> Mask {
-  Candidate { like, hull, .. } = candidate
+// Marks the cells that are in a hull, and clear of the lid that's around and in it. `like` marks
+// those of the lid's color.
+fn inside_of(cells: Cells, like: Mask, hull: Hull, is_printed: Bool) -> Mask {
   Mask { width, height, .. } = like
   (inset, deepest) = (cells.within(inset_millimeters), cells.within(deepest_notch_millimeters))
 

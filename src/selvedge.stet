@@ -35,7 +35,7 @@ fn Line.at(self, y: Int) -> F64 { @x + @slope * F64(y) }
 pub fn trimmed(cells: Cells, swatch: Mask) -> Mask {
   (right, bottom) = (swatch.width - 1, swatch.height - 1)
   around = Mask.of(swatch.width, swatch.height, (x, y) => {
-    x == 0 or x == right or y == 0 or y == bottom or (cells.kept.has(x, y) and not swatch.has(x, y))
+    x == 0 or x == right or y == 0 or y == bottom or not swatch.has(x, y)
   })
 
   pace = cells.within(depth_millimeters)

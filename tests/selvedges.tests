@@ -1,7 +1,7 @@
 // Uncropped scans of swatches with a selvedge. Lengths are in pixels, four to the millimeter.
 
 import fabric { Rectangle, Rgb }
-import /src/cloth { Cloth, cream, navy, painted, red, turned }
+import /src/cloth { Cloth, cream, inked, navy, painted, red, turned }
 import /src/vector { Vector, vector }
 import ./swatches {
   black, box, check, dots, is_in, is_kept_of, is_tile_of, on_lid, phase, told, uncropped, white,
@@ -72,4 +72,15 @@ test "a selvedge is left out behind a label's box" {
   cloth = edged(printed, navy, point => dots(point))
   repeat = uncropped(cloth, [label])
   expect told(repeat) == "14.0 x 20.0 half_drop" and is_kept_of(repeat, printed)
+}
+
+test "a selvedge is left out where its edge slips behind a box" {
+  cloth = painted(400, 440, point => {
+    place = turned(point.minus(vector(0, 220)), -2.0)
+    if place.y.abs() > 180.0 or not (30.0 <= place.x < 370.0) { return white }
+    inked(white, if place.x < 80.0 { red } else { dots(place) }, place.x - 31.0)
+  })
+
+  repeat = uncropped(cloth, [box(10, 0, 22, 440)])
+  expect told(repeat) == "14.0 x 20.0 half_drop" and repeat.cloth is some(kept) and kept.left >= 74
 }

@@ -162,3 +162,10 @@ test "small motifs aren't taken for dust where the lid is on one side only" {
   expect told(repeat) == "20.0 x 20.0 straight"
     and is_kept_of(repeat, box(0, 0, 800, 400), slack: 48)
 }
+
+test "a box may cut the lid in two, and each piece may be in another light" {
+  swatch = box(214, 0, 390, 490)
+  cloth = on_lid(swatch, gray(200.0), point => dots(point)).lit(point => 0.1 * point.x - 40.0)
+  repeat = uncropped(cloth, [box(130, 0, 128, 1120)])
+  expect told(repeat) == "14.0 x 20.0 half_drop" and is_kept_of(repeat, box(258, 0, 346, 490))
+}
