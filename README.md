@@ -94,7 +94,7 @@ cream stripes, the limit comes when the spot covers about 5% of the cloth.
 
 Lay the swatch flat, with its length running down the scan and within about 5° of straight. Crop the
 scan to the cloth, or say that it's uncropped. On four cores, an A4 scan takes about 0.4 s at 300 dpi
-and 0.9 s at 600. Either option makes that about 1.5 times as long, or up to 2.6 at a low scale.
+and 0.9 s at 600. Either option makes that about 1.5 times as long, or nearly three at 72 dpi.
 Looking for a doubt is a second search, which usually adds a tenth and seldom more than half. On a
 scan of only a few hundred pixels each way it may add more than the rest takes, up to about 0.1 s.
 

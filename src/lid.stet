@@ -180,7 +180,7 @@ fn inside_of(cells: Cells, like: Mask, hull: Hull, is_printed: Bool) -> Mask {
   Mask { width, height, .. } = like
   (inset, deepest) = (cells.within(inset_millimeters), cells.within(deepest_notch_millimeters))
 
-  // If the print has the lid's color, only a shallow, open bay of it is a notch. The rest is
+  // If the print has the lid's color, only a shallow bay of it that narrows is a notch. The rest is
   // ground. Leaving out the hull's rim keeps one bay from running into the next.
   rim = if is_printed { 2 } else { 0 }
   bays = shapes.parts(Mask.of(width, height, (x, y) => like.has(x, y) and hull.depth(x, y) >= rim))
