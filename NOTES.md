@@ -1,10 +1,9 @@
 # Notes
 
 ## Open questions about the spec
-- **Should a call with no options give a rectangle too?** Its answer has to be as before, so it has
-  none. That includes a call whose list of boxes is empty.
-- **Is a selvedge cloth if it looks just like one of the print's own gaps or stripes?** It's kept,
-  since a bare margin has to be, and the scan can't tell them apart.
+- **Should a drop that's too fine for the page still show in its steps?** The layout has to be as
+  without a page scale, and a step is in whole pixels. So the step is the nearest one, and a drop or a
+  brick may then have the steps of a straight repeat, or a drop those of a half-drop.
 
 ## Rules that must always hold
 1. A preview repeats exactly at the whole-pixel steps that I was given.
@@ -21,7 +20,8 @@
 8. A motif on a regular ground gets the whole print's repeat or the ground's, and never a third size
    or a mix of the two. But a motif that nearly fills its stripes is a band, and may get one stripe
    across and its own length along.
-9. The millimeters that I quote from are those of the reported step, at the scale that I gave.
+9. The millimeters that I quote from are those of the reported step, at the scale that I gave. That's
+   the page scale if I gave one. A size under one pixel gets a step of one.
 10. If twice my tolerance would give me a clearly smaller size, I'm told so by a doubt, and otherwise
     I'm not. That's a size under three quarters of mine, in a direction that both answers measure.
 11. A doubt never changes the sizes, the tile or the preview that I get.
@@ -31,8 +31,21 @@
 14. No lid or selvedge that was left out ever shows in the tile.
 15. I get no size, even in a doubt, for a direction in which the kept cloth shows fewer than two
     repeats.
+16. The page scale never changes the millimeters that I quote from, or whether I get a doubt.
+17. Without a page scale, every answer is as it was before there was one, and no slower. My catalog
+    program keeps working unchanged.
 
 ## Other rules
+- A call that neither is uncropped nor has a box gets no rectangle, even with a page scale.
+- A selvedge that looks just like one of the print's own gaps or stripes is kept.
+- With a page scale, the tile, its previews and the steps are in the page's pixels, each of which shows
+  the average color of the cloth that it covers. All else is measured on the scan, in its pixels.
+- A page scale of 0 means none. Any other that's under 1, above the scan's scale or not a number is an
+  error, even if the scan has no repeat.
+- A page's tile holds exactly one repeat, so it's stretched or slanted to the nearest whole pixels. Its
+  drop or shift stays under its own size, and a square tile of stripes stays square.
+- The small caller's preview covers as much cloth as the whole scan, to the nearest of the page's
+  pixels and at least one each way.
 - With boxes, or on an uncropped scan, every rule here is about the kept cloth. The edges of the
   swatch and of a box are no part of the print.
 - A mismatch is the share of the print's contrast that differs between the scan and a shifted copy,
@@ -43,7 +56,7 @@
 - A tilted scan's tile is straightened, and its whole-pixel steps are those of the straightened cloth.
 - A lone step within 10° of a side is taken for a tilt, so a shallow drop in a scan that's too short
   for a second step can be measured a few percent too wide. Any other lone step gets no measurement.
-- Two repeats are counted in whole pixels: some row of the scan has to keep twice the rounded size
+- Two repeats are counted in the scan's whole pixels: some row has to keep twice the rounded size
   across, and some column twice the size along. Those pixels needn't be side by side.
 - A step fits if its own mismatch is within the tolerance, and its multiples average at most 1.5
   times that. The tolerance is above 0 and below 1, and the scale is at least 1 dot per inch.
