@@ -68,15 +68,17 @@ fn average_row(
     }
   }
 
-  List.filled_by(grid.width, x => {
-    (sum, weight) = (sums[x], weights[x])
-    Rgb { red: level(sum[0], weight), green: level(sum[1], weight), blue: level(sum[2], weight) }
-  })
+  List.filled_by(grid.width, x => mean_color(sums[x], weights[x]))
 }
 
 inline fn fade(position: F64, extent: Int, per_pixel: F64) -> F64 {
   inside = min(position, F64(extent - 1) - position)
   if inside < -overhang { 0.0 } else { ((inside + 0.5) * per_pixel).clamp(least_weight, 1.0) }
+}
+
+// Returns the color that's nearest to a weighted mean, given the sum of each channel.
+pub inline fn mean_color(sum: [F64; 3], weight: F64) -> Rgb {
+  Rgb { red: level(sum[0], weight), green: level(sum[1], weight), blue: level(sum[2], weight) }
 }
 
 fn level(sum: F64, weight: F64) -> u8 {

@@ -132,6 +132,12 @@ pub fn worst_difference(a: [Rgb], b: [Rgb]) -> Int {
   worst
 }
 
+// Returns the average red, green and blue.
+pub fn mean_levels(pixels: [Rgb]) -> List<F64> {
+  sums = [pixels.sum(p => Int(p.red)), pixels.sum(p => Int(p.green)), pixels.sum(p => Int(p.blue))]
+  sums.map(sum => F64(sum) / F64(pixels.size))
+}
+
 // Returns whether a tile makes the same cloth as another, from some starting point.
 pub fn is_same_cloth(tile: Tile, original: Tile) -> Bool {
   grid = original.grid
