@@ -9,7 +9,8 @@ import ./src/cutting
 import ./src/doubting
 import ./src/keeping { Kept }
 import ./src/mask { Mask }
-import ./src/measuring
+import ./src/measuring { Measurements }
+import ./src/paging { Scales }
 import ./src/picture { Scan }
 import ./src/search { Survey }
 import ./src/tile as tiles
@@ -23,7 +24,7 @@ pub type Measurement = measuring.Measurement
 pub type Layout = measuring.Layout
 pub type Doubt = doubting.Doubt
 
-pub type Problem = bad_size | bad_scale | bad_tolerance | bad_box
+pub type Problem = bad_size | bad_scale | bad_tolerance | bad_box | bad_page_scale
 
 // A tolerance that suits a flatbed scan of flat cloth.
 export const usual_tolerance = 0.1
@@ -54,7 +55,8 @@ pub data Repeat {
 // Measures the print in a scan, whose pixels go row by row from the top left. `tolerance` is the
 // share of the print's contrast that may differ between repeats, above 0 and below 1. What's inside
 // any of the `boxes` is left out. They may overlap or run off the scan. If the scan is
-// `uncropped`, so are the lid around the swatch and any plain selvedge.
+// `uncropped`, so are the lid around the swatch and any plain selvedge. Unless
+// `page_dots_per_inch` is 0, the tile and the steps are at that scale, from 1 up to the scan's.
 export fn find_repeat(
   width: Int,
   height: Int,
@@ -63,7 +65,11 @@ export fn find_repeat(
   tolerance: F64 = usual_tolerance,
   boxes: [Rectangle] = [],
   uncropped: Bool = false,
+  page_dots_per_inch: F64 = 0.0,
 ) -> Repeat fails Problem {
+  spec has_page = page_dots_per_inch != 0.0
+  spec step_scale = if has_page { page_dots_per_inch } else { dots_per_inch }
+
   claim succeeds
     == (width > 0
       and height > 0
@@ -71,28 +77,37 @@ export fn find_repeat(
       and dots_per_inch >= 1.0
       and dots_per_inch.is_finite()
       and 0.0 < tolerance < 1.0
-      and every box in boxes { box.width >= 1 and box.height >= 1 })
+      and every box in boxes { box.width >= 1 and box.height >= 1 }
+      and 1.0 <= step_scale <= dots_per_inch)
   claim if succeeds and result.across is some(across) {
-    2 * across.step.x <= width and result.tile is some(tile) and across.step == tile.grid.across()
+    (has_page or 2 * across.step.x <= width)
+      and result.tile is some(tile)
+      and across.step == tile.grid.across()
   }
 
   claim if succeeds and result.along is some(along) {
-    2 * along.step.y <= height and result.tile is some(tile) and along.step == tile.grid.along()
+    (has_page or 2 * along.step.y <= height)
+      and result.tile is some(tile)
+      and along.step == tile.grid.along()
   }
 
   // The millimeters that are quoted are those of the step.
   claim if succeeds and result.across is some(across) {
-    measuring.is_to_scale(across.millimeters, across.step.x, dots_per_inch)
+    measuring.is_to_scale(across.millimeters, across.step.x, step_scale)
   }
 
   claim if succeeds and result.along is some(along) {
-    measuring.is_to_scale(along.millimeters, along.step.y, dots_per_inch)
+    measuring.is_to_scale(along.millimeters, along.step.y, step_scale)
   }
 
   // No way through the search lets in a step that it found to be outside the tolerance.
   claim if succeeds { 0.0 <= result.mismatch <= tolerance }
-  claim if succeeds {
+  claim if succeeds and not has_page {
     measuring.describes(result.layout, result.across, result.along)
+  }
+
+  claim if succeeds {
+    measuring.roughly_describes(result.layout, result.across, result.along)
   }
 
   // A doubt needs a size to doubt, and a looser tolerance that's valid.
@@ -110,12 +125,44 @@ export fn find_repeat(
   if not (dots_per_inch >= 1.0 and dots_per_inch.is_finite()) { fail :bad_scale }
   if not (0.0 < tolerance < 1.0) { fail :bad_tolerance }
   if boxes.any(box => box.width < 1 or box.height < 1) { fail :bad_box }
-
-  if boxes.is_empty() and not uncropped {
-    return repeat_in(Scan { width, height, pixels }, width, height, dots_per_inch, tolerance)
+  if not (page_dots_per_inch == 0.0 or 1.0 <= page_dots_per_inch <= dots_per_inch) {
+    fail :bad_page_scale
   }
 
-  blanked = keeping.blanked(width, height, pixels, boxes)
+  repeat =
+    repeat_of_scan(Scan { width, height, pixels }, dots_per_inch, tolerance, boxes, uncropped)
+  if page_dots_per_inch == 0.0 or page_dots_per_inch == dots_per_inch { return repeat }
+  on_page(repeat, Scales { scan: dots_per_inch, page: page_dots_per_inch })
+}
+
+// Returns the same answer, with its tile and its steps in the page's pixels.
+fn on_page(take repeat: Repeat, scales: Scales) -> Repeat {
+  full = repeat.tile else return repeat
+  measured = Measurements { across: repeat.across, along: repeat.along, layout: repeat.layout }
+  tile = paging.page_tile(full, measured, scales)
+  Repeat {
+    ..repeat,
+    across: measured.across.map(size => Measurement { ..size, step: tile.grid.across() }),
+    along: measured.along.map(size => Measurement { ..size, step: tile.grid.along() }),
+    tile,
+  }
+}
+
+fn repeat_of_scan(
+  whole: Scan,
+  dots_per_inch: F64,
+  tolerance: F64,
+  boxes: [Rectangle],
+  uncropped: Bool,
+) -> Repeat {
+  proved require 0.0 < tolerance < 1.0
+
+  (width, height) = (whole.width, whole.height)
+  if boxes.is_empty() and not uncropped {
+    return repeat_in(whole, width, height, dots_per_inch, tolerance)
+  }
+
+  blanked = keeping.blanked(width, height, whole.pixels, boxes)
   scan = Scan { width, height, pixels: blanked }
   repeat_of_kept(
     scan,

@@ -29,13 +29,15 @@ var (
 	ErrScale     = errors.New("fabric: the scale must be finite, and at least 1 dot per inch")
 	ErrTolerance = errors.New("fabric: the tolerance must be above 0 and below 1")
 	ErrBox       = errors.New("fabric: a box must be at least 1 pixel wide and high")
+	ErrPageScale = errors.New("fabric: the page scale must be 0, or from 1 dot per inch up to the scan's")
 )
 
 var problems = map[C.fabric_Problem]error{
-	C.fabric_Problem_bad_size:      ErrSize,
-	C.fabric_Problem_bad_scale:     ErrScale,
-	C.fabric_Problem_bad_tolerance: ErrTolerance,
-	C.fabric_Problem_bad_box:       ErrBox,
+	C.fabric_Problem_bad_size:       ErrSize,
+	C.fabric_Problem_bad_scale:      ErrScale,
+	C.fabric_Problem_bad_tolerance:  ErrTolerance,
+	C.fabric_Problem_bad_box:        ErrBox,
+	C.fabric_Problem_bad_page_scale: ErrPageScale,
 }
 
 var layouts = map[C.fabric_Layout]Layout{
@@ -62,7 +64,8 @@ func findRepeat(scan image.Image, dotsPerInch, tolerance float64, options Option
 	var repeat Repeat
 	err = call(func(heap *C.fabric_Heap) C.fabric_TryStatus {
 		return C.fabric_try_find_repeat(heap, C.int64_t(size.X), C.int64_t(size.Y),
-			pixels, C.double(dotsPerInch), C.double(tolerance), boxes, C.bool(options.Uncropped), &result)
+			pixels, C.double(dotsPerInch), C.double(tolerance), boxes, C.bool(options.Uncropped),
+			C.double(options.PageDotsPerInch), &result)
 	}, func() error {
 		value := unsafe.Pointer(&result.anon0)
 		if result.kind != C.fabric_RepeatOrProblem_ok {

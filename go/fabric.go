@@ -21,7 +21,8 @@ const (
 
 // A Measurement is the repeat in one direction.
 type Measurement struct {
-	// Step leads from one tile of a preview to the next, including any drop or shift.
+	// Step leads from one tile of a preview to the next, including any drop or shift. It's in the
+	// page's pixels if there's a page scale, and otherwise in the scan's.
 	Step image.Point
 	// Millimeters is the repeat's size in this direction, before it was rounded to whole pixels.
 	Millimeters float64
@@ -42,8 +43,8 @@ type Repeat struct {
 	// Doubt is nil unless twice the tolerance gives a size under three quarters of one that's
 	// reported here. Then look at the swatch, and take the smaller unless its motifs really alternate.
 	Doubt *Doubt
-	// Cloth is the smallest rectangle around the kept cloth. It's nil if nothing was kept, or if no
-	// option was set.
+	// Cloth is the smallest rectangle around the kept cloth. It's nil if nothing was kept, or if the
+	// call was neither uncropped nor had a box.
 	Cloth *Rectangle
 }
 
@@ -53,12 +54,15 @@ type Rectangle struct {
 	Left, Top, Width, Height int
 }
 
-// Options leave pixels out of a scan. The rest are the kept cloth.
+// Options leave pixels out of a scan, so that the rest are the kept cloth, and set the tile's scale.
 type Options struct {
 	// Uncropped finds the swatch, and leaves out the lid around it and any plain selvedge.
 	Uncropped bool
 	// Skip lists boxes to leave out, such as a label or a stain. They may overlap or run off the scan.
 	Skip []Rectangle
+	// PageDotsPerInch is the scale of the tile, its previews and the steps, from 1 up to the scan's.
+	// With 0 they're at the scan's. The cloth is measured on the scan either way.
+	PageDotsPerInch float64
 }
 
 // A Doubt is what the same scan is given at twice the tolerance. For its tile and steps, call
@@ -78,8 +82,8 @@ func Find(scan image.Image, dotsPerInch, tolerance float64) (Repeat, error) {
 	return FindWith(scan, dotsPerInch, tolerance, Options{})
 }
 
-// FindWith is like Find, but measures only the cloth that the options keep. If they keep nothing,
-// that isn't an error.
+// FindWith is like Find, but measures only the cloth that the options keep, and gives the tile at
+// any page scale that they set. If they keep nothing, that isn't an error.
 func FindWith(scan image.Image, dotsPerInch, tolerance float64, options Options) (Repeat, error) {
 	return findRepeat(scan, dotsPerInch, tolerance, options)
 }

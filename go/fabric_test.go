@@ -162,6 +162,29 @@ func TestFindRefusesBadInput(t *testing.T) {
 	}
 }
 
+func TestPageScaleChangesOnlyTheTileAndTheSteps(t *testing.T) {
+	got, err := FindWith(halfDrop.Scan(), halfDrop.DotsPerInch, UsualTolerance, Options{PageDotsPerInch: 50.8})
+	if err != nil {
+		t.Fatal(err)
+	}
+	if got.Tile.Image.Bounds() != image.Rect(0, 0, 49, 63) || got.Tile.Drop != 32 {
+		t.Errorf("got a tile of %v with a drop of %d", got.Tile.Image.Bounds(), got.Tile.Drop)
+	}
+	want := find(t, halfDrop)
+	want.Across.Step, want.Along.Step, want.Tile = image.Pt(49, 32), image.Pt(0, 63), got.Tile
+	if !reflect.DeepEqual(got, want) {
+		t.Errorf("got %+v, with %v and %v", got, got.Across, got.Along)
+	}
+}
+
+func TestBadPageScalesAreRefused(t *testing.T) {
+	for _, page := range []float64{0.5, -1, 101.7, math.NaN(), math.Inf(1)} {
+		if _, err := FindWith(numbered(), 101.6, 0.1, Options{PageDotsPerInch: page}); !errors.Is(err, ErrPageScale) {
+			t.Errorf("%v: got %v", page, err)
+		}
+	}
+}
+
 func TestCallersAtOnceGetTheSameAnswer(t *testing.T) {
 	scan, want := halfDrop.Scan(), find(t, halfDrop)
 	var callers sync.WaitGroup

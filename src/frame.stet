@@ -247,7 +247,7 @@ fn rounded_within(number: F64, allowed: F64) -> F64 {
   if (number - number.round()).abs() <= allowed { number.round() } else { number }
 }
 
-fn whole_size(size: F64) -> Int {
+pub fn whole_size(size: F64) -> Int {
   claim rounds_to(size, result)
 
   max(1, round_int(size))

@@ -46,6 +46,23 @@ pub spec fn describes(layout: Layout, across: Measurement?, along: Measurement?)
   }
 }
 
+// As much of that as is left in a page's pixels. There a drop or a shift may round to none, and any
+// drop to a half.
+pub spec fn roughly_describes(layout: Layout, across: Measurement?, along: Measurement?) -> Bool {
+  if across is some(right) and along is some(down) {
+    (drop, shift, height) = (right.step.y, down.step.x, down.step.y)
+    match layout {
+      :straight => drop == 0 and shift == 0
+      :half_drop => height - 1 <= 2 * drop <= height + 1 and shift == 0
+      :other_drop => shift == 0
+      :brick => drop == 0
+      :stripes | :unknown => false
+    }
+  } else {
+    layout is :stripes | :unknown
+  }
+}
+
 pub fn measure(frame: Frame, width: Int, height: Int, dots_per_inch: F64) -> Measurements {
   claim describes(result.layout, result.across, result.along)
   claim (result.across is not none)

@@ -1,0 +1,93 @@
+// Answers at a page's scale. Unless a test says otherwise, the scan has four pixels to the
+// millimeter.
+
+import fabric { Grid, Rectangle, Repeat, Step, Tile, find_repeat }
+import /src/cloth { Cloth, cream, mean_levels, navy, painted }
+import /src/vector { Vector }
+import ./swatches {
+  alternating, box, check, dots, found, is_in, on_lid, phase, told, uncropped, usual_swatch, white,
+}
+
+fn paged(cloth: Cloth, page: F64, boxes: [Rectangle] = [], is_uncropped: Bool = false) -> Repeat {
+  find_repeat(cloth.width, cloth.height, cloth.pixels, 101.6, 0.1, boxes, is_uncropped, page)
+}
+
+fn steps(repeat: Repeat) -> Text {
+  [repeat.across, repeat.along]
+    .map(side => side.map(size => "({size.step.x},{size.step.y})") else "-")
+    .join(" ")
+}
+
+fn has_average(repeat: Repeat, levels: [F64]) -> Bool {
+  tile = repeat.tile else return false
+  means = mean_levels(tile.pixels)
+  [0, 1, 2].all(channel => (means[channel] - levels[channel]).abs() <= 2.0)
+}
+
+test "dots get the page's steps, whatever the scan's scale was" {
+  zoom = each(1, 2)
+  (page, grid, expected) = each(
+    (50.8, Grid { width: 28, height: 40, drop: 20 }, "(28,20) (0,40)"),
+    (25.4, Grid { width: 14, height: 20, drop: 10 }, "(14,10) (0,20)"),
+  )
+
+  cloth = painted(800 * zoom, 1120 * zoom, point => dots(point.times(1.0 / F64(zoom))))
+  scale = 101.6 * F64(zoom)
+  repeat = find_repeat(cloth.width, cloth.height, cloth.pixels, scale, page_dots_per_inch: page)
+  expect told(repeat) == "14.0 x 20.0 half_drop" and steps(repeat) == expected
+  expect repeat.tile?.grid == grid and repeat.cloth is none
+}
+
+test "a check keeps its average color" {
+  repeat = paged(painted(800, 1120, check), 25.4)
+  expect told(repeat) == "60.0 x 50.0 straight" and steps(repeat) == "(60,0) (0,50)"
+  expect has_average(repeat, [149.0, 100.0, 113.0])
+}
+
+test "a direction with no step is at the page's scale too" {
+  repeat = paged(painted(440, 1120, check), 25.4)
+  expect told(repeat) == "- x 50.0 unknown" and steps(repeat) == "- (0,50)"
+  expect repeat.tile?.grid == Grid { width: 110, height: 50 }
+}
+
+test "a fine line fades, and doesn't vanish" {
+  lines = painted(800, 1120, point => if phase(point.x, 40.0) < 2.0 { navy } else { cream })
+  repeat = paged(lines, 25.4)
+  expect told(repeat) == "10.0 x - stripes" and steps(repeat) == "(10,0) -"
+  expect repeat.tile?.grid == Grid { width: 10, height: 10 }
+  expect has_average(repeat, [224.0, 216.0, 199.0])
+  expect repeat.tile is some(tile) and tile.pixels.all(color => color.red >= 128)
+}
+
+test "the scan's own scale and a scale of 0 change nothing" {
+  cloth = painted(800, 1120, point => dots(point))
+  plain = found(cloth, [])
+  expect paged(cloth, each(101.6, 0.0)) == plain and plain.tile is not none and plain.cloth is none
+}
+
+test "an uncropped swatch keeps its doubt and its rectangle" {
+  cloth = on_lid(usual_swatch, white, alternating)
+  (repeat, plain) = (paged(cloth, 25.4, is_uncropped: true), uncropped(cloth))
+  expect told(repeat) == "20.0 x 40.0 straight, or 20.0 x 20.0 straight"
+  expect steps(repeat) == "(20,0) (0,40)"
+  expect repeat.doubt == plain.doubt and repeat.cloth == plain.cloth and plain.cloth is not none
+}
+
+test "boxes and the rectangle stay in the scan's pixels" {
+  band = box(0, 0, 100, 400)
+  cloth = painted(400, 400, point => if is_in(point, band) { white } else { dots(point) })
+  repeat = paged(cloth, 25.4, [band])
+  expect steps(repeat) == "(14,10) (0,20)" and repeat.cloth == box(100, 0, 300, 400)
+  expect repeat.tile is some(tile) and tile.pixels.all(color => color.blue <= cream.blue)
+}
+
+test "a bad page scale is refused, even if nothing repeats" {
+  cloth = each(painted(800, 1120, point => dots(point)), painted(800, 1120, _ => cream))
+  for page in [0.5, -1.0, 101.7, 0.0 / 0.0, F64.infinity()] {
+    expect paged(cloth, page) fails :bad_page_scale
+  }
+}
+
+test "plain cloth gets no size and no tile" {
+  expect paged(painted(800, 1120, _ => cream), 25.4) == Repeat {}
+}
