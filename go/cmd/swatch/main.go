@@ -10,6 +10,7 @@ import (
 	_ "image/jpeg"
 	"image/png"
 	"io"
+	"math"
 	"os"
 	"strconv"
 	"strings"
@@ -19,21 +20,22 @@ import (
 )
 
 type options struct {
-	dpi, tolerance      float64
-	sample              bool
-	scan, tile, preview string
-	keep                fabric.Options
+	dpi, page, tolerance float64
+	sample               bool
+	scan, tile, preview  string
+	keep                 fabric.Options
 }
 
 func main() {
 	var o options
 	flag.Float64Var(&o.dpi, "dpi", 0, "the scan's dots per inch (required)")
+	flag.Float64Var(&o.page, "page", 0, "give the steps, tile and preview at this many dots per inch, up to the scan's")
 	flag.Float64Var(&o.tolerance, "tolerance", fabric.UsualTolerance, "how much repeats may differ, between 0 and 1")
 	flag.BoolVar(&o.sample, "sample", false, "measure a built-in sample in place of a file")
 	flag.BoolVar(&o.keep.Uncropped, "uncropped", false, "find the swatch, and leave out the lid and any selvedge")
 	flag.Func("skip", "leave out the box at `LEFT,TOP,WIDTH,HEIGHT`, in pixels (any number of times)", o.addBox)
 	flag.StringVar(&o.tile, "tile", "", "save the tile as this PNG `file`")
-	flag.StringVar(&o.preview, "preview", "", "save a preview of the scan's size as this PNG `file`")
+	flag.StringVar(&o.preview, "preview", "", "save a preview of as much cloth as the scan as this PNG `file`")
 	flag.Usage = func() {
 		fmt.Fprintln(os.Stderr, "usage: swatch -dpi N [flags] SCAN\nSCAN is a PNG or JPEG file.")
 		flag.PrintDefaults()
@@ -72,7 +74,9 @@ func run(o options, out io.Writer) error {
 	if err != nil {
 		return err
 	}
-	repeat, err := fabric.FindWith(scan, o.dpi, o.tolerance, o.keep)
+	asked := o.keep
+	asked.PageDotsPerInch = o.page
+	repeat, err := fabric.FindWith(scan, o.dpi, o.tolerance, asked)
 	if err != nil {
 		return err
 	}
@@ -101,11 +105,19 @@ func run(o options, out io.Writer) error {
 	if o.preview == "" {
 		return nil
 	}
-	preview, err := repeat.Tile.Preview(scan.Bounds().Dx(), scan.Bounds().Dy())
+	preview, err := repeat.Tile.Preview(o.onPage(scan.Bounds().Dx()), o.onPage(scan.Bounds().Dy()))
 	if err != nil {
 		return err
 	}
 	return save(o.preview, preview)
+}
+
+// onPage returns how many of the page's pixels cover as much cloth as these of the scan's.
+func (o options) onPage(pixels int) int {
+	if o.page == 0 {
+		return pixels
+	}
+	return max(1, int(math.Round(float64(pixels)*(o.page/o.dpi))))
 }
 
 func describe(m *fabric.Measurement, layout fabric.Layout) string {
