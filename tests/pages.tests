@@ -1,9 +1,13 @@
 // Answers at a page's scale. Unless a test says otherwise, the scan has four pixels to the
 // millimeter.
 
-import fabric { Grid, Rectangle, Repeat, Step, Tile, find_repeat }
-import /src/cloth { Cloth, cream, mean_levels, navy, painted }
-import /src/vector { Vector }
+import fabric { Grid, Measurement, Rectangle, Repeat, Step, find_repeat }
+import math { tau }
+import random
+import /src/cloth {
+  Cloth, cream, drawn, gray, mean_levels, navy, painted, print_at, printed, scanned,
+}
+import /src/vector { Vector, vector }
 import ./swatches {
   alternating, box, check, dots, found, is_in, on_lid, phase, told, uncropped, usual_swatch, white,
 }
@@ -90,4 +94,60 @@ test "a bad page scale is refused, even if nothing repeats" {
 
 test "plain cloth gets no size and no tile" {
   expect paged(painted(800, 1120, _ => cream), 25.4) == Repeat {}
+}
+
+test "a step is rounded once, from the millimeters" {
+  // These are 22 by 30 of the scan's pixels, whose quarters would round up to 6 by 8.
+  cloth = printed(90, 100, Vector { x: 21.6, y: 0.0 }, Vector { x: 0.0, y: 29.6 })
+  expect steps(paged(cloth, 25.4)) == "(5,0) (0,7)"
+}
+
+test "a square tile of stripes stays square" {
+  // The scan's tile is 42 each way, and a quarter of that would round up to 11.
+  stripes = painted(200, 90, point => gray(128.0 + 100.0 * (tau * point.x / 41.6).sin()))
+  repeat = paged(each(stripes, stripes.transposed()), 25.4)
+  expect repeat.layout == :stripes and repeat.tile?.grid == Grid { width: 10, height: 10 }
+}
+
+test "a repeat that's under one of the page's pixels gets one, and keeps its size and layout" {
+  cloth = painted(200, 240, point => dots(point))
+  (scale, plain) = (each(101.6, 1e12, F64.max_value()), found(cloth, []))
+  repeat = find_repeat(200, 240, cloth.pixels, scale, page_dots_per_inch: 1.0)
+  expect steps(repeat) == "(1,0) (0,1)" and repeat.layout == :half_drop
+  expect told(repeat) == told(find_repeat(200, 240, cloth.pixels, scale))
+  expect plain.tile is some(tile) and has_average(repeat, mean_levels(tile.pixels))
+}
+
+// Leaves out all that a page scale may change.
+fn measured(repeat: Repeat) -> Repeat {
+  (across, along) = (repeat.across, repeat.along)
+  Repeat {
+    ..repeat,
+    across: across.map(size => Measurement { ..size, step: Step { x: 0, y: 0 } }),
+    along: along.map(size => Measurement { ..size, step: Step { x: 0, y: 0 } }),
+    tile: none,
+  }
+}
+
+test "a flawed scan of any layout is measured the same at any page scale, and its tile is to scale" {
+  var rng = random.new(each(0..12))
+  (drop, shift) = each((0.0, 0.0), (0.5, 0.0), (0.3333, 0.0), (0.0, 0.39))
+  (width, height) = (drawn(edit rng, 30.0, 44.0), drawn(edit rng, 30.0, 44.0))
+  (across, along) = (Vector { x: width, y: drop * height }, Vector { x: shift * width, y: height })
+  degrees = drawn(edit rng, -4.0, 4.0)
+  cloth =
+    scanned(130, [60, 130, 130][rng.below(3)], degrees, point => print_at(point, across, along))
+  plain = found(cloth, [])
+  full = plain.tile else panic("the scan repeats")
+  for page in [1.0, drawn(edit rng, 1.0, 10.0), drawn(edit rng, 10.0, 101.6), 101.599999] {
+    repeat = paged(cloth, page)
+    expect measured(repeat) == measured(plain) and has_average(repeat, mean_levels(full.pixels))
+    (from, to) = (full.grid, repeat.tile?.grid else panic("a page scale keeps the tile"))
+    for (scan_pixels, page_pixels) in [(from.width, to.width), (from.height, to.height)] {
+      expect (F64(page_pixels) - F64(scan_pixels) * page / 101.6).abs() < 1.0
+    }
+
+    expect (to.drop * from.height - from.drop * to.height).abs() < from.height
+    expect (to.shift * from.width - from.shift * to.width).abs() < from.width
+  }
 }
