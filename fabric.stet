@@ -91,6 +91,12 @@ export fn find_repeat(
       and along.step == tile.grid.along()
   }
 
+  // Whatever pixels the steps are in, the scan shows each size twice.
+  claim if succeeds {
+    measuring.fits_twice(result.across?.millimeters, width, dots_per_inch)
+      and measuring.fits_twice(result.along?.millimeters, height, dots_per_inch)
+  }
+
   // The millimeters that are quoted are those of the step.
   claim if succeeds and result.across is some(across) {
     measuring.is_to_scale(across.millimeters, across.step.x, step_scale)
@@ -214,11 +220,12 @@ pub proof fn doubt_is_the_looser_answer(
   tolerance: F64,
   boxes: [Rectangle],
   uncropped: Bool,
+  page_dots_per_inch: F64,
 ) {
   require pixels.size <= Size.max_items(), boxes.size <= Size.max_items()
 
   claim if find_repeat(
-    width, height, pixels, dots_per_inch, tolerance, boxes, uncropped,
+    width, height, pixels, dots_per_inch, tolerance, boxes, uncropped, page_dots_per_inch,
   ) returns answer
       and find_repeat(
         width,
@@ -228,6 +235,7 @@ pub proof fn doubt_is_the_looser_answer(
         2.0 * tolerance,
         boxes,
         uncropped,
+        page_dots_per_inch,
       ) returns looser {
     is_doubted_by(answer, looser)
   }
@@ -258,6 +266,41 @@ spec fn shrinks(reported: Measurement?, looser: Measurement?) -> Bool {
   reported is some(large) and looser is some(small) and small.millimeters < 0.75 * large.millimeters
 }
 
+// A page scale changes nothing but the tile and the steps, and the scan's own scale not even those.
+pub proof fn page_scale_keeps_the_measurements(
+  width: Int,
+  height: Int,
+  pixels: [Rgb],
+  dots_per_inch: F64,
+  tolerance: F64,
+  boxes: [Rectangle],
+  uncropped: Bool,
+  page_dots_per_inch: F64,
+) {
+  require pixels.size <= Size.max_items(), boxes.size <= Size.max_items()
+
+  claim if find_repeat(
+    width, height, pixels, dots_per_inch, tolerance, boxes, uncropped, page_dots_per_inch,
+  ) returns paged
+      and find_repeat(
+        width, height, pixels, dots_per_inch, tolerance, boxes, uncropped,
+      ) returns plain {
+    is_measured_alike(paged, plain)
+      and if page_dots_per_inch == dots_per_inch { identical(paged, plain) }
+  }
+}
+
+spec fn is_measured_alike(a: Repeat, b: Repeat) -> Bool {
+  identical(a.across?.millimeters, b.across?.millimeters)
+    and identical(a.along?.millimeters, b.along?.millimeters)
+    and a.layout == b.layout
+    and (a.tile is none) == (b.tile is none)
+    and identical(a.tilt_degrees, b.tilt_degrees)
+    and identical(a.mismatch, b.mismatch)
+    and identical(a.doubt, b.doubt)
+    and a.cloth == b.cloth
+}
+
 // Two scans that differ only inside the boxes get the same answer, to the last bit of its tile.
 pub proof fn boxed_pixels_are_ignored(
   width: Int,
@@ -268,6 +311,7 @@ pub proof fn boxed_pixels_are_ignored(
   tolerance: F64,
   boxes: [Rectangle],
   uncropped: Bool,
+  page_dots_per_inch: F64,
 ) {
   require pixels.size <= Size.max_items(), boxes.size <= Size.max_items()
   require width > 0, height > 0, pixels.size == width * height, repainted.size == pixels.size
@@ -276,10 +320,10 @@ pub proof fn boxed_pixels_are_ignored(
   }
 
   claim if find_repeat(
-    width, height, pixels, dots_per_inch, tolerance, boxes, uncropped,
+    width, height, pixels, dots_per_inch, tolerance, boxes, uncropped, page_dots_per_inch,
   ) returns answer
       and find_repeat(
-        width, height, repainted, dots_per_inch, tolerance, boxes, uncropped,
+        width, height, repainted, dots_per_inch, tolerance, boxes, uncropped, page_dots_per_inch,
       ) returns other {
     identical(answer, other)
   }

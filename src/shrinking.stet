@@ -9,15 +9,25 @@ import ./vector { Vector, floor_int }
 // Returns the same repeat in `width` by `height` pixels, with its drop or shift in proportion.
 pub fn shrunk(tile: Tile, width: Int, height: Int) -> Tile {
   require width > 0, height > 0
+  claim result.grid.width == width and result.grid.height == height
+  claim keeps_layout(result.grid, tile.grid)
 
   if tile.grid.shift == 0 { return shrunk_columns(tile, width, height) }
   transposed(shrunk_columns(transposed(tile), height, width))
 }
 
+// No drop or shift appears from nowhere, and a half-drop stays one.
+pub spec fn keeps_layout(small: Grid, full: Grid) -> Bool {
+  (full.drop > 0 or small.drop == 0)
+    and (full.shift > 0 or small.shift == 0)
+    and if full.drop > 0 and full.height - 1 <= 2 * full.drop <= full.height + 1 {
+      small.height - 1 <= 2 * small.drop <= small.height + 1
+    }
+}
+
 fn shrunk_columns(tile: Tile, width: Int, height: Int) -> Tile {
   full = tile.grid
-  nearest_drop = (2 * full.drop * height + full.height) / (2 * full.height)
-  grid = Grid { width, height, drop: min(nearest_drop, height - 1) }
+  grid = Grid { width, height, drop: scaled_drop(full, height) }
   size = Vector { x: F64(full.width) / F64(width), y: F64(full.height) / F64(height) }
 
   // What the drop lost in rounding is spread over the tile's width, or it would show at each join.
@@ -28,6 +38,15 @@ fn shrunk_columns(tile: Tile, width: Int, height: Int) -> Tile {
   })
 
   Tile { grid, pixels }
+}
+
+// Returns the nearest drop that a tile of this height can have.
+fn scaled_drop(full: Grid, height: Int) -> Int {
+  drop = min((2 * full.drop * height + full.height) / (2 * full.height), height - 1)
+
+  // A size that's right between two pixels may round to one more than it did in the scan.
+  is_half = full.drop > 0 and (2 * full.drop - full.height).abs() <= 1
+  if is_half and (2 * drop - height).abs() > 1 { height / 2 } else { drop }
 }
 
 // Returns the average color of a patch of the cloth. The patch slants about the tile's middle, by

@@ -25,6 +25,12 @@ test "a drop or a shift goes to the nearest pixel that's within the tile" {
   expect shrunk(shifted, 10, 2).grid == Grid { width: 10, height: 2, shift: expected }
 }
 
+test "a half-drop stays one, even a pixel higher" {
+  tile = random_tile(Grid { width: 2, height: 31, drop: each(15, 16) })
+  height = each(1..=32)
+  expect (2 * shrunk(tile, 2, height).grid.drop - height).abs() <= 1
+}
+
 test "a tile is unchanged at its own size" (width: Side, height: Side, offset: u8, is_brick: Bool) {
   tile = random_tile(any_layout(width, height, offset, is_brick))
   expect shrunk(tile, width, height) == tile
