@@ -46,6 +46,27 @@ top left pixel. It says `none` if nothing is kept, which isn't an error.
 - What's hidden in one repeat comes from the others. If some part is hidden in every one, there's no
   size and no tile.
 
+## Show every cloth at one scale
+With `-page N`, the tile, its preview and the steps are at N dots per inch, whatever the scan's scale
+was. It works alone or with the other options.
+
+    go run ./cmd/swatch -dpi 254 -sample -page 50.8 -tile /tmp/tile.png -preview /tmp/preview.png
+
+That saves a tile of 96 by 128 pixels, and a preview of 420 by 594, which covers as much cloth as the
+whole scan.
+
+    layout: half-drop
+    across: 48.0 mm, a step of (96,64) pixels
+    along:  64.0 mm, a step of (0,128) pixels
+
+- Each of the page's pixels shows the average color of the cloth that it covers, so a fine line fades.
+- The cloth is still measured on the scan, so the millimeters, layout, tilt, mismatch and doubt don't
+  change. Boxes and the rectangle stay in the scan's pixels.
+- The page scale may be from 1 up to the scan's, or 0 for none. Any other is an error.
+- A tile is a whole number of pixels, and at least one each way. So a repeat of only a few is shown
+  noticeably larger or smaller than it is. A drop or a shift may round to none, and a drop to a half,
+  while the layout stays as it was measured.
+
 ## Call it from Go
 After that build, add the package with `go mod edit -require fabric@v0.0.0 -replace fabric=PATH/go`,
 and import `"fabric"`. Here `scan` is any `image.Image`, at 300 dots per inch.
@@ -65,12 +86,12 @@ if repeat.Doubt != nil {
 preview, err := repeat.Tile.Preview(1200, 800)
 ```
 
-For an uncropped scan or boxes, call `FindWith`. A `Rectangle` is counted from the scan's top left
-pixel. `Cloth` is nil if nothing was kept, or if no option was set.
+For an uncropped scan, boxes or a page scale, call `FindWith`. A `Rectangle` is counted from the scan's
+top left pixel. `Cloth` is nil if nothing was kept, or if the call was neither uncropped nor had a box.
 
 ```go
 label := fabric.Rectangle{Left: 1500, Top: 900, Width: 700, Height: 400}
-options := fabric.Options{Uncropped: true, Skip: []fabric.Rectangle{label}}
+options := fabric.Options{Uncropped: true, Skip: []fabric.Rectangle{label}, PageDotsPerInch: 96}
 repeat, err := fabric.FindWith(scan, 300, fabric.UsualTolerance, options)
 if err == nil && repeat.Cloth != nil {
 	fmt.Printf("measured %+v\n", *repeat.Cloth)
@@ -94,7 +115,8 @@ cream stripes, the limit comes when the spot covers about 5% of the cloth.
 
 Lay the swatch flat, with its length running down the scan and within about 5° of straight. Crop the
 scan to the cloth, or say that it's uncropped. On four cores, an A4 scan takes about 0.4 s at 300 dpi
-and 0.9 s at 600. Either option makes that about 1.5 times as long, or nearly three at 72 dpi.
+and 0.9 s at 600. Boxes or an uncropped scan make that about 1.5 times as long, or nearly three at 72
+dpi. A page scale adds little.
 Looking for a doubt is a second search, which usually adds a tenth and seldom more than half. On a
 scan of only a few hundred pixels each way it may add more than the rest takes, up to about 0.1 s.
 
@@ -148,18 +170,26 @@ again with twice the tolerance and the same options.
 | Search again at twice the tolerance, for a doubt | doubting |
 | Average the repeats, blending them where they run off the kept cloth | averaging, clearance |
 | Put the tile's edges where the print is calmest, and lay it out | cutting, tile |
+| Shrink the tile to the page's scale | paging, shrinking |
 
 ## What's proved and what's tested
 These are proved of the Stet library, for every call that returns:
 - A preview starts with the tile's own pixels, and repeats exactly at the tile's two steps. A
   reported step is always the tile's step in that direction.
-- A measurement's millimeters, at the scale that was given, are within 0.51 pixels of its step's size
-  in that direction, except that a size under a pixel gets a step of one. That covers scales up to a
-  billion dots per inch, and steps up to four billion pixels. The fraction of a pixel is only tested.
-- A direction is measured only if its whole-pixel size fits into the scan twice. That a repeat
-  which does fit twice gets found and reported is only tested.
+- A measurement's millimeters, at the page scale or else the scan's, are within 0.51 pixels of its
+  step's size in that direction, except that a size under a pixel gets a step of one. That covers
+  scales up to a billion dots per inch, and steps up to four billion pixels. The fraction of a pixel is
+  only tested.
+- A page scale changes nothing but the tile and the steps. The millimeters, layout, tilt, mismatch,
+  doubt and rectangle are the same to the last bit, and there's a tile just when there was one. At the
+  scan's own scale the whole answer is the same. The page's colors, the size of its drop or shift, and
+  its tile's size in a direction that isn't measured are only tested.
+- A direction is measured only if its size in the scan's whole pixels fits into the scan twice. That a
+  repeat which does fit twice gets found and reported is only tested.
 - A straight, half-drop, drop or brick layout comes with both measurements, and is true of their
-  steps. Stripes and an unknown layout never come with both. Recognizing stripes is only tested.
+  steps. With a page scale, that's so of a straight repeat and a half-drop, whose drop is a half to the
+  nearest pixel, but of the others only that a drop has no shift and a brick no drop. Stripes and an
+  unknown layout never come with both. Recognizing stripes is only tested.
 - The reported mismatch is between 0 and the tolerance. That it's the scan's real mismatch at the
   repeat's shortest steps is only tested.
 - Of the steps that were found to fit, the shortest is chosen, and then the shortest that leads off
@@ -171,7 +201,7 @@ These are proved of the Stet library, for every call that returns:
   and mismatch are that call's.
   There's none without a size, or at a tolerance of 0.5 or more. That the looser call finds the true
   repeat is only tested.
-- Each of a doubt's sizes, in whole pixels, fits into the scan twice. That a doubt leaves the reported
+- Each of a doubt's sizes, in the scan's whole pixels, fits into the scan twice. That a doubt leaves the reported
   sizes and tile alone is only tested.
 - Two scans that differ only inside the boxes get the same answer, with the same doubt, rectangle and
   tile.
@@ -181,7 +211,7 @@ These are proved of the Stet library, for every call that returns:
   into those of some column.
 - If there's a rectangle, it's the smallest around the kept pixels. That there is one whenever any are
   kept is only tested. So is that the tile has no holes, and shows nothing that was left out.
-- A scan is refused just when its size, scale, tolerance or a box is invalid.
+- A scan is refused just when its size, scale, tolerance, page scale or a box is invalid.
 
 These are checked on every call:
 - The reported steps, and the two shortest that they add up to, fit at 1.5 times the tolerance by the
@@ -202,6 +232,7 @@ tilt, threads, noise, waves and uneven light. No real scan has been tried.
 | Wavy dots, alternating rows and a spot on stripes get the right doubt and keep their own answer. Drawn scans get the doubt that a second call gives | tests/doubts.tests, go/cmd/swatch |
 | Labels, bands and corners in boxes are left out, and a check that's cut by bands gets its true sizes or none | tests/boxes.tests |
 | Swatches on several lids, with tilt, teeth, shadow, dust and selvedges, get their true sizes and rectangles, and no lid in the tile | tests/uncropped.tests, tests/selvedges.tests, tests/beds.tests |
+| At a page scale, each pixel is the average of the cloth that it covers, by a slow sampling of it. The tile keeps its color and proportions, and a rounded drop shows no join | src/shrinking.tests, tests/pages.tests, go/cmd/swatch |
 | The size found is the true repeat, a motif on a ground gets one of its two right answers, plain stripes get no length, and odd scans get an answer | fabric.tests, go/ |
 
 These are known to go wrong:
