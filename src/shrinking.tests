@@ -48,13 +48,18 @@ test "a tile keeps its average color at any size" (
 }
 
 // Shrinks the slow way. A point of the small tile is some share of each of its two steps from the
-// middle, and shows the cloth at those shares of the full tile's steps.
+// middle, and shows the cloth at those shares of the full tile's steps. Each pixel takes as many
+// points as the full tile has pixels, so that no column or row gets more than its share of them.
 fn sampled(tile: Tile, grid: Grid) -> List<Rgb> {
-  (full, count) = (tile.grid, 40)
+  full = tile.grid
   (across, along) = (vector(grid.width, grid.drop), vector(grid.shift, grid.height))
   painted(grid.width, grid.height, corner => {
-    colors = List.filled_by(count * count, i => {
-      inside = vector(2 * (i % count) + 1, 2 * (i / count) + 1).times(0.5 / F64(count))
+    colors = List.filled_by(tile.pixels.size, i => {
+      inside = Vector {
+        x: (F64(i % full.width) + 0.5) / F64(full.width),
+        y: (F64(i / full.width) + 0.5) / F64(full.height),
+      }
+
       from = corner.plus(inside).minus(vector(grid.width, grid.height).times(0.5))
       point = vector(full.width, full.height)
         .times(0.5)
