@@ -173,50 +173,57 @@ again with twice the tolerance and the same options.
 | Shrink the tile to the page's scale | paging, shrinking |
 
 ## What's proved and what's tested
-These are proved of the Stet library, for every call that returns:
-- A preview starts with the tile's own pixels, and repeats exactly at the tile's two steps. A
-  reported step is always the tile's step in that direction.
-- A measurement's millimeters, at the page scale or else the scan's, are within 0.51 pixels of its
-  step's size in that direction, except that a size under a pixel gets a step of one. That covers
-  scales up to a billion dots per inch, and steps up to four billion pixels. The fraction of a pixel is
-  only tested.
-- A page scale changes nothing but the tile and the steps. The millimeters, layout, tilt, mismatch,
-  doubt and rectangle are the same to the last bit, and there's a tile just when there was one. At the
-  scan's own scale the whole answer is the same. The page's colors, the size of its drop or shift, and
-  its tile's size in a direction that isn't measured are only tested.
-- A direction is measured only if its size in the scan's whole pixels fits into the scan twice. That a
-  repeat which does fit twice gets found and reported is only tested.
-- A straight, half-drop, drop or brick layout comes with both measurements, and is true of their
-  steps. With a page scale, that's so of a straight repeat and a half-drop, whose drop is a half to the
-  nearest pixel, but of the others only that a drop has no shift and a brick no drop. Stripes and an
-  unknown layout never come with both. Recognizing stripes is only tested.
-- The reported mismatch is between 0 and the tolerance. That it's the scan's real mismatch at the
-  repeat's shortest steps is only tested.
-- Of the steps that were found to fit, the shortest is chosen, and then the shortest that leads off
-  its line. Finding them, leaving out those that only match a ground, a waver or a fine texture or
-  add up to a step that doesn't fit, working out their lengths and lines, and making a tile's steps
-  from those two are only tested. So is choosing the steps of stripes, with or without bands.
-- An answer has a doubt exactly when a call with the same options, at twice the tolerance, gives a
-  size under three quarters of its own, in a direction that both measure. The doubt's sizes, layout
-  and mismatch are that call's.
-  There's none without a size, or at a tolerance of 0.5 or more. That the looser call finds the true
-  repeat is only tested.
-- Each of a doubt's sizes, in the scan's whole pixels, fits into the scan twice. That a doubt leaves the reported
-  sizes and tile alone is only tested.
+**It isn't proved that a size is the cloth's true repeat.** Finding the repeat, its layout and the
+smallest size is only tested, and so is giving a size whenever the scan shows two repeats. The proofs
+say that an answer agrees with itself, with the scan's size and with your options.
+
+These are proved of the Stet library, for every call that returns.
+
+**Sizes and previews**
+- A preview starts with the tile's own pixels, and repeats exactly at the tile's two steps. Those are
+  the steps that are reported.
+- The millimeters are within 0.51 pixels of the step's size, at the page scale or else the scan's. A
+  size under a pixel gets a step of one. That covers scales up to a billion dots per inch, and steps up
+  to four billion pixels.
+- Each size, even in a doubt, fits into the scan twice, counted in the scan's whole pixels.
+- A straight, half-drop, drop or brick layout comes with both sizes, and agrees with their steps.
+  Stripes and an unknown layout never come with both.
+- The reported mismatch is between 0 and the tolerance. That it's the scan's real mismatch is only
+  tested.
+- Given the steps that fit, the code that chooses takes the shortest, and then the shortest in another
+  direction. Which steps it's given, and what's made of its choice, are only tested. Stripes are chosen
+  another way, which is only tested.
+- A call is refused just when its size, scale, tolerance, page scale or a box is invalid.
+
+**Doubts**
+- An answer has a doubt exactly when the same call, at twice the tolerance, gives a size under three
+  quarters of its own, in a direction that both measure. The doubt's sizes, layout and mismatch are
+  that call's. That a doubt leaves the reported sizes and tile alone is only tested.
+- There's no doubt without a size, or at a tolerance of 0.5 or more.
+
+**Boxes and uncropped scans**
 - Two scans that differ only inside the boxes get the same answer, with the same doubt, rectangle and
   tile.
-- No pixel in a box is kept, and unless the scan is uncropped, every other one is. Finding the lid and
-  the selvedge is only tested.
+- No pixel in a box is kept, and unless the scan is uncropped, every other one is. Telling the cloth
+  from the lid and the selvedge is only tested.
 - Each size across, even in a doubt, fits twice into the kept pixels of some row, and each size along
-  into those of some column.
+  into those of some column. Those pixels needn't be side by side.
 - If there's a rectangle, it's the smallest around the kept pixels. That there is one whenever any are
   kept is only tested. So is that the tile has no holes, and shows nothing that was left out.
-- A scan is refused just when its size, scale, tolerance, page scale or a box is invalid.
+
+**A page scale**
+- It changes only the tile and the steps, and never whether there's a tile. At the scan's own scale it
+  changes nothing.
+- A straight repeat stays straight, and a half-drop stays a half to the nearest pixel. A drop gains no
+  shift, and a brick no drop.
+- Only tested are the page's colors, the size of any other drop or shift, and the tile's size in a
+  direction that isn't measured.
 
 These are checked on every call:
-- The reported steps, and the two shortest that they add up to, fit at 1.5 times the tolerance by the
-  search's own scores, if the scan shows them twice. That covers their multiples, except on stripes.
-  Otherwise the search is tried again more strictly, or nothing is reported.
+- Each step that the scan shows twice fits at 1.5 times the tolerance, by the search's own scores and
+  before it's rounded. That covers the reported steps, the two shortest that they add up to and, except
+  on stripes, the average of their multiples. If one doesn't fit, the search is tried again more
+  strictly, or nothing is reported.
 - Indexes and arithmetic. A failed check reaches Go as an error.
 
 The rest is only tested, as is all the Go code. The tests use drawn cloth with known repeats, with
