@@ -95,3 +95,67 @@ README.md or NOTES.md names each of these gaps. Each was seen, and could mislead
   got nothing across, since their bare margins were given up.
 - **A small print on a coarse page is drawn out of size or out of layout.** At 12.7 dpi, a repeat of
   3 mm got one pixel, which is 2 mm. At 8.47 dpi, a third-drop of 6 mm got the steps of a half-drop.
+
+## 2027-01-09, of 369f2f0
+This looked where the review above didn't. One more bug was found, in how a repeat is described. The
+code hasn't changed, so the two above are still open.
+
+### What was tried
+Again all of it was drawn cloth, given to the Go package or the small caller.
+
+- 400 stripes of several colors, 300 florals saved as JPEG, 700 windowpanes, and 300 prints that repeat
+  only one way. All were right. So were 479 of 480 tartans, basket weaves, cross-stitches, dashes and
+  other prints of many parts. The odd one was a half-drop of 2 by 97 mm, which got a brick as below.
+- 249 previews, compared with the cloth that was drawn, with tilt, boxes and page scales. All were close.
+- 820 uncropped beds, with the swatch in a corner, the lid's color in the print, a crease, a bow, dim
+  sides, or a boxed label over its edge. Only three pale prints got no size, as README.md warns.
+- Cloth that's out of square, sateens and narrow drops, coarse weaves, and tolerances of 0.02 to 0.3.
+- Gray, 16-bit, CMYK, paletted and dithered pictures, a part of a JPEG, a link, a pipe and a full disk.
+  Prints of 1 mm on A4 and strips of 40,000 pixels took under 2 s, and memory leveled off over 400 calls.
+
+The scan, the tolerance and the colors are as above. Dots are navy on cream, in the middle of their
+cells, and a turn is clockwise about the top left.
+
+### Bug 3: a tall half-drop that's slightly out of square is quoted at half its length
+**Input.** Dots in dropped columns, on cloth whose weft slopes. With a slope of s, the point (x, y) has
+the print's color at (x, y - s * x). So the columns still run straight down the cloth, and repeat
+exactly at the cell's height. A slope of 2% is about 1°.
+
+**Right answer.** The same as with no slope, where each of these is right. NOTES.md says that a drop
+within 3% of square counts as none or a half, and that a print is described in dropped columns whenever
+a step goes straight along the cloth. Its rule 4 asks for the real repeat, half-drops included.
+
+**What it did.** None of these has a doubt, and each mismatch is 0.002 or less.
+
+| Cell | Drop | Radius | Slope | Turn | Right, in mm | Answer |
+|-|-|-|-|-|-|-|
+| 40 by 400 | 200 | 16 | 1.5% | 0° | half-drop, 10.0 by 100.0 | **brick, 20.0 by 50.0** |
+| 60 by 400 | 200 | 24 | 2% | 2° | half-drop, 15.0 by 100.0 | **brick, 30.0 by 50.0** |
+| 40 by 396 | 132 | 16 | 1% | 0° | drop, 10.0 by 99.0 | **brick, 30.0 by 33.0** |
+| 80 by 480 | 120 | 32 | -2.5% | 0° | drop, 20.0 by 120.0 | **brick, 80.0 by 30.0** |
+| 80 by 800 | 400 | 32 | 1.5% | 0° | 20.0 across, nothing along | **brick, 40.0 by 100.0** |
+| 40 by 400 | 0 | 16 | -2.5% | 2° | straight, 10.0 by 100.0 | **2.5 across**, nothing along |
+| 240 by 80 | 40 | 32 | 1.5% | 0° | half-drop, 60.0 by 20.0 | **drop**, with the right sizes |
+
+The fifth gets a length though the scan shows its 200 mm only 1.4 times, against rule 2. No tilt is
+more than 1.2° from the turn, so README.md's advice on tilt wouldn't catch them. The first, at a slope
+of 2%, does the same on A4 with noise at 150, 300 and 600 dpi, and at a tolerance of 0.05.
+
+Wrong sizes were seen only where a repeat is at least six times as long as its column is wide. The
+ticket's dots were right at every slope that was tried, up to 2.5%.
+
+### For the owner to decide
+- **Narrow drops go wrong at ordinary tilts, and the small caller hides the sign of it.** README.md
+  warns of a drop of a sixth or so at a steep tilt, and says to doubt a size that comes with too much
+  tilt. But the small caller never prints the tilt. Dots of radius 24 in cells of 80 by 320, with a drop
+  of a fifth and turned 3°, got 25.6 by 62.5, straight, and not 20.0 by 80.0. Dots of radius 16 in cells
+  of 40 by 480, with a drop of an eighth and not turned at all, got 66.6 by 18.0, and not 10.0 by 120.0.
+  Their tilts were 43° and -34°.
+- **Slanted stripes take the swatch's tilt into their sizes, and report a tilt of 0.** Stripes 20 mm
+  apart and 20° from upright are 58.5 along. Laid 3° to one side or the other, they got 51.2 and 68.4.
+  The print alone can't show the grain, but nothing warns that these have to lie exactly straight.
+- **Small dots on a coarse weave can get twice their width.** Dots 2 mm wide in a half-drop of 20 by
+  20 mm, on strong threads 1.2 mm apart, got 40.1 by 19.9, straight, with no doubt.
+- **README.md's first command failed once, and built no library.** On four cores, `stet release` stopped
+  after seven minutes, since the test at tests/beds.tests:115 ran past its limit of 30 s. That test
+  passed alone, in about 30 s, and a second release passed. So the gate may fail on a slow machine.
