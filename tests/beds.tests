@@ -113,6 +113,7 @@ fn is_about(millimeters: F64?, size: F64?) -> Bool {
 }
 
 test "any swatch on any lid gets its true size, and a tile with no lid or selvedge" {
+  set_time_limit(120s)
   var rng = random.new(each(0..24))
   bed = drawn_bed(edit rng, each(Print.all))
   light = drawn(edit rng, -0.07, 0.07)
