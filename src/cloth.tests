@@ -114,6 +114,12 @@ pub fn Cloth.noisy(self, deviation: F64) -> Cloth {
   @lit(_ => deviation * rng.normal())
 }
 
+// Adds a whole number from -4 to 4 to each pixel, or nothing with a seed of 0.
+pub fn Cloth.grainy(self, seed: Int) -> Cloth {
+  var rng = random.new(seed)
+  if seed == 0 { self } else { @lit(_ => F64(rng.between(-4, 4))) }
+}
+
 // Turns a step clockwise.
 pub fn turned(step: Vector, degrees: F64) -> Vector {
   (cos, sin) = (degrees.to_radians().cos(), degrees.to_radians().sin())

@@ -1,7 +1,7 @@
-// What the tests of boxes and uncropped scans share. Lengths are in pixels, four to the millimeter.
+// What the tests of whole swatches share. Lengths are in pixels, four to the millimeter.
 
 import fabric { Layout, Rectangle, Repeat, Rgb, find_repeat }
-import /src/cloth { Cloth, cream, navy, painted, past_nearest, red }
+import /src/cloth { Cloth, cream, navy, painted, past_nearest, red, turned }
 import /src/vector { Vector }
 
 pub const white = Rgb { red: 250, green: 250, blue: 250 }
@@ -50,6 +50,30 @@ pub fn alternating(point: Vector) -> Rgb {
 }
 
 pub fn phase(position: F64, period: F64) -> F64 { position - period * (position / period).floor() }
+
+// Gives each pixel the color at its middle, on cloth that's turned about the scan's top left.
+pub fn sampled(width: Int, height: Int, degrees: F64, print: fn(Vector) -> Rgb) -> Cloth {
+  painted(width, height, point => print(turned(point.plus(Vector { x: 0.5, y: 0.5 }), -degrees)))
+}
+
+// Scans the same cloth on A4 at 300 dots per inch, with noise unless the seed is 0.
+pub fn on_a4(degrees: F64, seed: Int, uncropped: Bool, print: fn(Vector) -> Rgb) -> Repeat {
+  cloth = sampled(2480, 3508, degrees, point => print(point.times(101.6 / 300.0))).grainy(seed)
+  find_repeat(cloth.width, cloth.height, cloth.pixels, 300.0, uncropped: uncropped)
+}
+
+// Returns whether each size is within `slack` millimeters of these pixels, or is absent as they are.
+pub fn has_sizes(repeat: Repeat, across: F64?, along: F64?, slack: F64 = 0.2) -> Bool {
+  [(repeat.across, across), (repeat.along, along)].all(((measurement, size)) => {
+    pixels = size else return measurement is none
+    measurement is some(own) and (own.millimeters - pixels / 4.0).abs() <= slack
+  })
+}
+
+// Leaves out the tile, which would fill the report of a failed test.
+pub fn measured(cloth: Cloth, tolerance: F64 = 0.1) -> Repeat {
+  Repeat { ..found(cloth, [], tolerance), tile: none }
+}
 
 pub fn found(cloth: Cloth, boxes: [Rectangle], tolerance: F64 = 0.1) -> Repeat {
   find_repeat(cloth.width, cloth.height, cloth.pixels, 101.6, tolerance, boxes)
