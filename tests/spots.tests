@@ -1,26 +1,30 @@
 // Rows of spots on stripes. Lengths are in pixels, four to the millimeter.
 
-import fabric { Repeat, Rgb }
-import /src/cloth { Cloth, cream, navy }
+import fabric { Layout, Repeat, Rgb }
+import random
+import /src/cloth { Cloth, cream, drawn, navy, red }
 import /src/vector { Vector }
 import ./swatches { has_sizes, is_in_dot, measured, on_a4, phase, sampled }
 
 const gold = Rgb { red: 230, green: 160, blue: 20 }
 
 // Navy stripes under rows of spots. Each row is `spacing` from the last, and its spots are `pitch`
-// apart. The stripes and the rows are upright unless they're level.
+// apart. The stripes and the rows are upright unless they're level, and upright rows may half-drop.
 type Spots {
   period: F64,
   stripe: F64,
   spacing: F64,
   pitch: F64,
   radius: F64,
+  ink: Rgb = gold,
   is_level: Bool = false,
+  is_dropped: Bool = false,
 }
 
 fn Spots.color(self, point: Vector) -> Rgb {
   Vector { x, y } = if @is_level { point.transposed() } else { point }
-  if is_in_dot(x, y, @spacing, @pitch, @radius) { return gold }
+  drop = if @is_dropped { (x / @spacing).floor() * @pitch / 2.0 } else { 0.0 }
+  if is_in_dot(x, y - drop, @spacing, @pitch, @radius) { return @ink }
   if phase(x, @period) < @stripe { navy } else { cream }
 }
 
@@ -32,7 +36,8 @@ fn Spots.has(self, repeat: Repeat, across: F64?, along: F64?) -> Bool {
 }
 
 fn Spots.is_whole(self, repeat: Repeat) -> Bool {
-  @has(repeat, @spacing, @pitch) and repeat.layout == :straight
+  @has(repeat, @spacing, @pitch)
+    and repeat.layout == (if @is_dropped { Layout.half_drop } else { Layout.straight })
 }
 
 fn Spots.is_rows(self, repeat: Repeat) -> Bool {
@@ -63,4 +68,45 @@ test "so they do on a tilted A4 scan" {
 test "at a lower tolerance, close spots get the whole print's repeat" {
   print = close_spots[each(0..4)]
   expect print.is_whole(measured(print.scan().grainy(each(0, 1)), 0.05))
+}
+
+// The spots range from overlapping to apart, and from within the tolerance to well outside it.
+fn drawn_spots(edit rng: random.Rng) -> Spots {
+  (period, radius) = (drawn(edit rng, 12.0, 24.0), drawn(edit rng, 4.0, 8.0))
+  is_level = rng.chance(0.4)
+  Spots {
+    period,
+    stripe: period * drawn(edit rng, 0.25, 0.5),
+    spacing: period * F64(rng.between(3, 6)),
+    pitch: 2.0 * radius * drawn(edit rng, 0.8, 1.8),
+    radius,
+    ink: if rng.chance(0.6) { gold } else { red },
+    is_level,
+    is_dropped: not is_level and rng.chance(0.3),
+  }
+}
+
+test "spots on stripes get only sizes that the cloth has, however close together they lie" {
+  set_time_limit(120s)
+  var rng = random.new(each(0..120))
+  print = drawn_spots(edit rng)
+  degrees = if rng.chance(0.3) { 0.0 } else { drawn(edit rng, -3.0, 3.0) }
+  repeat = measured(sampled(520, 520, degrees, point => print.color(point)).grainy(rng.below(4)))
+  expect print.is_whole(repeat)
+    or print.has(repeat, print.spacing, none)
+    or print.has(repeat, print.period, none)
+}
+
+const far_spots = Spots { period: 26.0, stripe: 8.0, spacing: 182.0, pitch: 200.0, radius: 22.0 }
+
+test "spots that once got half their pitch, twice it, or a little more get their own" {
+  (print, degrees, tolerance) = each(
+    (Spots { period: 43.0, stripe: 11.0, spacing: 258.0, pitch: 62.0, radius: 23.0 }, 1.5, 0.2),
+    (Spots { period: 13.56, stripe: 5.0, spacing: 67.8, pitch: 23.1, radius: 10.7 }, 1.6, 0.1),
+    (Spots { ..far_spots, ink: Rgb { red: 30, green: 110, blue: 60 }, is_level: true }, 1.9, 0.1),
+  )
+
+  expect print.is_whole(
+    measured(sampled(800, 1120, degrees, point => print.color(point)), tolerance)
+  )
 }

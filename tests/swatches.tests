@@ -62,7 +62,8 @@ pub fn on_a4(degrees: F64, seed: Int, uncropped: Bool, print: fn(Vector) -> Rgb)
   find_repeat(cloth.width, cloth.height, cloth.pixels, 300.0, uncropped: uncropped)
 }
 
-// Returns whether each size is within `slack` millimeters of these pixels, or is absent as they are.
+// Returns whether each size is within `slack` millimeters of these pixels, or is absent as they
+// are.
 pub fn has_sizes(repeat: Repeat, across: F64?, along: F64?, slack: F64 = 0.2) -> Bool {
   [(repeat.across, across), (repeat.along, along)].all(((measurement, size)) => {
     pixels = size else return measurement is none
