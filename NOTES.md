@@ -1,9 +1,7 @@
 # Notes
 
 ## Open questions about the spec
-- **Should a drop that's too fine for the page still show in its steps?** The layout has to be as
-  without a page scale, and a step is in whole pixels. So the step is the nearest one, and a drop or a
-  brick may then have the steps of a straight repeat, or a drop those of a half-drop.
+None.
 
 ## Rules that must always hold
 1. A preview repeats exactly at the whole-pixel steps that I was given.
@@ -34,6 +32,8 @@
 16. The page scale never changes the millimeters that I quote from, or whether I get a doubt.
 17. Without a page scale, every answer is as it was before there was one, and no slower. My catalog
     program keeps working unchanged.
+18. Spots on stripes never get a size that the cloth doesn't have, however close together they lie.
+    Where they run together, they may be stripes at the spacing of their rows.
 
 ## Other rules
 - A call that neither is uncropped nor has a box gets no rectangle, even with a page scale.

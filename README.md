@@ -113,6 +113,10 @@ the tolerance: usually, a shift by one of the ground's steps may change a tenth 
 contrast. As for any repeat, longer shifts are allowed 1.5 times that. For a red spot on navy and
 cream stripes, the limit comes when the spot covers about 5% of the cloth.
 
+Rows of spots on stripes that don't fit get the whole print's repeat too, unless the spots run together.
+They do if any shift along their rows fits, and changes under about a quarter as much as a shift by one
+of the ground's stripes. They're then stripes, at the spacing of their rows.
+
 Lay the swatch flat, with its length running down the scan and within about 5° of straight. Crop the
 scan to the cloth, or say that it's uncropped. On four cores, an A4 scan takes about 0.4 s at 300 dpi
 and 0.9 s at 600. Boxes or an uncropped scan make that about 1.5 times as long, or nearly three at 72
@@ -164,6 +168,7 @@ again with twice the tolerance and the same options.
 | Recognize stripes, and tell a waver from a printed wave | search, stripes, wavering |
 | Find the steps that fit, and choose the two shortest | fitting, lattice |
 | If a ground doesn't fit, lift the motif off it and find the steps that carry it | search, motif |
+| Follow rows of close spots from one spot to the next | rows |
 | Place the steps of stripes that are crossed by soft bands | bands |
 | Straighten them into a grid of whole pixels, check its steps, and measure it | frame, search, measuring |
 | Fit the tile to the kept cloth, so that it has no holes | placement, filling |
@@ -234,6 +239,7 @@ tilt, threads, noise, waves and uneven light. No real scan has been tried.
 | The reported steps fit, worked out afresh from the pixels. The repeat is the one that a plain search of all shifts finds, if its finest ground fits, and otherwise no larger than the whole print's. These scans are small and flawless | tests/smallest.tests |
 | A flawed scan's tile looks like its cloth, shows no seam, and is cut on bare ground | tests/tiles.tests |
 | Plaids, and stripes crossed by sharp, soft or faint bands, get their true sizes | tests/plaids.tests |
+| Spots on stripes, from overlapping to apart, get the whole print's repeat, their rows' or the stripes' | tests/spots.tests |
 | Chevrons and herringbones get the width of their zigzag, and dots with a patch at the edge get their own size or none | tests/chance.tests |
 | A pale print gets its true size when the light changes steadily across the scan | tests/light.tests |
 | Wavy dots, alternating rows and a spot on stripes get the right doubt and keep their own answer. Drawn scans get the doubt that a second call gives | tests/doubts.tests, go/cmd/swatch |

@@ -13,6 +13,7 @@ import ./mask { Mask }
 import ./mismatch { Mismatches }
 import ./motif
 import ./picture { Picture, Scan }
+import ./rows { Valleys }
 import ./smoothing
 import ./stripes { Trough }
 import ./vector { Vector, vector }
@@ -23,6 +24,9 @@ const motif_weight = 8.0
 
 // A shift whose mismatch is this much above a neighbor's isn't as good a step.
 const clearly_worse = 0.05
+
+// A ridge between two dips may seem this many times as high as it is at whole pixels.
+const ridge_margin = 1.25
 
 // Each try rules out at least one step that fits by chance. It's rare to need a second.
 const most_tries = 8
@@ -100,8 +104,12 @@ fn Search.propose(self) -> Frame? {
 
   trough = Trough.of(@mismatches, leniency * @tolerance)
   straight = stripes.direction(@mismatches, @tolerance)
-  if straight is none and not trough.is_narrow() { return @on_lattice() }
-  @on_stripes(trough, straight)
+  if straight is not none or trough.is_narrow() { return @on_stripes(trough, straight) }
+
+  // Whole pixels may slip past a ridge that only just ends the trough, and join the dips beyond it.
+  beyond = Trough.of(@mismatches, ridge_margin * leniency * @tolerance)
+  is_valley = beyond.is_narrow() and beyond.length > 2.0 * trough.length
+  if is_valley { @on_stripes(beyond, none) } else { @on_lattice() }
 }
 
 // Frames a print whose ground, if it has one, is of dots, checks or the like.
@@ -143,11 +151,24 @@ fn Search.on_stripes(self, trough: Trough, straight: Vector?) -> Frame? {
   if not (fits_along and across is some(fit) and is_stripes_own(fit, dips, printed)) {
     // Any shift along stripes is a step of theirs, and a waver barely spoils a short one.
     distance = min(trough.length / 2.0, F64(min(@picture.width, @picture.height)) / 24.0)
-    if @stressing_motif([trough.direction.times(distance)]) is some(stressed) {
-      // Bands leave a step straight across the stripes. Any other motif pins its own steps down.
+    stress = @stressing_motif([trough.direction.times(distance)])
+    valleys = Valleys { mismatches: @mismatches, trough, tolerance: @tolerance }
+    in_rows = valleys.steps(dips, printed, stress)
+    if stress is some(stressed) {
+      // Stress may not part the dips of spots that are close together, or may add some between.
       fits = @stressed_fits(stressed)
-      is_banded = printed > @tolerance and across is not none
-      return @frame(if is_banded { bands.placed(@mismatches, fits, printed) } else { fits })
+      if in_rows.is_empty() or rows.have_pitch(fits, in_rows[0].step) {
+        // Bands leave a step from each stripe to the next. Any other motif pins its own steps down.
+        is_banded =
+          printed > @tolerance and across is not none and valleys.carries(dips[0].step, stressed)
+        return @frame(if is_banded { bands.placed(@mismatches, fits, printed) } else { fits })
+      }
+    }
+
+    // What spoils the stripes along themselves, and can't be lifted off, may be soft bands.
+    if not in_rows.is_empty() {
+      is_banded = stress is none and not fits_along
+      return @frame(if is_banded { bands.placed(@mismatches, in_rows, printed) } else { in_rows })
     }
   }
 
