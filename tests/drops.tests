@@ -1,0 +1,46 @@
+// Dropped columns, on cloth that's turned or out of square. Lengths are in pixels, four to the
+// millimeter.
+
+import fabric { Layout, Repeat, Rgb }
+import /src/cloth { cream, navy }
+import /src/vector { Vector }
+import ./swatches { has_sizes, is_in_dot, measured, sampled }
+
+// A dot in the middle of each cell. Each column is `drop` lower than the last, and the weft falls
+// by `slope` of the way that it goes across.
+type Columns { width: F64, height: F64, drop: F64, radius: F64, slope: F64 = 0.0 }
+
+fn Columns.color(self, point: Vector) -> Rgb {
+  down = point.y - @slope * point.x - @drop * (point.x / @width).floor()
+  if is_in_dot(point.x, down, @width, @height, @radius) { navy } else { cream }
+}
+
+fn Columns.measured(self, degrees: F64) -> Repeat {
+  measured(sampled(800, 1120, degrees, point => @color(point)))
+}
+
+test "a slope in the weft changes neither the sizes nor the layout" {
+  (width, height, drop, radius, slope, degrees, layout) = each(
+    (40.0, 400.0, 200.0, 16.0, 0.015, 0.0, Layout.half_drop),
+    (60.0, 400.0, 200.0, 24.0, 0.02, 2.0, Layout.half_drop),
+    (40.0, 396.0, 132.0, 16.0, 0.01, 0.0, Layout.other_drop),
+    (80.0, 480.0, 120.0, 32.0, -0.025, 0.0, Layout.other_drop),
+    (40.0, 400.0, 0.0, 16.0, -0.025, 2.0, Layout.straight),
+    (240.0, 80.0, 40.0, 32.0, 0.015, 0.0, Layout.half_drop),
+  )
+
+  repeat = Columns { width, height, drop, radius, slope }.measured(degrees)
+  expect has_sizes(repeat, width, height) and repeat.layout == layout
+}
+
+test "a sloping half-drop that isn't shown twice gets no length" {
+  print = Columns { width: 80.0, height: 800.0, drop: 400.0, radius: 32.0, slope: 0.015 }
+  repeat = print.measured(0.0)
+  expect has_sizes(repeat, 80.0, none) and repeat.layout == :unknown
+}
+
+test "a brick whose shift is far from a half is still a brick" {
+  rows = Columns { width: 80.0, height: 240.0, drop: 108.0, radius: 24.0 }
+  repeat = measured(sampled(800, 1120, each(0.0, 3.0), point => rows.color(point.transposed())))
+  expect has_sizes(repeat, 240.0, 80.0) and repeat.layout == :brick
+}
