@@ -1,4 +1,5 @@
-import ./cloth { turned }
+import random
+import ./cloth { drawn, turned }
 import ./fitting { Fit }
 import ./vector { vector }
 
@@ -46,6 +47,38 @@ test "bricks are laid in rows only if no step goes straight along the cloth" {
 test "cloth that's a little out of square is squared" {
   expect framed(vector(100, each(-2, 2)), vector(0, 80)).grid == Grid { width: 100, height: 80 }
   expect framed(vector(100, 42), vector(0, 80)).grid == Grid { width: 100, height: 80, drop: 40 }
+}
+
+// Frames columns whose weft falls by `slope` of the way that it goes across.
+fn framed_columns(width: F64, height: F64, drop: F64, slope: F64, degrees: F64) -> Frame {
+  across = Vector { x: width, y: drop + slope * width }
+  framed(turned(across, degrees), turned(Vector { x: 0.0, y: height }, degrees))
+}
+
+fn Frame.has_own(self, width: F64, height: F64, degrees: F64) -> Bool {
+  (@across.size - width).abs() < 0.01
+    and (@along.size - height).abs() < 0.01
+    and (@tilt_degrees() - degrees).abs() < 0.2
+}
+
+// Draws either limit as often as all that's between them.
+fn drawn_to_limits(edit rng: random.Rng, low: F64, high: F64) -> F64 {
+  [low, high, drawn(edit rng, low, high)][rng.below(3)]
+}
+
+test "any common layout keeps its sizes at any slight slope and tilt" {
+  share = each(0.0, 0.5, 1.0 / 3.0, 2.0 / 3.0, 0.25, 0.75)
+  var rng = random.new(1)
+  for _ in 0..2000 {
+    width = drawn(edit rng, 30.0, 300.0)
+    height = width * drawn_to_limits(edit rng, 0.15, 10.0)
+    slope = drawn_to_limits(edit rng, -0.025, 0.025)
+    degrees = drawn_to_limits(edit rng, -5.0, 5.0)
+    frame = framed_columns(width, height, share * height, slope, degrees)
+    expect frame.has_own(width, height, degrees) and frame.grid.shift == 0
+    if share == 0.0 { expect frame.grid.drop == 0 }
+    if share == 0.5 { expect (2 * frame.grid.drop - frame.grid.height).abs() <= 1 }
+  }
 }
 
 test "the grid's steps lead to the print's" (x: i8, y: i8, other_x: i8, other_y: i8) {

@@ -2,17 +2,31 @@
 // millimeter.
 
 import fabric { Layout, Repeat, Rgb }
-import /src/cloth { cream, navy }
-import /src/vector { Vector }
-import ./swatches { has_sizes, is_in_dot, measured, sampled }
+import random
+import /src/cloth { cream, drawn, navy, past_nearest, scanned }
+import /src/vector { Vector, round_int }
+import ./swatches { has_sizes, measured, sampled }
 
 // A dot in the middle of each cell. Each column is `drop` lower than the last, and the weft falls
 // by `slope` of the way that it goes across.
-type Columns { width: F64, height: F64, drop: F64, radius: F64, slope: F64 = 0.0 }
+type Columns {
+  width: F64,
+  height: F64,
+  drop: F64,
+  radius: F64,
+  slope: F64 = 0.0,
+  petals: F64 = 0.0,
+}
 
 fn Columns.color(self, point: Vector) -> Rgb {
   down = point.y - @slope * point.x - @drop * (point.x / @width).floor()
-  if is_in_dot(point.x, down, @width, @height, @radius) { navy } else { cream }
+  offset = Vector {
+    x: past_nearest(point.x - @width / 2.0, @width),
+    y: past_nearest(down - @height / 2.0, @height),
+  }
+
+  edge = @radius * (0.6 + 0.4 * (@petals * offset.y.atan2(offset.x) / 2.0).cos().abs())
+  if offset.length() <= edge { navy } else { cream }
 }
 
 fn Columns.measured(self, degrees: F64) -> Repeat {
@@ -43,4 +57,27 @@ test "a brick whose shift is far from a half is still a brick" {
   rows = Columns { width: 80.0, height: 240.0, drop: 108.0, radius: 24.0 }
   repeat = measured(sampled(800, 1120, each(0.0, 3.0), point => rows.color(point.transposed())))
   expect has_sizes(repeat, 240.0, 80.0) and repeat.layout == :brick
+}
+
+// Draws columns of 8 to 40 mm that come level again after `count` of them.
+fn drawn_columns(edit rng: random.Rng, count: Int, slope: F64) -> Columns {
+  width = 32.0 * 5.0.pow(rng.float().powi(2))
+  height = min(width * drawn(edit rng, 1.0, 10.0), 500.0)
+  radius = width * drawn(edit rng, 0.2, 0.45)
+  petals = if rng.chance(0.5) { 0.0 } else { 6.0 }
+  Columns { width, height, drop: height / F64(count), radius, slope, petals }
+}
+
+// Measures a flawed scan that shows a little over two repeats each way.
+fn Columns.is_measured_rightly(self, degrees: F64) -> Bool {
+  (width, height) = (round_int(2.0 * @width) + 120, round_int(2.0 * @height) + 120)
+  repeat = measured(scanned(width, height, degrees, point => @color(point)))
+  has_sizes(repeat, @width, @height) and (repeat.tilt_degrees - degrees).abs() <= 0.2
+}
+
+test "any scan of a common layout gets its own sizes at a slight slope and tilt" {
+  set_time_limit(120s)
+  var rng = random.new(each(0..20))
+  slope = drawn(edit rng, -0.025, 0.025)
+  expect drawn_columns(edit rng, each(1..=4), slope).is_measured_rightly(drawn(edit rng, -3.0, 3.0))
 }
