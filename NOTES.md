@@ -34,6 +34,8 @@ None.
     program keeps working unchanged.
 18. Spots on stripes never get a size that the cloth doesn't have, however close together they lie.
     Where they run together, they may be stripes at the spacing of their rows.
+19. A small tilt, or a slight slope in the weft, doesn't change the sizes that I quote from, within
+    the limits that README.md gives.
 
 ## Other rules
 - A call that neither is uncropped nor has a box gets no rectangle, even with a page scale.
@@ -70,6 +72,7 @@ None.
   half-brick or a checkerboard is a half-drop. Otherwise it's a brick, and its repeat along is the
   height of one row.
 - A drop or shift that's within 3% of square counts as none, and a drop that near a half as a half.
+  So a third-drop that's six times as wide as it's long, or wider, is called a half-drop.
 - Stripes within 10° of a side are measured only across themselves, and their tile is square if the
   scan has room. Stripes that are more slanted are measured both ways.
 - Stripes that waver so much that they no longer fit along themselves keep their size. Within 10° of

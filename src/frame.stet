@@ -15,6 +15,16 @@ const greatest_tilt_degrees = 10.0
 // How far a swatch usually lies from straight.
 const usual_tilt_degrees = 2.0
 
+// A swatch is to be laid within 5° of straight. Each of these limits has a little to spare, since
+// what's compared with it was measured.
+const laid_tilt_degrees = 5.5
+
+// In a repeat of more than ten times its column's width, a slope can pass for another drop.
+const tallest_sloping = 10.25
+
+// A straight repeat, or a drop of a half, a third or a quarter, is level after this many columns.
+const common_columns = 4
+
 // What the print does in one direction. If it doesn't repeat, the tile holds all that was scanned.
 pub type Run = repeats | never_repeats | never_changes
 
@@ -127,6 +137,11 @@ fn plane(first: Vector, second: Vector, extent: Vector, mismatch: F64) -> Frame 
   steps = short_steps(first, second)
   area = first.cross(second).abs()
 
+  usual = steps.filter(step => is_usual_grain(step, steps, area))
+  if usual.min_by(step => step.length()) is some(step) {
+    return columns(step, steps, area, extent, mismatch)
+  }
+
   grain = steps.min_by(step => doubt(step, steps, area)) else panic("a lattice has steps")
   if is_upright(grain) { return columns(grain, steps, area, extent, mismatch) }
 
@@ -137,6 +152,28 @@ fn plane(first: Vector, second: Vector, extent: Vector, mismatch: F64) -> Frame 
 
   turned = steps.map(step => step.transposed())
   columns(grain.transposed(), turned, area, extent.transposed(), mismatch).transposed()
+}
+
+// Returns whether columns along a step make a common layout, on a swatch that was laid as it should
+// be. The same lattice may be a brick at another tilt, but that's far less likely.
+fn is_usual_grain(grain: Vector, steps: [Vector], area: F64) -> Bool {
+  if not is_upright(grain) or degrees_off_side(grain) > laid_tilt_degrees { return false }
+
+  height = grain.length()
+  width = area / height
+  drop_share = next_column(grain, steps, area).dot(grain) / grain.dot(grain)
+  for count in 1..=common_columns {
+    drops = F64(count) * drop_share
+    slope = (drops - drops.round()).abs() * height / (F64(count) * width)
+    if height <= tallest_sloping * width and slope <= out_of_square { return true }
+  }
+
+  false
+}
+
+// Returns a step into the next column to the right of those that run down along this one.
+fn next_column(along: Vector, steps: [Vector], area: F64) -> Vector {
+  steps.min_by(step => (step.cross(along) - area).abs()) else panic("a lattice has steps")
 }
 
 // How unlikely it is that a step follows the cloth's threads. Some long step lies near a side of
@@ -163,8 +200,7 @@ fn square_to(grain: Vector, steps: [Vector], area: F64) -> Vector? {
 // Lays a lattice out in columns that run along one of its steps.
 fn columns(grain: Vector, steps: [Vector], area: F64, extent: Vector, mismatch: F64) -> Frame {
   along = if grain.y < 0.0 { grain.times(-1.0) } else { grain }
-  neighbor =
-    steps.min_by(step => (step.cross(along) - area).abs()) else panic("a lattice has steps")
+  neighbor = next_column(along, steps, area)
   height = along.length()
   width = area / height
 
@@ -186,7 +222,7 @@ fn columns(grain: Vector, steps: [Vector], area: F64, extent: Vector, mismatch: 
 fn whole_drop(share: F64, width: F64, height: F64) -> Int {
   pixels = whole_size(height)
   drop = round_int(share * F64(pixels)).clamp(0, pixels - 1)
-  is_half = (2.0 * share - 1.0).abs() * height <= slack(2.0 * width, height, 2.0)
+  is_half = (share - 0.5).abs() * height <= slack(width, height, 1.0)
   if is_half and (2 * drop - pixels).abs() > 1 { pixels / 2 } else { drop }
 }
 
