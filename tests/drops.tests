@@ -53,6 +53,15 @@ test "a sloping half-drop that isn't shown twice gets no length" {
   expect has_sizes(repeat, 80.0, none) and repeat.layout == :unknown
 }
 
+test "a narrow drop gets its own sizes and the swatch's tilt" {
+  (width, height, drop, radius) =
+    each((80.0, 320.0, 64.0, 24.0), (80.0, 480.0, 80.0, 24.0), (40.0, 480.0, 60.0, 16.0))
+  degrees = each(3.0, 0.0, -3.0)
+  repeat = Columns { width, height, drop, radius }.measured(degrees)
+  expect has_sizes(repeat, width, height) and repeat.layout == :other_drop
+  expect (repeat.tilt_degrees - degrees).abs() <= 0.2
+}
+
 test "a brick whose shift is far from a half is still a brick" {
   rows = Columns { width: 80.0, height: 240.0, drop: 108.0, radius: 24.0 }
   repeat = measured(sampled(800, 1120, each(0.0, 3.0), point => rows.color(point.transposed())))
