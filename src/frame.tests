@@ -81,6 +81,19 @@ test "any common layout keeps its sizes at any slight slope and tilt" {
   }
 }
 
+test "any drop of a fifth to an eighth keeps its sizes on square cloth within 3° of straight" {
+  (count, rises) = (F64(each(5..=8)), each(false, true))
+  var rng = random.new(1)
+  for _ in 0..2000 {
+    width = drawn(edit rng, 20.0, 300.0)
+    height = width * drawn_to_limits(edit rng, 0.5, 40.0)
+    drop = if rises { height - height / count } else { height / count }
+    degrees = drawn_to_limits(edit rng, -3.0, 3.0)
+    frame = framed_columns(width, height, drop, 0.0, degrees)
+    expect frame.has_own(width, height, degrees) and frame.grid.shift == 0 and frame.grid.drop > 0
+  }
+}
+
 test "the grid's steps lead to the print's" (x: i8, y: i8, other_x: i8, other_y: i8) {
   (first, second) = (vector(x, y), vector(other_x, other_y))
   area = first.cross(second).abs()

@@ -90,3 +90,9 @@ test "any scan of a common layout gets its own sizes at a slight slope and tilt"
   slope = drawn(edit rng, -0.025, 0.025)
   expect drawn_columns(edit rng, each(1..=4), slope).is_measured_rightly(drawn(edit rng, -3.0, 3.0))
 }
+
+test "any scan of a narrow drop gets its own sizes at a slight tilt" {
+  set_time_limit(120s)
+  var rng = random.new(each(0..15))
+  expect drawn_columns(edit rng, each(5..=8), 0.0).is_measured_rightly(drawn(edit rng, -3.0, 3.0))
+}
