@@ -146,6 +146,16 @@ again with twice the tolerance and the same options.
 - A wave that's shown twice is taken for how the swatch lay, and gives no length, if it strays to each
   side by under about 0.6 mm and by under 1% of its own length.
 - A reported step may mismatch by up to 1.5 times the tolerance, if the steps that add up to it fit.
+- **A scan can't always tell a drop from a brick** that lay a few degrees the other way, or whose weft
+  slopes. It's taken for dropped columns whenever it could be one of these, and if several, for the one
+  with the shortest repeat. So a brick that could be one is measured as that.
+  - A straight repeat, or a drop of a half, a third or a quarter, that lies within 5° of straight, whose
+    weft slopes by up to 3%, and that's up to ten times as long as a column is wide.
+  - A drop of some fifths, sixths, sevenths or eighths, on square cloth within 3° of straight.
+
+  Any other drop or brick may be read as another layout, with other sizes. So lay it as straight as you
+  can, and doubt any size that comes with more tilt than the swatch had.
+- **Slanted stripes have to lie exactly straight,** since a tilt goes into their sizes unreported.
 - A motif that nearly fills its stripes is a band. If it's on every second stripe, a shift by one
   stripe can be within the tolerance, and it then gets one stripe across and its own length along.
 - **A scan can't always tell bare ground from lid or selvedge.** The cloth is then taken to end at its
@@ -240,6 +250,7 @@ tilt, threads, noise, waves and uneven light. No real scan has been tried.
 | A flawed scan's tile looks like its cloth, shows no seam, and is cut on bare ground | tests/tiles.tests |
 | Plaids, and stripes crossed by sharp, soft or faint bands, get their true sizes | tests/plaids.tests |
 | Spots on stripes, from overlapping to apart, get the whole print's repeat, their rows' or the stripes' | tests/spots.tests |
+| Straight repeats and drops keep their sizes at the tilts and slopes that the limits give | tests/drops.tests, src/frame.tests |
 | Chevrons and herringbones get the width of their zigzag, and dots with a patch at the edge get their own size or none | tests/chance.tests |
 | A pale print gets its true size when the light changes steadily across the scan | tests/light.tests |
 | Wavy dots, alternating rows and a spot on stripes get the right doubt and keep their own answer. Drawn scans get the doubt that a second call gives | tests/doubts.tests, go/cmd/swatch |
@@ -257,8 +268,6 @@ These are known to go wrong:
 - A label, a stain or a rim of the scanner's lid that isn't left out often leaves a scan with no size,
   and now and then gives it a multiple of the true one. So may a selvedge that's mistaken for cloth.
 - A steep herringbone whose lines are about a millimeter apart may get a wrong size or none.
-- A narrow drop of a sixth or so may be read as another layout at a steep tilt. Doubt any size that
-  comes with more tilt than the swatch had.
 - Stripes that fade in turn, and large soft spots that run together, may get a wrong size or none.
 
 [NOTES.md](NOTES.md) has the rules that must always hold, and the smaller ones.

@@ -25,6 +25,11 @@ const tallest_sloping = 10.25
 // A straight repeat, or a drop of a half, a third or a quarter, is level after this many columns.
 const common_columns = 4
 
+// A narrow drop is level after up to this many. One of those at 4° may be another at -3°, so
+// they're only looked for within 3° of straight, on square cloth.
+const most_columns = 8
+const narrow_tilt_degrees = 3.25
+
 // What the print does in one direction. If it doesn't repeat, the tile holds all that was scanned.
 pub type Run = repeats | never_repeats | never_changes
 
@@ -137,7 +142,7 @@ fn plane(first: Vector, second: Vector, extent: Vector, mismatch: F64) -> Frame 
   steps = short_steps(first, second)
   area = first.cross(second).abs()
 
-  usual = steps.filter(step => is_usual_grain(step, steps, area))
+  usual = short_steps(first, second, most_columns).filter(step => is_usual_grain(step, steps, area))
   if usual.min_by(step => step.length()) is some(step) {
     return columns(step, steps, area, extent, mismatch)
   }
@@ -154,18 +159,23 @@ fn plane(first: Vector, second: Vector, extent: Vector, mismatch: F64) -> Frame 
   columns(grain.transposed(), turned, area, extent.transposed(), mismatch).transposed()
 }
 
-// Returns whether columns along a step make a common layout, on a swatch that was laid as it should
-// be. The same lattice may be a brick at another tilt, but that's far less likely.
+// Returns whether columns along a step make a common layout or a narrow drop, on a swatch that was
+// laid as it should be. The same lattice may be a brick at another tilt, but that's less likely.
 fn is_usual_grain(grain: Vector, steps: [Vector], area: F64) -> Bool {
-  if not is_upright(grain) or degrees_off_side(grain) > laid_tilt_degrees { return false }
+  tilt = degrees_off_side(grain)
+  if not is_upright(grain) or tilt > laid_tilt_degrees { return false }
 
   height = grain.length()
   width = area / height
   drop_share = next_column(grain, steps, area).dot(grain) / grain.dot(grain)
-  for count in 1..=common_columns {
-    drops = F64(count) * drop_share
-    slope = (drops - drops.round()).abs() * height / (F64(count) * width)
-    if height <= tallest_sloping * width and slope <= out_of_square { return true }
+  for count in 1..=most_columns {
+    (drops, weft) = (F64(count) * drop_share, F64(count) * width)
+    slope = (drops - drops.round()).abs() * height / weft
+    may_slope = count <= common_columns and height <= tallest_sloping * width
+    if may_slope and slope <= out_of_square { return true }
+    if tilt <= narrow_tilt_degrees and slope * height <= slack(height, weft, F64(count)) {
+      return true
+    }
   }
 
   false
