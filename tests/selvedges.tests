@@ -4,7 +4,8 @@ import fabric { Rectangle, Rgb }
 import /src/cloth { Cloth, cream, inked, navy, painted, red, turned }
 import /src/vector { Vector, vector }
 import ./swatches {
-  black, box, check, dots, is_in, is_kept_of, is_tile_of, on_lid, phase, told, uncropped, white,
+  black, box, check, dots, is_in, is_in_dot, is_kept_of, is_tile_of, on_a4, on_lid, phase, sampled,
+  told, uncropped, white,
 }
 
 test "a white selvedge is left out on a black lid" {
@@ -83,4 +84,38 @@ test "a selvedge is left out where its edge slips behind a box" {
 
   repeat = uncropped(cloth, [box(10, 0, 22, 440)])
   expect told(repeat) == "14.0 x 20.0 half_drop" and repeat.cloth is some(kept) and kept.left >= 74
+}
+
+// A length of dots that runs off the scan's top, bottom and left. Its selvedge starts at `edge`.
+fn laid_over(point: Vector, edge: F64, radius: F64, selvedge: Rgb, lid: Rgb) -> Rgb {
+  if point.x >= edge {
+    return if point.x < edge + 40.0 { selvedge } else { lid }
+  }
+
+  down = point.y - 40.0 * (point.x / 56.0).floor()
+  if is_in_dot(point.x, down, 56.0, 80.0, radius) { navy } else { cream }
+}
+
+test "a length that's laid over the bed keeps its print, and not its selvedge" {
+  (edge, radius, selvedge, lid) =
+    each((360.0, 10.0, red, white), (360.0, 10.0, white, black), (700.0, 4.0, red, white))
+  repeat =
+    uncropped(sampled(800, 1120, 0.0, point => laid_over(point, edge, radius, selvedge, lid)))
+  expect told(repeat) == "14.0 x 20.0 half_drop" and is_tile_of(repeat, [navy, cream])
+  expect repeat.cloth is some(kept) and F64(kept.left + kept.width) <= edge
+}
+
+test "so it does when it's mirrored or noisy" {
+  (flip, seed) = each((800.0, 0), (0.0, 1))
+  cloth = sampled(800, 1120, 0.0, point => {
+    laid_over(Vector { ..point, x: (flip - point.x).abs() }, 360.0, 10.0, red, white)
+  })
+
+  expect told(uncropped(cloth.grainy(seed))) == "14.0 x 20.0 half_drop"
+}
+
+test "so it does on A4, straight or turned" {
+  set_time_limit(120s)
+  repeat = on_a4(each(0.0, 0.5, 2.0), 0, true, point => laid_over(point, 360.0, 10.0, red, white))
+  expect told(repeat) == "14.0 x 20.0 half_drop"
 }
