@@ -1,11 +1,12 @@
 // Uncropped scans of swatches with a selvedge. Lengths are in pixels, four to the millimeter.
 
 import fabric { Rectangle, Rgb }
-import /src/cloth { Cloth, cream, inked, navy, painted, red, turned }
+import random
+import /src/cloth { Cloth, cream, drawn, gray, inked, navy, painted, red, turned }
 import /src/vector { Vector, vector }
 import ./swatches {
-  black, box, check, dots, is_in, is_in_dot, is_kept_of, is_tile_of, on_a4, on_lid, phase, sampled,
-  told, uncropped, white,
+  black, box, check, dots, has_sizes, is_in, is_in_dot, is_kept_of, is_tile_of, on_a4, on_lid,
+  phase, sampled, told, uncropped, white,
 }
 
 test "a white selvedge is left out on a black lid" {
@@ -118,4 +119,28 @@ test "so it does on A4, straight or turned" {
   set_time_limit(120s)
   repeat = on_a4(each(0.0, 0.5, 2.0), 0, true, point => laid_over(point, 360.0, 10.0, red, white))
   expect told(repeat) == "14.0 x 20.0 half_drop"
+}
+
+test "any length keeps its print and gets its sizes, however much selvedge and lid lie beside it" {
+  set_time_limit(120s)
+  var rng = random.new(each(0..60))
+  (width, height) = (drawn(edit rng, 36.0, 60.0), drawn(edit rng, 40.0, 100.0))
+  radius = drawn(edit rng, 4.0, 12.0)
+  (edge, selvedge) = (drawn(edit rng, 240.0, 480.0), drawn(edit rng, 10.0, 80.0))
+  (lid, ground) = ([white, black, gray(128.0)][rng.below(3)], [cream, white][rng.below(2)])
+  (flip, degrees) = (560.0 * F64(rng.below(2)), F64(rng.below(2)) * drawn(edit rng, -3.0, 3.0))
+  cloth = sampled(560, 400, degrees, point => {
+    x = if flip > 0.0 { flip - point.x } else { point.x }
+    if x >= edge {
+      return if x < edge + selvedge { red } else { lid }
+    }
+
+    if is_in_dot(x, point.y, width, height, radius) { navy } else { ground }
+  })
+
+  repeat = uncropped(cloth.grainy(rng.below(2)))
+  expect has_sizes(repeat, width, height)
+  expect repeat.tile is some(tile)
+    and tile.pixels.all(color => Int(color.red) < Int(color.green) + 20)
+  expect repeat.cloth is some(kept) and F64(kept.width) > edge - 2.0 * width
 }
