@@ -36,6 +36,7 @@ None.
     Where they run together, they may be stripes at the spacing of their rows.
 19. A small tilt, or a slight slope in the weft, doesn't change the sizes that I quote from, within
     the limits that README.md gives.
+20. An uncropped scan never keeps the selvedge in place of the print.
 
 ## Other rules
 - A call that neither is uncropped nor has a box gets no rectangle, even with a page scale.

@@ -255,7 +255,7 @@ tilt, threads, noise, waves and uneven light. No real scan has been tried.
 | A pale print gets its true size when the light changes steadily across the scan | tests/light.tests |
 | Wavy dots, alternating rows and a spot on stripes get the right doubt and keep their own answer. Drawn scans get the doubt that a second call gives | tests/doubts.tests, go/cmd/swatch |
 | Labels, bands and corners in boxes are left out, and a check that's cut by bands gets its true sizes or none | tests/boxes.tests |
-| Swatches on several lids, with tilt, teeth, shadow, dust and selvedges, get their true sizes and rectangles, and no lid in the tile | tests/uncropped.tests, tests/selvedges.tests, tests/beds.tests |
+| Swatches on several lids, and lengths laid over the bed, with tilt, teeth, shadow, dust and selvedges, get their true sizes and rectangles, and no lid in the tile | tests/uncropped.tests, tests/selvedges.tests, tests/beds.tests |
 | At a page scale, each pixel is the average of the cloth that it covers, by a slow sampling of it. The tile keeps its color and proportions, and a rounded drop shows no join | src/shrinking.tests, tests/pages.tests, go/cmd/swatch |
 | The size found is the true repeat, a motif on a ground gets one of its two right answers, plain stripes get no length, and odd scans get an answer | fabric.tests, go/ |
 

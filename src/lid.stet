@@ -74,18 +74,30 @@ pub fn swatch_cells(cells: Cells) -> Mask {
   swatch
 }
 
-// Returns the parts of some marks that aren't dust. Motifs would pass for that beside a wide piece
-// of lid, so a part that has a corner's color all over isn't weighed against them.
+// Returns the parts of some marks that aren't dust. Motifs would pass for that beside a selvedge or
+// a wide piece of lid, so a plain part isn't weighed against them.
 fn without_dust(cells: Cells, marks: Mask, corner_colors: [Mask]) -> List<Part> {
   var parts = cells.without_specks(marks), plain = List<Part>()
   if parts.find_max_by(part => part.area()) is some(largest) {
-    body = parts[largest]
-    if corner_colors.any(like => 20 * body.count((x, y) => like.has(x, y)) >= 19 * body.area()) {
+    if corner_colors.any(like => is_plain(cells, parts[largest], like)) {
       plain.push(parts.swap_remove(largest))
     }
   }
 
   plain + without_strays(cells, cells.without_clumps(parts))
+}
+
+// Returns whether a part has one color all over, but for any selvedge down its left or its right.
+fn is_plain(cells: Cells, part: Part, like: Mask) -> Bool {
+  widest = cells.within(widest_selvedge_millimeters + inset_millimeters)
+  others = part.runs.sum(run => {
+    row = like.row(run.y)[run.left..run.right]
+    left = row.find(true) else row.size
+    right = row.size - 1 - (row.find_last_where(mark => mark) else -1)
+    row.count(mark => not mark) - min(max(left, right), widest)
+  })
+
+  20 * others <= part.area()
 }
 
 // Compression may blur a speck until it's as large as a motif. It's still no part of a solid
