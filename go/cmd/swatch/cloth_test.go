@@ -52,7 +52,7 @@ func TestBoxesAreLeftOutAndTheClothIsPrinted(t *testing.T) {
 		return check(x, y)
 	})
 	want := "layout: unknown\n" +
-		"across: not measured, as the scan doesn't show two repeats\n" +
+		"across: " + notMeasured +
 		"along:  50.0 mm, a step of (0,200) pixels\n" +
 		"cloth:  110.0 x 280.0 mm, at (0,0)\n"
 	if got := report(t, skipping(t, labeled, "200,400,320,240", "440,-10,1000,2000")); got != want {
@@ -62,7 +62,7 @@ func TestBoxesAreLeftOutAndTheClothIsPrinted(t *testing.T) {
 
 func TestABoxOverEverythingLeavesNoCloth(t *testing.T) {
 	o := skipping(t, painted(t, 80, 60, 101.6, check), "0,0,80,60")
-	if got := report(t, o); !strings.HasSuffix(got, "two repeats\ncloth:  none\n") {
+	if got := report(t, o); !strings.HasSuffix(got, notMeasured+"cloth:  none\n") {
 		t.Errorf("got %q", got)
 	}
 }
@@ -92,7 +92,7 @@ func TestClothIsPrintedAfterTheDoubt(t *testing.T) {
 func TestABareLidLeavesNoCloth(t *testing.T) {
 	o := painted(t, 800, 1120, 101.6, func(x, y float64) color.RGBA { return white })
 	o.keep.Uncropped = true
-	if got := report(t, o); !strings.HasSuffix(got, "two repeats\ncloth:  none\n") {
+	if got := report(t, o); !strings.HasSuffix(got, notMeasured+"cloth:  none\n") {
 		t.Errorf("got %q", got)
 	}
 }

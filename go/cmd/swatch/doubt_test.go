@@ -60,7 +60,7 @@ func TestWavyClothIsQuotedWithADoubt(t *testing.T) {
 		return halfDrop(x+3.5*math.Sin(y/90), y+3.5*math.Sin(x/120))
 	})
 	want := "layout: unknown\n" +
-		"across: not measured, as the scan doesn't show two repeats\n" +
+		"across: " + notMeasured +
 		"along:  140.0 mm, a step of (0,560) pixels\n" +
 		"doubt:  14.0 x 20.0 mm, half-drop, at a tolerance of 0.2\n"
 	if got := report(t, wavy); got != want {

@@ -53,7 +53,7 @@ func TestShortJPEGIsMeasuredAcrossOnly(t *testing.T) {
 	}
 	want := "layout: unknown\n" +
 		"across: 30.0 mm, a step of (150,0) pixels\n" +
-		"along:  not measured, as the scan doesn't show two repeats\n"
+		"along:  " + notMeasured
 	if got := report(t, options{scan: path, dpi: 127}); got != want {
 		t.Errorf("got %q", got)
 	}

@@ -40,6 +40,26 @@ func TestALabelWithNoBoxIsNotBlamedOnTheScansSize(t *testing.T) {
 	}
 }
 
+// The library doesn't say why it found no repeat, so the reason has to be true of every cause.
+func TestEveryCauseOfNoRepeatGetsAReasonThatCoversIt(t *testing.T) {
+	scattered := func(x, y float64) color.RGBA {
+		return halfDrop(x+y*y/300, y+x*x/170)
+	}
+	for cause, o := range map[string]options{
+		"too small": painted(t, 300, 300, 101.6, check),
+		"plain":     painted(t, 300, 300, 101.6, func(x, y float64) color.RGBA { return cream }),
+		"labeled":   painted(t, 500, 600, 101.6, labeledDots),
+		"irregular": painted(t, 400, 400, 101.6, scattered),
+	} {
+		o.tolerance, o.preview = fabric.UsualTolerance, filepath.Join(t.TempDir(), "preview.png")
+		var out strings.Builder
+		err := run(o, &out)
+		if strings.Count(out.String(), notMeasured) != 2 || err == nil || err.Error() != noTile {
+			t.Errorf("%s cloth gave %q, %v", cause, out.String(), err)
+		}
+	}
+}
+
 func TestANarrowScanGivesTheSameReason(t *testing.T) {
 	want := "layout: unknown\nacross: " + notMeasured + "along:  20.0 mm, a step of (0,80) pixels\n"
 	if got := report(t, painted(t, 100, 1120, 101.6, halfDrop)); got != want {
