@@ -17,6 +17,11 @@ place of `-sample`.
     across: 48.0 mm, a step of (567,378) pixels
     along:  64.0 mm, a step of (0,756) pixels
 
+The library doesn't say why a size is missing, so the caller gives both causes. Repeats may differ
+because of a label or a stain, which a [box](#measure-an-uncropped-scan) leaves out.
+
+    along:  not measured: the scan shows under two repeats, or they differ too much
+
 If the answer has a [doubt](#when-theres-a-doubt), a fourth line gives its sizes across and along,
 with `-` for one that's absent.
 
@@ -102,7 +107,7 @@ if err == nil && repeat.Cloth != nil {
   the scan shows two repeats in that direction.
 - Plain stripes are measured across themselves only, even if they waver. Stripes that are printed wavy
   also get the length of their wave.
-- `Tile` is a picture and its drop or shift, which you can store. It's nil if nothing repeats.
+- `Tile` is a picture and its drop or shift, which you can store. It's nil if no repeat was found.
 - The tolerance is the share of the print's contrast that may differ between repeats. Raise it for
   hand-blocked or worn cloth, or a pale print that gets no size. Lower it to tell apart motifs that
   differ in a small detail.

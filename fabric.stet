@@ -37,7 +37,7 @@ pub data Repeat {
   // It's unknown unless both directions were measured, or the print is stripes, which have a
   // repeat in only one.
   layout: Layout = :unknown,
-  // It's none if the scan doesn't repeat at all.
+  // It's none if no repeat was found.
   tile: Tile? = none,
   // How far the cloth is turned clockwise in the scan. The tile has been turned back.
   tilt_degrees: F64 = 0.0,

@@ -34,7 +34,7 @@ type Repeat struct {
 	// Each is nil unless the scan shows it at least twice.
 	Across, Along *Measurement
 	Layout        Layout
-	// Tile is nil if the scan doesn't repeat at all.
+	// Tile is nil if no repeat was found.
 	Tile *Tile
 	// TiltDegrees is how far the cloth is turned clockwise in the scan. The tile is turned back.
 	TiltDegrees float64

@@ -95,7 +95,7 @@ func run(o options, out io.Writer) error {
 		return nil
 	}
 	if repeat.Tile == nil {
-		return errors.New("the scan doesn't repeat, so there's no tile to save")
+		return errors.New("no repeat was found, so there's no tile to save")
 	}
 	if o.tile != "" {
 		if err := save(o.tile, repeat.Tile.Image); err != nil {
@@ -127,7 +127,7 @@ func describe(m *fabric.Measurement, layout fabric.Layout) string {
 	case layout == fabric.Stripes:
 		return "no repeat to match"
 	default:
-		return "not measured, as the scan doesn't show two repeats"
+		return "not measured: the scan shows under two repeats, or they differ too much"
 	}
 }
 
