@@ -51,7 +51,7 @@ pub fn have_pitch(fits: [Fit], pitch: Vector) -> Bool {
   in_row.map(fit => fit.step.length() / pitch.length()).min() is some(share) and 0.9 < share < 1.1
 }
 
-// Returns whether a shift lays the motif that was stressed on itself.
+// Returns whether a shift that's shown twice lays the motif that was stressed on itself.
 pub fn Valleys.carries(self, shift: Vector, stressed: Mismatches) -> Bool {
   stressed.between(shift) <= carried_level * @tolerance
 }
@@ -59,8 +59,8 @@ pub fn Valleys.carries(self, shift: Vector, stressed: Mismatches) -> Bool {
 fn Valleys.fit_of(self, dip: Fit, stressed: Mismatches?) -> Fit? {
   claim if result is some(fit) { is_within(fit.mismatch, @tolerance) }
 
-  if stressed is some(own) and not @carries(dip.step, own) { return none }
-  fitting.follow(@mismatches, dip, @tolerance)
+  fit = try fitting.follow(@mismatches, dip, @tolerance)
+  if stressed is some(own) and not @carries(dip.step, own) { none } else { fit }
 }
 
 // Returns the first full dip in the valley that goes through no shift.
