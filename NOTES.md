@@ -17,7 +17,7 @@ None.
 7. Plain stripes get no size in the direction that they run.
 8. A motif on a regular ground gets the whole print's repeat or the ground's, and never a third size
    or a mix of the two. But a motif that nearly fills its stripes is a band, and may get one stripe
-   across and its own length along.
+   across and its own length along. Spots that run together are in rule 18.
 9. The millimeters that I quote from are those of the reported step, at the scale that I gave. That's
    the page scale if I gave one. A size under one pixel gets a step of one.
 10. If twice my tolerance would give me a clearly smaller size, I'm told so by a doubt, and otherwise
@@ -86,6 +86,8 @@ None.
 - If a ground doesn't fit, a direction in which the scan doesn't show the motif twice gets no size. If
   it shows the motif twice in neither, dots or checks keep their own size in a direction that fits.
 - A motif on a ground may get no size in a direction that shows it only just twice.
+- Spots on stripes that are nearly evenly spaced along their rows may count as evenly spaced, if that's
+  within the tolerance.
 - Bands across stripes are a motif on them, however soft they are.
 - If no step was found in a direction, the tile holds all that the scan shows there, or the longest
   stretch that the kept cloth fills. Those two ends aren't blended, so a longer preview shows where

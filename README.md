@@ -118,9 +118,9 @@ the tolerance: usually, a shift by one of the ground's steps may change a tenth 
 contrast. As for any repeat, longer shifts are allowed 1.5 times that. For a red spot on navy and
 cream stripes, the limit comes when the spot covers about 5% of the cloth.
 
-Rows of spots on stripes that don't fit get the whole print's repeat too, unless the spots run together.
-They do if any shift along their rows fits, and changes under about a quarter as much as a shift by one
-of the ground's stripes. They're then stripes, at the spacing of their rows.
+Where the stripes don't fit, rows of spots on them get the whole print's repeat, unless the spots run
+together. They do if every shift along their rows fits, and changes under about a quarter as much as
+a shift by one of the stripes. They're then measured as stripes, at the spacing of their rows.
 
 Lay the swatch flat, with its length running down the scan and within about 5° of straight. Crop the
 scan to the cloth, or say that it's uncropped. On four cores, an A4 scan takes about 0.4 s at 300 dpi
@@ -156,10 +156,11 @@ again with twice the tolerance and the same options.
   with the shortest repeat. So a brick that could be one is measured as that.
   - A straight repeat, or a drop of a half, a third or a quarter, that lies within 5° of straight, whose
     weft slopes by up to 3%, and that's up to ten times as long as a column is wide.
-  - A drop of some fifths, sixths, sevenths or eighths, on square cloth within 3° of straight.
+  - A drop of a fifth, a sixth, a seventh or an eighth, or several of one, on square cloth within 3° of
+    straight.
 
   Any other drop or brick may be read as another layout, with other sizes. So lay it as straight as you
-  can, and doubt any size that comes with more tilt than the swatch had.
+  can, and doubt any size whose `TiltDegrees` is more than the swatch had.
 - **Slanted stripes have to lie exactly straight,** since a tilt goes into their sizes unreported.
 - A motif that nearly fills its stripes is a band. If it's on every second stripe, a shift by one
   stripe can be within the tolerance, and it then gets one stripe across and its own length along.
@@ -170,7 +171,7 @@ again with twice the tolerance and the same options.
   few millimeters, is kept. So may a narrow one be if it's pinked, or a rim of lid a millimeter or two
   wide whose color is in the print. A box leaves those out.
 - On a ground of the lid's color, motifs of up to about 1.5 mm are taken for dust.
-- A label isn't found for you, even on the lid. Give it a box.
+- A label isn't found for you, even on the lid, and a blot of over 1 mm may be kept. Give it a box.
 - If boxes leave only strips that are narrower than the repeat, there may be no size though a row keeps
   enough pixels, and now and then a wrong one.
 
@@ -273,6 +274,7 @@ These are known to go wrong:
 - A label, a stain or a rim of the scanner's lid that isn't left out often leaves a scan with no size,
   and now and then gives it a multiple of the true one. So may a selvedge that's mistaken for cloth.
 - A steep herringbone whose lines are about a millimeter apart may get a wrong size or none.
+- Spots on stripes that are only 2 or 3 mm apart have, very seldom, got a multiple of their length.
 - Stripes that fade in turn, and large soft spots that run together, may get a wrong size or none.
 
 [NOTES.md](NOTES.md) has the rules that must always hold, and the smaller ones.
