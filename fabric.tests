@@ -5,21 +5,23 @@ import ./src/cloth {
   random_tile, red, scanned, tiled, turned,
 }
 import ./src/vector { Vector, round_int, vector }
+import ./tests/answers { found, has_sizes, measured, pixel_sizes }
 
 type Side = Int where 10 <= it <= 24
 type Tiny = Int where 1 <= it <= 24
 
-fn found(cloth: Cloth, tolerance: F64 = usual_tolerance) -> Repeat {
-  find_repeat(cloth.width, cloth.height, cloth.pixels, 254.0, tolerance)
-}
+// How many millimeters a size may be off.
+const slack = 0.3
 
-// Returns the whole-pixel sizes across and along.
-fn sizes(repeat: Repeat) -> (Int?, Int?) { (repeat.across?.step.x, repeat.along?.step.y) }
+// At ten pixels to the millimeter.
+fn found_finely(cloth: Cloth, tolerance: F64 = usual_tolerance) -> Repeat {
+  found(cloth, [], tolerance, 254.0)
+}
 
 test "a straight repeat is measured, and its tile comes back exactly" (width: Side, height: Side) {
   original = random_tile(Grid { width, height })
-  repeat = found(tiled(original, 50, 48))
-  expect sizes(repeat) == (width, height) and repeat.layout == :straight
+  repeat = found_finely(tiled(original, 50, 48))
+  expect pixel_sizes(repeat) == (width, height) and repeat.layout == :straight
   expect 0.0 <= repeat.mismatch < 0.01
   expect repeat.tile is some(tile) and is_same_cloth(tile, original)
 }
@@ -33,8 +35,8 @@ test "a tiny scan of just two repeats is measured exactly" {
   )
 
   original = random_tile(grid, each(1..6))
-  repeat = found(tiled(original, 2 * grid.width, 2 * grid.height))
-  expect sizes(repeat) == (grid.width, grid.height)
+  repeat = found_finely(tiled(original, 2 * grid.width, 2 * grid.height))
+  expect pixel_sizes(repeat) == (grid.width, grid.height)
   expect repeat.tile is some(tile) and is_same_cloth(tile, original)
 }
 
@@ -47,7 +49,7 @@ test "each layout is told apart" {
   )
 
   original = random_tile(grid)
-  repeat = found(tiled(original, 100, 90))
+  repeat = found_finely(tiled(original, 100, 90))
   expect repeat.layout == layout
   expect repeat.across?.step == grid.across() and repeat.along?.step == grid.along()
   expect repeat.tile is some(tile) and is_same_cloth(tile, original)
@@ -56,8 +58,9 @@ test "each layout is told apart" {
 test "a tilted, noisy, unevenly lit half-drop is measured in millimeters" {
   across = turned(Vector { x: 33.4, y: 20.6 }, 3.0)
   along = turned(Vector { x: 0.0, y: 41.2 }, 3.0)
-  repeat = found(printed(120, 130, across, along).lit(point => 0.2 * point.y - 13.0).noisy(12.0))
-  expect sizes(repeat) == (33, 41) and repeat.layout == :half_drop
+  repeat =
+    found_finely(printed(120, 130, across, along).lit(point => 0.2 * point.y - 13.0).noisy(12.0))
+  expect pixel_sizes(repeat) == (33, 41) and repeat.layout == :half_drop
   expect repeat.across is some(width) and (width.millimeters - 3.34).abs() < 0.01
   expect repeat.along is some(height) and (height.millimeters - 4.12).abs() < 0.01
   expect (repeat.tilt_degrees - 3.0).abs() < 0.1
@@ -79,8 +82,8 @@ test "millimeters keep the fraction of a pixel, at any scale" {
   )
 
   per_millimeter = dots_per_inch / 25.4
-  upright = measured_at(cloth, dots_per_inch)
-  level = measured_at(cloth.transposed(), dots_per_inch)
+  upright = measured(cloth, dots_per_inch: dots_per_inch)
+  level = measured(cloth.transposed(), dots_per_inch: dots_per_inch)
   expect (per_millimeter * (upright.across?.millimeters else 0.0) - across).abs() < 0.05
   expect (per_millimeter * (upright.along?.millimeters else 0.0) - along).abs() < 0.05
   if upright.layout is not :half_drop {
@@ -91,28 +94,28 @@ test "millimeters keep the fraction of a pixel, at any scale" {
 
 test "two repeats are enough, and a pixel less isn't" {
   original = random_tile(Grid { width: 30, height: 26 })
-  expect sizes(found(tiled(original, 60, 52))) == (30, 26)
-  expect sizes(found(tiled(original, 59, 52))) == (none, 26)
-  expect sizes(found(tiled(original, 60, 51))) == (30, none)
-  expect sizes(found(tiled(original, 59, 51))) == (none, none)
-  expect sizes(found(tiled(original, 90, 20))) == (30, none)
-  expect found(tiled(original, 45, 40)) == Repeat {}
+  expect pixel_sizes(found_finely(tiled(original, 60, 52))) == (30, 26)
+  expect pixel_sizes(found_finely(tiled(original, 59, 52))) == (none, 26)
+  expect pixel_sizes(found_finely(tiled(original, 60, 51))) == (30, none)
+  expect pixel_sizes(found_finely(tiled(original, 59, 51))) == (none, none)
+  expect pixel_sizes(found_finely(tiled(original, 90, 20))) == (30, none)
+  expect found_finely(tiled(original, 45, 40)) == Repeat {}
 }
 
 test "half of a drop isn't taken for the repeat along a short scan" {
-  repeat = found(tiled(random_tile(Grid { width: 20, height: 40, drop: 20 }), 100, 60))
-  expect sizes(repeat) == (20, none) and repeat.layout == :unknown
+  repeat = found_finely(tiled(random_tile(Grid { width: 20, height: 40, drop: 20 }), 100, 60))
+  expect pixel_sizes(repeat) == (20, none) and repeat.layout == :unknown
 
   flat = Grid { width: 60, height: 12, drop: 6 }
-  expect found(tiled(random_tile(flat), 130, 20)).tile?.grid == flat
+  expect found_finely(tiled(random_tile(flat), 130, 20)).tile?.grid == flat
 }
 
 test "the smallest repeat within tolerance is chosen" {
   // Every second repeat has a mark.
   cloth = printed(120, 60, vector(20, 0), vector(0, 20))
     .lit(point => if point.x % 40.0 < 6.0 and point.y % 20.0 < 6.0 { 60.0 } else { 0.0 })
-  expect sizes(found(cloth)) == (20, 20)
-  expect sizes(found(cloth, 0.01)) == (40, 20)
+  expect pixel_sizes(found_finely(cloth)) == (20, 20)
+  expect pixel_sizes(found_finely(cloth, 0.01)) == (40, 20)
 }
 
 // Returns stripes that are turned clockwise from upright.
@@ -126,9 +129,9 @@ fn striped(period: F64, degrees: F64) -> Cloth {
 
 test "stripes are measured across themselves only" {
   (degrees, noise) = (each(0.0, 2.0, -7.0), each(0.0, 10.0))
-  upright = found(striped(17.0, degrees).noisy(noise))
-  level = found(striped(17.0, 90.0 + degrees).noisy(noise))
-  expect sizes(upright) == (17, none) and sizes(level) == (none, 17)
+  upright = found_finely(striped(17.0, degrees).noisy(noise))
+  level = found_finely(striped(17.0, 90.0 + degrees).noisy(noise))
+  expect pixel_sizes(upright) == (17, none) and pixel_sizes(level) == (none, 17)
   for repeat in [upright, level] {
     expect repeat.layout == :stripes and (repeat.tilt_degrees - degrees).abs() < 0.5
   }
@@ -137,44 +140,29 @@ test "stripes are measured across themselves only" {
 test "a tile of stripes comes back exactly" {
   line = random_tile(Grid { width: 13, height: 1 })
   original = Tile { grid: Grid { width: 13, height: 13 }, pixels: line.render(0, 0, 13, 13) }
-  expect found(tiled(line, 60, 50)).tile is some(tile) and is_same_cloth(tile, original)
+  expect found_finely(tiled(line, 60, 50)).tile is some(tile) and is_same_cloth(tile, original)
 }
 
 test "slanted stripes repeat in both directions" {
-  expect sizes(found(striped(15.0, 30.0))) == (17, 30)
-  expect sizes(found(striped(15.0, -45.0))) == (21, 21)
-  expect sizes(found(striped(15.0, 15.0))) == (16, none)
+  expect pixel_sizes(found_finely(striped(15.0, 30.0))) == (17, 30)
+  expect pixel_sizes(found_finely(striped(15.0, -45.0))) == (21, 21)
+  expect pixel_sizes(found_finely(striped(15.0, 15.0))) == (16, none)
 }
 
 test "a narrow scan of slanted stripes is measured in the direction that it shows twice" {
   normal = turned(vector(1, 0), 30.0)
   cloth = painted(30, 120, point => gray(128.0 + 100.0 * (tau * point.dot(normal) / 20.0).sin()))
-  expect sizes(found(cloth)) == (none, 40) and sizes(found(cloth.transposed())) == (40, none)
+  expect pixel_sizes(found_finely(cloth)) == (none, 40)
+    and pixel_sizes(found_finely(cloth.transposed())) == (40, none)
 }
 
-test "stripes that aren't shown twice get nothing" { expect found(striped(50.0, 0.0)) == Repeat {} }
-
-// Returns whether a measurement is within 0.3 mm of a size, or is absent as the size is.
-fn is_about(measurement: Measurement?, millimeters: F64?) -> Bool {
-  size = millimeters else return measurement is none
-  measurement is some(measured) and (measured.millimeters - size).abs() <= 0.3
-}
-
-fn has_sizes(repeat: Repeat, across: F64?, along: F64?) -> Bool {
-  is_about(repeat.across, across) and is_about(repeat.along, along)
+test "stripes that aren't shown twice get nothing" {
+  expect found_finely(striped(50.0, 0.0)) == Repeat {}
 }
 
 // Returns whether these are stripes, measured across themselves only.
 fn is_stripes(repeat: Repeat, across: F64?, along: F64?) -> Bool {
-  has_sizes(repeat, across, along) and repeat.layout is :stripes | :unknown
-}
-
-// Leaves out the tile, which would fill the report of a failed test.
-fn measured_at(cloth: Cloth, dots_per_inch: F64, tolerance: F64 = usual_tolerance) -> Repeat {
-  Repeat {
-    ..find_repeat(cloth.width, cloth.height, cloth.pixels, dots_per_inch, tolerance),
-    tile: none,
-  }
+  has_sizes(repeat, across, along, slack) and repeat.layout is :stripes | :unknown
 }
 
 // Returns soft stripes that stray to each side in a sine wave. The lengths are in pixels.
@@ -187,19 +175,19 @@ fn waved(period: F64, stray: F64, wave: F64, lean: F64) -> Cloth {
 
 test "stripes that waver get no length, whichever way they lie" {
   cloth = waved(16.5, stray: 2.0, wave: 700.0, lean: 0.03)
-  expect is_stripes(measured_at(cloth, 101.6), 4.1, none)
-  expect is_stripes(measured_at(cloth.transposed(), 101.6), none, 4.1)
+  expect is_stripes(measured(cloth), 4.1, none)
+  expect is_stripes(measured(cloth.transposed()), none, 4.1)
 }
 
 test "stripes of several widths and leans waver without getting a length" {
   period = each(12.5, 14.3, 16.5, 17.7, 20.5)
   cloth = waved(period, stray: each(2.0, 3.0), wave: 700.0, lean: each(0.0, 0.03, 0.06))
-  expect is_stripes(measured_at(cloth, 101.6), period / 4.0, none)
+  expect is_stripes(measured(cloth), period / 4.0, none)
 }
 
 test "stripes that are printed wavy keep their length" {
-  repeat = measured_at(waved(40.0, stray: 12.0, wave: 200.0, lean: 0.0), 101.6)
-  expect has_sizes(repeat, 10.0, 50.0) and repeat.layout == :straight
+  repeat = measured(waved(40.0, stray: 12.0, wave: 200.0, lean: 0.0))
+  expect has_sizes(repeat, 10.0, 50.0, slack) and repeat.layout == :straight
 }
 
 // How stripes stray to each side, in pixels.
@@ -231,33 +219,31 @@ test "plain stripes get their own size across and none along, however they waver
   period = drawn(edit rng, 10.0, 30.0)
   cover = drawn(edit rng, 0.25, 0.6)
   cloth = bent_stripes(period, cover, waves, drawn(edit rng, -4.0, 4.0))
-  expect is_stripes(measured_at(cloth, 101.6), period / 4.0, none)
-  expect is_stripes(measured_at(cloth.transposed(), 101.6), none, period / 4.0)
+  expect is_stripes(measured(cloth), period / 4.0, none)
+  expect is_stripes(measured(cloth.transposed()), none, period / 4.0)
 }
 
 test "any printed wave that's shown twice keeps its length" {
   var rng = random.new(each(0..40))
   wave = drawn_wave(edit rng, (4.0, 14.0), (40.0, 280.0))
   period = drawn(edit rng, 12.0, 40.0)
-  repeat = measured_at(bent_stripes(period, 0.5, [wave], drawn(edit rng, -4.0, 4.0)), 101.6)
-  expect has_sizes(repeat, period / 4.0, wave.length / 4.0) and repeat.layout == :straight
+  repeat = measured(bent_stripes(period, 0.5, [wave], drawn(edit rng, -4.0, 4.0)))
+  expect has_sizes(repeat, period / 4.0, wave.length / 4.0, slack) and repeat.layout == :straight
 }
 
 test "slanted stripes with weave and noise are a straight repeat" {
   degrees = F64(each(30..60))
-  repeat = measured_at(
-    bent_stripes(20.3, 0.4, [Wave { stray: 0.5, length: 500.0, phase: 0.0 }], degrees),
-    101.6,
-  )
+  repeat =
+    measured(bent_stripes(20.3, 0.4, [Wave { stray: 0.5, length: 500.0, phase: 0.0 }], degrees))
   (cos, sin) = (degrees.to_radians().cos(), degrees.to_radians().sin())
-  expect has_sizes(repeat, 20.3 / cos / 4.0, 20.3 / sin / 4.0) and repeat.layout == :straight
+  expect has_sizes(repeat, 20.3 / cos / 4.0, 20.3 / sin / 4.0, slack) and repeat.layout == :straight
 }
 
 test "slanted stripes that waver measure the same as straight ones" {
   (degrees, period) = (each(35.0, 45.0, -55.0), each(12.3, 16.0))
   cloth = bent_stripes(period, 0.5, [Wave { stray: 2.0, length: 400.0, phase: 0.0 }], degrees)
   (cos, sin) = (degrees.to_radians().cos(), degrees.to_radians().sin().abs())
-  expect has_sizes(measured_at(cloth, 101.6), period / cos / 4.0, period / sin / 4.0)
+  expect has_sizes(measured(cloth), period / cos / 4.0, period / sin / 4.0, slack)
 }
 
 // Returns a red spot that repeats every 120 by 160 pixels, on stripes that repeat every 20.
@@ -271,11 +257,11 @@ fn spotted(radius: Int, drop: Int) -> Cloth {
 }
 
 fn is_spotted_ground(repeat: Repeat) -> Bool {
-  has_sizes(repeat, 8.0, none) and repeat.layout == :stripes
+  has_sizes(repeat, 8.0, none, slack) and repeat.layout == :stripes
 }
 
 fn is_spotted_whole(repeat: Repeat, drop: Int) -> Bool {
-  has_sizes(repeat, 48.0, 64.0)
+  has_sizes(repeat, 48.0, 64.0, slack)
     and repeat.layout == (if drop == 0 { Layout.straight } else { Layout.half_drop })
     and repeat.across?.step == Step { x: 120, y: drop }
     and repeat.along?.step == Step { x: 0, y: 160 }
@@ -284,7 +270,7 @@ fn is_spotted_whole(repeat: Repeat, drop: Int) -> Bool {
 
 test "a spot of any size on stripes gets the stripes' repeat or the whole print's" {
   (radius, drop) = (each(8..=31), each(0, 80))
-  repeat = measured_at(spotted(radius, drop), 63.5)
+  repeat = measured(spotted(radius, drop), dots_per_inch: 63.5)
   expect is_spotted_ground(repeat) or is_spotted_whole(repeat, drop)
   if radius <= 16 { expect is_spotted_ground(repeat) }
   if radius >= 22 { expect is_spotted_whole(repeat, drop) }
@@ -292,15 +278,17 @@ test "a spot of any size on stripes gets the stripes' repeat or the whole print'
 
 test "a spot on level stripes gets the same sizes, exchanged" {
   cloth = spotted(each(8..=31), 0)
-  (upright, level) = (measured_at(cloth, 63.5), measured_at(cloth.transposed(), 63.5))
-  expect has_sizes(level, none, 8.0) or has_sizes(level, 64.0, 48.0)
-  expect sizes(level) == (sizes(upright).1, sizes(upright).0) and level.layout == upright.layout
+  (upright, level) =
+    (measured(cloth, dots_per_inch: 63.5), measured(cloth.transposed(), dots_per_inch: 63.5))
+  expect has_sizes(level, none, 8.0, slack) or has_sizes(level, 64.0, 48.0, slack)
+  expect pixel_sizes(level) == (pixel_sizes(upright).1, pixel_sizes(upright).0)
+    and level.layout == upright.layout
 }
 
 test "the tolerance chooses between the stripes and the whole print" {
   drop = each(0, 80)
-  expect is_spotted_whole(measured_at(spotted(19, drop), 63.5, 0.02), drop)
-  expect is_spotted_ground(measured_at(spotted(19, drop), 63.5, 0.3))
+  expect is_spotted_whole(measured(spotted(19, drop), 0.02, dots_per_inch: 63.5), drop)
+  expect is_spotted_ground(measured(spotted(19, drop), 0.3, dots_per_inch: 63.5))
 }
 
 type Ground = stripes | dots | checks
@@ -347,17 +335,17 @@ fn Flowered.color(self, point: Vector) -> Rgb {
 // Measures a scan at 63.5 dots per inch, which shows this many repeats each way.
 fn Flowered.measured(self, repeats: Vector, degrees: F64) -> Repeat {
   (width, height) = (round_int(repeats.x * @width), round_int(repeats.y * @height))
-  measured_at(scanned(width, height, degrees, point => @color(point)), 63.5)
+  measured(scanned(width, height, degrees, point => @color(point)), dots_per_inch: 63.5)
 }
 
 fn Flowered.is_ground(self, repeat: Repeat) -> Bool {
   if @ground is :stripes { return is_stripes(repeat, 0.4 * @period, none) }
-  has_sizes(repeat, 0.4 * @period, 0.4 * @period) and repeat.layout == :straight
+  has_sizes(repeat, 0.4 * @period, 0.4 * @period, slack) and repeat.layout == :straight
 }
 
 fn Flowered.is_whole(self, repeat: Repeat) -> Bool {
   layout = if @is_dropped { Layout.half_drop } else { Layout.straight }
-  has_sizes(repeat, 0.4 * @width, 0.4 * @height) and repeat.layout == layout
+  has_sizes(repeat, 0.4 * @width, 0.4 * @height, slack) and repeat.layout == layout
 }
 
 test "any motif on a regular ground gets the ground's repeat or the whole print's" {
@@ -374,14 +362,14 @@ test "a motif that isn't shown twice in length gets no length but its ground's" 
   print = Flowered { ..drawn_flowers(edit rng, each(Ground.all)), is_dropped: false }
   repeats = Vector { x: drawn(edit rng, 2.2, 4.5), y: drawn(edit rng, 1.3, 1.95) }
   repeat = print.measured(repeats, drawn(edit rng, -3.0, 3.0))
-  expect print.is_ground(repeat) or has_sizes(repeat, 0.4 * print.width, none)
+  expect print.is_ground(repeat) or has_sizes(repeat, 0.4 * print.width, none, slack)
 }
 
 test "stripes with every third one lighter measure one stripe or three, and never two" {
   lighter = F64(each(40..80))
   cloth = painted(200, 80, point => if point.x % 12.5 < 6.0 { navy } else { cream })
     .lit(point => if point.x % 37.5 < 6.0 { lighter } else { 0.0 })
-  repeat = measured_at(cloth, 63.5)
+  repeat = measured(cloth, dots_per_inch: 63.5)
   expect is_stripes(repeat, 5.0, none) or is_stripes(repeat, 15.0, none)
 }
 
@@ -393,7 +381,7 @@ test "a coarse weave doesn't change the size of a soft print" {
   })
 
   // The threads pull the match by up to half of their own spacing.
-  repeat = found(cloth)
+  repeat = found_finely(cloth)
   expect repeat.across is some(across) and (across.step.x - 140).abs() <= 4
   expect repeat.along is some(along) and (along.step.y - 140).abs() <= 4
 }
@@ -407,7 +395,7 @@ test "cloth with no repeat gets nothing" {
     painted(60, 60, point => gray(4.0 * point.minus(vector(30, 30)).length())),
   )
 
-  expect found(cloth) == Repeat {}
+  expect found_finely(cloth) == Repeat {}
 }
 
 test "any small scan gets an answer" (
@@ -418,7 +406,7 @@ test "any small scan gets an answer" (
   tolerance: u8,
 ) {
   cloth = tiled(random_tile(Grid { width: period, height: 1 + seed % 9 }, seed), width, height)
-  _ = found(cloth, (F64(tolerance) + 0.5) / 256.0)
+  _ = found_finely(cloth, (F64(tolerance) + 0.5) / 256.0)
 }
 
 test "any two waves get an answer, at any scale and tolerance" {
@@ -435,7 +423,7 @@ test "any two waves get an answer, at any scale and tolerance" {
   }).noisy(30.0 * rng.float().powi(4))
 
   tolerance = [1e-300, 0.001, 0.03, 0.1, 0.3, 0.7, 0.999999][rng.below(7)]
-  repeat = measured_at(cloth, [1.0, 100.0, F64.max_value()][rng.below(3)], tolerance)
+  repeat = measured(cloth, tolerance, dots_per_inch: [1.0, 100.0, F64.max_value()][rng.below(3)])
   expect 0.0 <= repeat.mismatch <= tolerance and repeat.tilt_degrees.is_finite()
   for measurement in [repeat.across, repeat.along].filter_map(side => side) {
     expect measurement.millimeters > 0.0 and measurement.millimeters.is_finite()

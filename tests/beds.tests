@@ -6,7 +6,8 @@ import random
 import /src/cloth { Cloth, cream, drawn, gray, inked, navy, painted, past_nearest, turned }
 import /src/keeping
 import /src/vector { Vector, vector }
-import ./swatches { black, box, check, dots, is_in, uncropped, white }
+import ./answers { has_sizes, uncropped }
+import ./swatches { black, box, check, dots, is_in, white }
 
 // No print has any green to spare, so a lid or a selvedge of this color shows in any pixel.
 const green = Rgb { red: 20, green: 220, blue: 60 }
@@ -107,19 +108,13 @@ fn holds(outer: Rectangle, inner: Rectangle) -> Bool {
     and inner.top + inner.height <= outer.top + outer.height
 }
 
-fn is_about(millimeters: F64?, size: F64?) -> Bool {
-  true_size = size else return millimeters is none
-  millimeters is some(measured) and (measured - true_size).abs() <= 0.1
-}
-
 test "any swatch on any lid gets its true size, and a tile with no lid or selvedge" {
   set_time_limit(120s)
   var rng = random.new(each(0..24))
   bed = drawn_bed(edit rng, each(Print.all))
   light = drawn(edit rng, -0.07, 0.07)
   repeat = uncropped(bed.scan().lit(point => light * (point.x + point.y - 540.0)).noisy(4.0))
-  expect is_about(repeat.across?.millimeters, bed.print.width)
-  expect is_about(repeat.along?.millimeters, bed.print.height)
+  expect has_sizes(repeat, bed.print.width, bed.print.height, slack: 0.1)
   expect repeat.tile is some(tile)
     and tile.pixels.all(color => Int(color.green) <= Int(color.red) + 12)
 

@@ -4,9 +4,8 @@ import fabric { Repeat }
 import random
 import /src/cloth { Cloth, cream, drawn, navy, painted, red, scanned }
 import /src/keeping
-import ./swatches {
-  alternating, box, check, dots, found, is_in, is_in_dot, is_tile_of, told, white,
-}
+import ./answers { found, told }
+import ./swatches { alternating, box, check, dots, is_in, is_in_dot, is_tile_of, white }
 
 const label = box(200, 400, 320, 240)
 
@@ -37,8 +36,8 @@ test "a box that's off the scan only adds the rectangle" {
   (least, most) = (Int.min_value(), Int.max_value())
   cloth = painted(200, 400, alternating)
   off = each(box(200, 0, 5, 5), box(most, most, most, most), box(least, least, most, most))
-  expect found(cloth, []).cloth is none
-  expect found(cloth, [off]) == Repeat { ..found(cloth, []), cloth: box(0, 0, 200, 400) }
+  expect found(cloth).cloth is none
+  expect found(cloth, [off]) == Repeat { ..found(cloth), cloth: box(0, 0, 200, 400) }
 }
 
 test "a box needs a width and a height" {

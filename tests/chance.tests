@@ -1,16 +1,10 @@
 // Prints in which some steps match only by chance. Lengths are in pixels, four to the millimeter.
 
-import fabric { Measurement, Repeat, find_repeat }
+import fabric { Repeat }
 import random
 import /src/cloth { Cloth, cream, drawn, gray, inked, navy, painted, past_nearest, scanned }
 import /src/vector { Vector, round_int, vector }
-
-// Leaves out the tile, which would fill the report of a failed test.
-fn measured(cloth: Cloth) -> Repeat {
-  Repeat { ..find_repeat(cloth.width, cloth.height, cloth.pixels, 101.6), tile: none }
-}
-
-fn sizes(repeat: Repeat) -> (Int?, Int?) { (repeat.across?.step.x, repeat.along?.step.y) }
+import ./answers { has_sizes, measured, millimeters, pixel_sizes }
 
 test "a fine chevron is as wide as its zigzag" {
   cloth = painted(each(260, 400), 100, point => {
@@ -19,12 +13,7 @@ test "a fine chevron is as wide as its zigzag" {
   })
 
   repeat = measured(cloth)
-  expect sizes(repeat) == (120, 8) and repeat.layout == :straight
-}
-
-// Returns whether a measurement is within half a pixel of a size.
-fn is_about(measurement: Measurement?, pixels: F64) -> Bool {
-  measurement is some(found) and (4.0 * found.millimeters - pixels).abs() <= 0.5
+  expect pixel_sizes(repeat) == (120, 8) and repeat.layout == :straight
 }
 
 test "fine lines that turn at wide intervals get the size of the whole print" {
@@ -47,8 +36,9 @@ test "fine lines that turn at wide intervals get the size of the whole print" {
   })
 
   (upright, level) = (measured(cloth), measured(cloth.transposed()))
-  expect is_about(upright.across, width) and is_about(upright.along, height)
-  expect is_about(level.across, height) and is_about(level.along, width)
+  half_pixel = millimeters(0.5)
+  expect has_sizes(upright, millimeters(width), millimeters(height), slack: half_pixel)
+  expect has_sizes(level, millimeters(height), millimeters(width), slack: half_pixel)
   expect upright.layout == :straight and level.layout == :straight
 }
 
@@ -63,7 +53,7 @@ fn patched(width: Int, height: Int, middle: Vector, reach: F64) -> Cloth {
 }
 
 fn is_dots_own(repeat: Repeat) -> Bool {
-  (across, along) = sizes(repeat)
+  (across, along) = pixel_sizes(repeat)
   across is none | some(10) and along is none | some(20)
 }
 

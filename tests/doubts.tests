@@ -1,17 +1,10 @@
 // Scans that may get a multiple of their repeat. Lengths are in pixels, four to the millimeter.
 
-import fabric { Doubt, Grid, Layout, Repeat, Rgb, Tile, find_repeat }
+import fabric { Doubt, Grid, Repeat, Rgb, Tile }
 import random
 import /src/cloth { Cloth, cream, drawn, inked, is_same_cloth, navy, painted, past_nearest, red }
 import /src/vector { Vector, round_int }
-
-// Leaves out the tile, which would fill the report of a failed test.
-fn measured(cloth: Cloth, tolerance: F64 = 0.1, dots_per_inch: F64 = 101.6) -> Repeat {
-  Repeat {
-    ..find_repeat(cloth.width, cloth.height, cloth.pixels, dots_per_inch, tolerance),
-    tile: none,
-  }
-}
+import ./answers { found, measured, told }
 
 // A dot in the middle of each cell. Each column is `drop` lower than the last, and the rows take
 // the two inks in turn.
@@ -44,61 +37,45 @@ const gold = Rgb { red: 215, green: 165, blue: 40 }
 const half_drop = Dots { width: 56.0, height: 80.0, drop: 40.0, radius: 10.0 }
 const alternating = Dots { width: 80.0, height: 80.0, radius: 16.0, inks: [navy, red] }
 
-// The millimeters across and along, each to one decimal, and the layout.
-fn summary(across: F64?, along: F64?, layout: Layout) -> Text {
-  sizes = [across, along].map(size => size.map(millimeters => millimeters.to_fixed(1)) else "-")
-  "{sizes.join(" x ")} {layout}"
-}
-
-// Sums up an answer, and then its doubt.
-fn told(repeat: Repeat) -> (Text, Text?) {
-  (
-    summary(repeat.across?.millimeters, repeat.along?.millimeters, repeat.layout),
-    repeat.doubt.map(
-      doubt => summary(doubt.across_millimeters, doubt.along_millimeters, doubt.layout)
-    ),
-  )
-}
-
 test "wavy dots keep their long repeat, and their own is the doubt" {
   cloth = half_drop.wavy(800, 1120, stray: 3.5, bend: Vector { x: 120.0, y: 90.0 })
-  expect told(measured(cloth)) == ("- x 140.0 unknown", "14.0 x 20.0 half_drop")
+  expect told(measured(cloth)) == "- x 140.0 unknown, or 14.0 x 20.0 half_drop"
 }
 
 test "dots that lie flat have no doubt" {
-  expect told(measured(half_drop.flat())) == ("14.0 x 20.0 half_drop", none)
+  expect told(measured(half_drop.flat())) == "14.0 x 20.0 half_drop"
 }
 
 test "rows of similar colors keep their repeat, and one row is the doubt" {
   repeat = measured(alternating.flat())
-  expect told(repeat) == ("20.0 x 40.0 straight", "20.0 x 20.0 straight")
+  expect told(repeat) == "20.0 x 40.0 straight, or 20.0 x 20.0 straight"
   expect repeat.doubt is some(doubt) and 0.1 < doubt.mismatch < 0.2
 }
 
 test "there's no doubt at a tolerance that's far from the rows' difference, or that lets it in" {
   (tolerance, along) = each((0.05, "40.0"), (0.2, "20.0"), (0.5, "20.0"))
-  expect told(measured(alternating.flat(), tolerance)) == ("20.0 x {along} straight", none)
+  expect told(measured(alternating.flat(), tolerance)) == "20.0 x {along} straight"
 }
 
 test "rows of very different colors have no doubt" {
   cloth = Dots { ..alternating, inks: [navy, gold] }.flat()
-  expect told(measured(cloth)) == ("20.0 x 40.0 straight", none)
+  expect told(measured(cloth)) == "20.0 x 40.0 straight"
 }
 
 test "a doubt has no size in a direction that isn't shown twice" {
   cloth = alternating.flat(width: 120)
-  expect told(measured(cloth)) == ("- x 40.0 unknown", "- x 20.0 unknown")
-  expect told(measured(cloth.transposed())) == ("40.0 x - unknown", "20.0 x - unknown")
+  expect told(measured(cloth)) == "- x 40.0 unknown, or - x 20.0 unknown"
+  expect told(measured(cloth.transposed())) == "40.0 x - unknown, or 20.0 x - unknown"
 }
 
 test "a size that only the looser tolerance gives is no doubt" {
   short = alternating.flat(height: 280)
-  expect told(measured(short)) == ("20.0 x - unknown", none)
-  expect told(measured(short, 0.2)) == ("20.0 x 20.0 straight", none)
+  expect told(measured(short)) == "20.0 x - unknown"
+  expect told(measured(short, 0.2)) == "20.0 x 20.0 straight"
 
   small = alternating.flat(120, 280)
   expect measured(small) == Repeat {}
-  expect told(measured(small, 0.2)) == ("- x 20.0 unknown", none)
+  expect told(measured(small, 0.2)) == "- x 20.0 unknown"
 }
 
 test "a spot on stripes keeps the whole print's repeat, and the stripes' is the doubt" {
@@ -107,19 +84,19 @@ test "a spot on stripes keeps the whole print's repeat, and the stripes' is the 
     if spots.color(point) == red { red } else if point.x % 20.0 < 10.0 { navy } else { cream }
   })
 
-  expect told(measured(cloth, dots_per_inch: 63.5)) == ("48.0 x 64.0 straight", "8.0 x - stripes")
+  expect told(measured(cloth, dots_per_inch: 63.5)) == "48.0 x 64.0 straight, or 8.0 x - stripes"
 }
 
 test "a high tolerance may have a doubt, but one of a half or more has none" {
   cloth = Dots { ..alternating, inks: [navy, inked(cream, navy, -0.2)] }.flat(200, 400)
-  expect told(measured(cloth, 0.3)) == ("20.0 x 40.0 straight", "20.0 x 20.0 straight")
-  expect told(measured(cloth, 0.5)) == ("20.0 x 40.0 straight", none)
-  expect told(measured(cloth, 0.6)) == ("20.0 x 20.0 straight", none)
+  expect told(measured(cloth, 0.3)) == "20.0 x 40.0 straight, or 20.0 x 20.0 straight"
+  expect told(measured(cloth, 0.5)) == "20.0 x 40.0 straight"
+  expect told(measured(cloth, 0.6)) == "20.0 x 20.0 straight"
 }
 
 test "an answer with a doubt keeps its own tile" {
   cloth = alternating.flat(240, 400)
-  repeat = find_repeat(cloth.width, cloth.height, cloth.pixels, 101.6)
+  repeat = found(cloth)
   original = Tile {
     grid: Grid { width: 80, height: 160 },
     pixels: alternating.flat(80, 160).pixels,

@@ -5,7 +5,11 @@ import fabric { Layout, Repeat, Rgb }
 import random
 import /src/cloth { cream, drawn, navy, past_nearest, scanned }
 import /src/vector { Vector, round_int }
-import ./swatches { has_sizes, measured, sampled }
+import ./answers { has_sizes, measured, millimeters }
+import ./swatches { sampled }
+
+// How many millimeters a size may be off.
+const slack = 0.2
 
 // A dot in the middle of each cell. Each column is `drop` lower than the last, and the weft falls
 // by `slope` of the way that it goes across.
@@ -44,13 +48,14 @@ test "a slope in the weft changes neither the sizes nor the layout" {
   )
 
   repeat = Columns { width, height, drop, radius, slope }.measured(degrees)
-  expect has_sizes(repeat, width, height) and repeat.layout == layout
+  expect has_sizes(repeat, millimeters(width), millimeters(height), slack)
+    and repeat.layout == layout
 }
 
 test "a sloping half-drop that isn't shown twice gets no length" {
   print = Columns { width: 80.0, height: 800.0, drop: 400.0, radius: 32.0, slope: 0.015 }
   repeat = print.measured(0.0)
-  expect has_sizes(repeat, 80.0, none) and repeat.layout == :unknown
+  expect has_sizes(repeat, 20.0, none, slack) and repeat.layout == :unknown
 }
 
 test "a narrow drop gets its own sizes and the swatch's tilt" {
@@ -58,14 +63,15 @@ test "a narrow drop gets its own sizes and the swatch's tilt" {
     each((80.0, 320.0, 64.0, 24.0), (80.0, 480.0, 80.0, 24.0), (40.0, 480.0, 60.0, 16.0))
   degrees = each(3.0, 0.0, -3.0)
   repeat = Columns { width, height, drop, radius }.measured(degrees)
-  expect has_sizes(repeat, width, height) and repeat.layout == :other_drop
+  expect has_sizes(repeat, millimeters(width), millimeters(height), slack)
+    and repeat.layout == :other_drop
   expect (repeat.tilt_degrees - degrees).abs() <= 0.2
 }
 
 test "a brick whose shift is far from a half is still a brick" {
   rows = Columns { width: 80.0, height: 240.0, drop: 108.0, radius: 24.0 }
   repeat = measured(sampled(800, 1120, each(0.0, 3.0), point => rows.color(point.transposed())))
-  expect has_sizes(repeat, 240.0, 80.0) and repeat.layout == :brick
+  expect has_sizes(repeat, 60.0, 20.0, slack) and repeat.layout == :brick
 }
 
 // Draws columns of 8 to 40 mm that come level again after `count` of them.
@@ -81,7 +87,8 @@ fn drawn_columns(edit rng: random.Rng, count: Int, slope: F64) -> Columns {
 fn Columns.is_measured_rightly(self, degrees: F64) -> Bool {
   (width, height) = (round_int(2.0 * @width) + 120, round_int(2.0 * @height) + 120)
   repeat = measured(scanned(width, height, degrees, point => @color(point)))
-  has_sizes(repeat, @width, @height) and (repeat.tilt_degrees - degrees).abs() <= 0.2
+  has_sizes(repeat, millimeters(@width), millimeters(@height), slack)
+    and (repeat.tilt_degrees - degrees).abs() <= 0.2
 }
 
 test "any scan of a common layout gets its own sizes at a slight slope and tilt" {

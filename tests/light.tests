@@ -1,14 +1,9 @@
 // Pale prints under uneven light. Lengths are in pixels, at four to the millimeter.
 
-import fabric { find_repeat }
 import random
 import /src/cloth { Cloth, drawn, gray, inked, painted, past_nearest }
 import /src/vector { Vector }
-
-fn sizes(cloth: Cloth) -> (Int?, Int?) {
-  repeat = find_repeat(cloth.width, cloth.height, cloth.pixels, 101.6)
-  (repeat.across?.step.x, repeat.along?.step.y)
-}
+import ./answers { measured, pixel_sizes }
 
 // Makes the light change by this many levels from left to right, and from top to bottom.
 fn shaded(cloth: Cloth, across: F64, down: F64) -> Cloth {
@@ -24,8 +19,8 @@ test "pale dots of two sizes keep their repeat under uneven light" {
     inked(gray(200.0), gray(180.0), radius - offset.length())
   })
 
-  expect sizes(cloth) == (20, 40)
-  expect sizes(shaded(cloth, 30.0, 30.0)) == (20, 40)
+  expect pixel_sizes(measured(cloth)) == (20, 40)
+  expect pixel_sizes(measured(shaded(cloth, 30.0, 30.0))) == (20, 40)
 }
 
 type Print = stripes | checks | dots | half_drop
@@ -50,5 +45,5 @@ test "any pale print gets its true size, whichever way the light falls" {
   })
 
   lit = shaded(cloth, drawn(edit rng, -40.0, 40.0), drawn(edit rng, -40.0, 40.0))
-  expect sizes(lit) == (width, if print is :stripes { none } else { height })
+  expect pixel_sizes(measured(lit)) == (width, if print is :stripes { none } else { height })
 }

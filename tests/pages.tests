@@ -8,9 +8,8 @@ import /src/cloth {
   Cloth, cream, drawn, gray, mean_levels, navy, painted, print_at, printed, scanned,
 }
 import /src/vector { Vector, vector }
-import ./swatches {
-  alternating, box, check, dots, found, is_in, on_lid, phase, told, uncropped, usual_swatch, white,
-}
+import ./answers { found, told, uncropped }
+import ./swatches { alternating, box, check, dots, is_in, on_lid, phase, usual_swatch, white }
 
 fn paged(cloth: Cloth, page: F64, boxes: [Rectangle] = [], is_uncropped: Bool = false) -> Repeat {
   find_repeat(cloth.width, cloth.height, cloth.pixels, 101.6, 0.1, boxes, is_uncropped, page)
@@ -65,7 +64,7 @@ test "a fine line fades, and doesn't vanish" {
 
 test "the scan's own scale and a scale of 0 change nothing" {
   cloth = painted(800, 1120, point => dots(point))
-  plain = found(cloth, [])
+  plain = found(cloth)
   expect paged(cloth, each(101.6, 0.0)) == plain and plain.tile is not none and plain.cloth is none
 }
 
@@ -111,7 +110,7 @@ test "a square tile of stripes stays square" {
 
 test "a repeat that's under one of the page's pixels gets one, and keeps its size and layout" {
   cloth = painted(200, 240, point => dots(point))
-  (scale, plain) = (each(101.6, 1e12, F64.max_value()), found(cloth, []))
+  (scale, plain) = (each(101.6, 1e12, F64.max_value()), found(cloth))
   repeat = find_repeat(200, 240, cloth.pixels, scale, page_dots_per_inch: 1.0)
   expect steps(repeat) == "(1,0) (0,1)" and repeat.layout == :half_drop
   expect told(repeat) == told(find_repeat(200, 240, cloth.pixels, scale))
@@ -119,7 +118,7 @@ test "a repeat that's under one of the page's pixels gets one, and keeps its siz
 }
 
 // Leaves out all that a page scale may change.
-fn measured(repeat: Repeat) -> Repeat {
+fn without_page_pixels(repeat: Repeat) -> Repeat {
   (across, along) = (repeat.across, repeat.along)
   Repeat {
     ..repeat,
@@ -137,11 +136,12 @@ test "a flawed scan of any layout is measured the same at any page scale, and it
   degrees = drawn(edit rng, -4.0, 4.0)
   cloth =
     scanned(130, [60, 130, 130][rng.below(3)], degrees, point => print_at(point, across, along))
-  plain = found(cloth, [])
+  plain = found(cloth)
   full = plain.tile else panic("the scan repeats")
   for page in [1.0, drawn(edit rng, 1.0, 10.0), drawn(edit rng, 10.0, 101.6), 101.599999] {
     repeat = paged(cloth, page)
-    expect measured(repeat) == measured(plain) and has_average(repeat, mean_levels(full.pixels))
+    expect without_page_pixels(repeat) == without_page_pixels(plain)
+      and has_average(repeat, mean_levels(full.pixels))
     (from, to) = (full.grid, repeat.tile?.grid else panic("a page scale keeps the tile"))
     for (scan_pixels, page_pixels) in [(from.width, to.width), (from.height, to.height)] {
       expect (F64(page_pixels) - F64(scan_pixels) * page / 101.6).abs() < 1.0

@@ -1,23 +1,14 @@
 // Plaids, and stripes that are crossed by bands. Lengths are in pixels, at four to the millimeter.
 
-import fabric { Repeat, Rgb, find_repeat }
+import fabric { Repeat, Rgb }
 import math { tau }
 import random
 import /src/cloth { Cloth, cream, drawn, inked, navy, past_nearest, red, scanned }
 import /src/vector { round_int }
+import ./answers { has_sizes, measured, millimeters }
 
-// Leaves out the tile, which would fill the report of a failed test.
-fn measured(cloth: Cloth) -> Repeat {
-  Repeat { ..find_repeat(cloth.width, cloth.height, cloth.pixels, 101.6), tile: none }
-}
-
-// Returns whether each measurement is within 0.3 mm of its size, or is absent as the size is.
-fn has_sizes(repeat: Repeat, across: F64?, along: F64?) -> Bool {
-  [(repeat.across, across), (repeat.along, along)].all(((measurement, size)) => {
-    pixels = size else return measurement is none
-    measurement is some(found) and (found.millimeters - pixels / 4.0).abs() <= 0.3
-  })
-}
+// How many millimeters a size may be off.
+const slack = 0.3
 
 // One color in a plaid's threads. Its middle and its width are shares of the repeat.
 type Bar { ink: Rgb, middle: F64, width: F64 }
@@ -52,7 +43,8 @@ test "any plaid is a straight repeat of its own size" {
   )
 
   repeat = measured(cloth)
-  expect has_sizes(repeat, width, height) and repeat.layout == :straight
+  expect has_sizes(repeat, millimeters(width), millimeters(height), slack)
+    and repeat.layout == :straight
 }
 
 // Navy stripes, crossed by red bands. `strength` is how much of the stripes a band hides.
@@ -89,11 +81,12 @@ type Answer = stripes | whole_print | wrong(Repeat)
 
 // Measures a scan as it is, and with its sides exchanged.
 fn Banded.answers(self, cloth: Cloth) -> List<Answer> {
+  (across, along) = (millimeters(@period), millimeters(@length))
   level = measured(cloth.transposed())
   [measured(cloth), Repeat { ..level, across: level.along, along: level.across }].map(repeat => {
-    if has_sizes(repeat, @period, none) and repeat.layout is :stripes | :unknown {
+    if has_sizes(repeat, across, none, slack) and repeat.layout is :stripes | :unknown {
       Answer.stripes
-    } else if has_sizes(repeat, @period, @length) and repeat.layout is :straight {
+    } else if has_sizes(repeat, across, along, slack) and repeat.layout is :straight {
       Answer.whole_print
     } else {
       Answer.wrong(repeat)

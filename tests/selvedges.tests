@@ -4,9 +4,10 @@ import fabric { Rectangle, Rgb }
 import random
 import /src/cloth { Cloth, cream, drawn, gray, inked, navy, painted, red, turned }
 import /src/vector { Vector, vector }
+import ./answers { has_sizes, millimeters, told, uncropped }
 import ./swatches {
-  black, box, check, dots, has_sizes, is_in, is_in_dot, is_kept_of, is_tile_of, on_a4, on_lid,
-  phase, sampled, told, uncropped, white,
+  black, box, check, dots, is_in, is_in_dot, is_kept_of, is_tile_of, on_a4, on_lid, phase, sampled,
+  white,
 }
 
 test "a white selvedge is left out on a black lid" {
@@ -139,7 +140,7 @@ test "any length keeps its print and gets its sizes, however much selvedge and l
   })
 
   repeat = uncropped(cloth.grainy(rng.below(2)))
-  expect has_sizes(repeat, width, height)
+  expect has_sizes(repeat, millimeters(width), millimeters(height), slack: 0.2)
   expect repeat.tile is some(tile)
     and tile.pixels.all(color => Int(color.red) < Int(color.green) + 20)
   expect repeat.cloth is some(kept) and F64(kept.width) > edge - 2.0 * width

@@ -1,11 +1,14 @@
 // Compares the reported steps with a plain search of all shifts.
 
-import fabric { Grid, Repeat, Rgb, Step, Tile, find_repeat }
+import fabric { Grid, Repeat, Rgb, Step, Tile }
 import math { tau }
 import random
 import /src/cloth { Cloth, drawn, gray, painted, random_tile, tiled, turned }
 import /src/vector { round_int, vector }
+import ./answers { found }
 import ./plain_search { Candidate, PlainScan, area, is_step_of, shortest_two }
+
+const dots_per_inch = 100.0
 
 // Returns a grid whose steps are all steps of a finer one, and at most this many of them long.
 fn coarser(edit rng: random.Rng, fine: Grid, most: Int) -> Grid {
@@ -41,10 +44,6 @@ fn layered(edit rng: random.Rng) -> Cloth {
 // The plain search stays on whole pixels, and a step between them may match this much better.
 const margin = 1.1
 
-fn found(cloth: Cloth, tolerance: F64) -> Repeat {
-  find_repeat(cloth.width, cloth.height, cloth.pixels, 100.0, tolerance)
-}
-
 // Returns the reported steps as they lie in the scan, before the tile was turned back.
 fn reported_steps(repeat: Repeat) -> List<Step> {
   [repeat.across, repeat.along].filter_map(measurement => {
@@ -74,7 +73,7 @@ test "the reported steps fit, when that's worked out afresh" {
   plain = PlainScan.of(cloth)
   candidates = plain.candidates()
   for tolerance in tolerances(candidates) {
-    repeat = found(cloth, tolerance)
+    repeat = found(cloth, [], tolerance, dots_per_inch)
     steps = reported_steps(repeat)
     for step in steps.filter(step => plain.shows_twice(step)) {
       expect plain.mismatch(step) <= 1.5 * tolerance * margin
@@ -100,7 +99,7 @@ test "the repeat is the smallest that a plain search of all shifts finds" {
   own = candidates.filter(candidate => is_step_of(candidate.step, ground))
   basic = own.filter(candidate => candidate.step == ground.0 or candidate.step == ground.1)
   for tolerance in tolerances(candidates) {
-    repeat = found(cloth, tolerance)
+    repeat = found(cloth, [], tolerance, dots_per_inch)
     is_fit = basic.all(candidate => candidate.tolerance * margin <= tolerance)
       and own.all(candidate => candidate.mismatch * margin <= 1.5 * tolerance)
     if is_fit {
@@ -119,11 +118,12 @@ test "a half-drop whose shades take turns gets no length at which they clash" {
   cloth = tiled(fine, 72, 72).lit(point => 11.0 * (tau * point.y / 24.0).sin())
   plain = PlainScan.of(cloth)
   expect plain.mismatch(fine.grid.across()) < 0.1 and plain.mismatch(fine.grid.along()) > 0.15
-  expect reported_steps(found(cloth, 0.1)) == [Step { x: 24, y: 0 }, Step { x: 0, y: 24 }]
+  expect reported_steps(found(cloth, [], 0.1, dots_per_inch))
+    == [Step { x: 24, y: 0 }, Step { x: 0, y: 24 }]
 }
 
 test "a whole print that's only just shown twice keeps its exact step" {
   var rng = random.new(965)
-  expect reported_steps(found(layered(edit rng), 0.259))
+  expect reported_steps(found(layered(edit rng), [], 0.259, dots_per_inch))
     == [Step { x: 27, y: 3 }, Step { x: 0, y: 12 }]
 }

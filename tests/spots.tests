@@ -4,7 +4,8 @@ import fabric { Layout, Repeat, Rgb }
 import random
 import /src/cloth { Cloth, cream, drawn, navy, red }
 import /src/vector { Vector }
-import ./swatches { has_sizes, is_in_dot, measured, on_a4, phase, sampled }
+import ./answers { has_sizes, measured, millimeters }
+import ./swatches { is_in_dot, on_a4, phase, sampled }
 
 const gold = Rgb { red: 230, green: 160, blue: 20 }
 
@@ -31,8 +32,10 @@ fn Spots.color(self, point: Vector) -> Rgb {
 fn Spots.scan(self) -> Cloth { sampled(800, 1120, 0.0, point => @color(point)) }
 
 // Returns whether an answer has these sizes across the stripes and along them.
-fn Spots.has(self, repeat: Repeat, across: F64?, along: F64?) -> Bool {
-  if @is_level { has_sizes(repeat, along, across) } else { has_sizes(repeat, across, along) }
+fn Spots.has(self, repeat: Repeat, across: F64, along: F64?) -> Bool {
+  sizes = (some(millimeters(across)), along.map(pixels => millimeters(pixels)))
+  (width, height) = if @is_level { (sizes.1, sizes.0) } else { sizes }
+  has_sizes(repeat, width, height, slack: 0.2)
 }
 
 fn Spots.is_whole(self, repeat: Repeat) -> Bool {

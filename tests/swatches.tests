@@ -1,6 +1,6 @@
 // What the tests of whole swatches share. Lengths are in pixels, four to the millimeter.
 
-import fabric { Layout, Rectangle, Repeat, Rgb, find_repeat }
+import fabric { Rectangle, Repeat, Rgb, find_repeat }
 import /src/cloth { Cloth, cream, navy, painted, past_nearest, red, turned }
 import /src/vector { Vector }
 
@@ -62,28 +62,6 @@ pub fn on_a4(degrees: F64, seed: Int, uncropped: Bool, print: fn(Vector) -> Rgb)
   find_repeat(cloth.width, cloth.height, cloth.pixels, 300.0, uncropped: uncropped)
 }
 
-// Returns whether each size is within `slack` millimeters of these pixels, or is absent as they
-// are.
-pub fn has_sizes(repeat: Repeat, across: F64?, along: F64?, slack: F64 = 0.2) -> Bool {
-  [(repeat.across, across), (repeat.along, along)].all(((measurement, size)) => {
-    pixels = size else return measurement is none
-    measurement is some(own) and (own.millimeters - pixels / 4.0).abs() <= slack
-  })
-}
-
-// Leaves out the tile, which would fill the report of a failed test.
-pub fn measured(cloth: Cloth, tolerance: F64 = 0.1) -> Repeat {
-  Repeat { ..found(cloth, [], tolerance), tile: none }
-}
-
-pub fn found(cloth: Cloth, boxes: [Rectangle], tolerance: F64 = 0.1) -> Repeat {
-  find_repeat(cloth.width, cloth.height, cloth.pixels, 101.6, tolerance, boxes)
-}
-
-pub fn uncropped(cloth: Cloth, boxes: [Rectangle] = [], tolerance: F64 = 0.1) -> Repeat {
-  find_repeat(cloth.width, cloth.height, cloth.pixels, 101.6, tolerance, boxes, uncropped: true)
-}
-
 pub const usual_swatch = box(160, 240, 480, 640)
 
 // Scans the whole bed.
@@ -97,18 +75,6 @@ pub fn is_kept_of(repeat: Repeat, swatch: Rectangle, slack: Int = 12) -> Bool {
   (left, top) = (kept.left - swatch.left, kept.top - swatch.top)
   losses = [left, top, swatch.width - kept.width - left, swatch.height - kept.height - top]
   losses.all(loss => 0 <= loss <= slack)
-}
-
-// The millimeters across and along, each to one decimal, and the layout. Any doubt follows them.
-pub fn told(repeat: Repeat) -> Text {
-  own = summary(repeat.across?.millimeters, repeat.along?.millimeters, repeat.layout)
-  doubt = repeat.doubt else return own
-  "{own}, or {summary(doubt.across_millimeters, doubt.along_millimeters, doubt.layout)}"
-}
-
-fn summary(across: F64?, along: F64?, layout: Layout) -> Text {
-  sizes = [across, along].map(size => size.map(millimeters => millimeters.to_fixed(1)) else "-")
-  "{sizes.join(" x ")} {layout}"
 }
 
 // Returns whether there's a tile, and it has no color but these.

@@ -4,9 +4,10 @@ import fabric { Repeat, Rgb }
 import /src/cloth { Cloth, cream, gray, navy, painted, past_nearest, red, turned }
 import /src/keeping
 import /src/vector { Vector, vector }
+import ./answers { found, told, uncropped }
 import ./swatches {
-  alternating, black, box, check, dots, found, is_in, is_in_dot, is_kept_of, is_tile_of, on_lid,
-  phase, told, uncropped, usual_swatch, white,
+  alternating, black, box, check, dots, is_in, is_in_dot, is_kept_of, is_tile_of, on_lid, phase,
+  usual_swatch, white,
 }
 
 fn dusty(lid: Rgb) -> Cloth {
@@ -23,9 +24,7 @@ test "a swatch is found on a dusty lid" {
   expect is_tile_of(repeat, [navy, cream])
 }
 
-test "without the option, the whole bed gets no size" {
-  expect found(dusty(white), []) == Repeat {}
-}
+test "without the option, the whole bed gets no size" { expect found(dusty(white)) == Repeat {} }
 
 test "a pinked swatch is found at a tilt" {
   middle = vector(400, 560)
