@@ -7,7 +7,8 @@ import /src/cloth { Cloth, cream, drawn, gray, inked, navy, painted, past_neares
 import /src/keeping
 import /src/vector { Vector, vector }
 import ./answers { has_sizes, uncropped }
-import ./swatches { black, box, check, dots, is_in, white }
+import ./dots { usual_dots }
+import ./swatches { black, box, check, is_in, white }
 
 // No print has any green to spare, so a lid or a selvedge of this color shows in any pixel.
 const green = Rgb { red: 20, green: 220, blue: 60 }
@@ -21,7 +22,7 @@ table Print | width: F64? | height: F64? {
 
 fn Print.color(self, point: Vector) -> Rgb {
   match self {
-    :dots => dots(point)
+    :dots => usual_dots.color(point)
     :check => check(point.times(2.0))
     :stripes => inked(cream, navy, 9.0 - past_nearest(point.x, 44.0).abs())
     :bars => inked(cream, navy, 9.0 - past_nearest(point.y, 44.0).abs())

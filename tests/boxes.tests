@@ -5,7 +5,8 @@ import random
 import /src/cloth { Cloth, cream, drawn, navy, painted, red, scanned }
 import /src/keeping
 import ./answers { found, told }
-import ./swatches { alternating, box, check, dots, is_in, is_in_dot, is_tile_of, white }
+import ./dots { Dots, alternating, usual_dots }
+import ./swatches { box, check, is_in, is_tile_of, white }
 
 const label = box(200, 400, 320, 240)
 
@@ -34,7 +35,7 @@ test "a box over all of the scan leaves nothing, and that's no error" {
 
 test "a box that's off the scan only adds the rectangle" {
   (least, most) = (Int.min_value(), Int.max_value())
-  cloth = painted(200, 400, alternating)
+  cloth = painted(200, 400, point => alternating.color(point))
   off = each(box(200, 0, 5, 5), box(most, most, most, most), box(least, least, most, most))
   expect found(cloth).cloth is none
   expect found(cloth, [off]) == Repeat { ..found(cloth), cloth: box(0, 0, 200, 400) }
@@ -51,15 +52,16 @@ test "if a part is hidden in every repeat, there's no size and no tile" {
 }
 
 test "a doubt comes from the same boxes" {
-  (cloth, stain) = (painted(400, 640, alternating), box(100, 150, 130, 170))
+  (cloth, stain) = (painted(400, 640, point => alternating.color(point)), box(100, 150, 130, 170))
   stained = cloth.painted_outside(keeping.outside([stain], 400, 640))
   expect told(found(stained, [stain])) == "20.0 x 40.0 straight, or 20.0 x 20.0 straight"
 }
 
 test "a motif is lifted off its ground around a box" {
+  spots = Dots { width: 120.0, height: 160.0, radius: 22.0 }
   stain = box(150, 230, 170, 200)
   cloth = painted(500, 700, point => {
-    if is_in_dot(point.x, point.y, 120.0, 160.0, 22.0) { return red }
+    if spots.covers(point) { return red }
     if point.x % 20.0 < 10.0 { navy } else { cream }
   }).painted_outside(keeping.outside([stain], 500, 700))
 
@@ -68,7 +70,8 @@ test "a motif is lifted off its ground around a box" {
 
 test "a step isn't spoiled by multiples that land in a box" {
   corner = each(box(138, 239, 2000, 2000), box(284, 62, 2000, 2000))
-  expect told(found(painted(800, 1120, point => dots(point)), [corner])) == "14.0 x 20.0 half_drop"
+  expect told(found(painted(800, 1120, point => usual_dots.color(point)), [corner]))
+    == "14.0 x 20.0 half_drop"
 }
 
 test "two repeats are counted on the kept pixels of a row, on both sides of a box" {

@@ -1,25 +1,12 @@
 // Scans that may get a multiple of their repeat. Lengths are in pixels, four to the millimeter.
 
-import fabric { Doubt, Grid, Repeat, Rgb, Tile }
+import fabric { Doubt, Grid, Repeat, Tile }
 import random
-import /src/cloth { Cloth, cream, drawn, inked, is_same_cloth, navy, painted, past_nearest, red }
-import /src/vector { Vector, round_int }
+import /src/cloth { Cloth, cream, drawn, inked, is_same_cloth, navy, painted, red }
+import /src/vector { Vector }
 import ./answers { found, measured, told }
-
-// A dot in the middle of each cell. Each column is `drop` lower than the last, and the rows take
-// the two inks in turn.
-type Dots { width: F64, height: F64, drop: F64 = 0.0, radius: F64, inks: [Rgb; 2] = [navy, navy] }
-
-fn Dots.color(self, point: Vector) -> Rgb {
-  down = point.y - @drop * (point.x / @width).floor()
-  offset = Vector {
-    x: past_nearest(point.x - @width / 2.0, @width),
-    y: past_nearest(down - @height / 2.0, @height),
-  }
-
-  row = round_int((down / @height).floor())
-  if offset.length() <= @radius { @inks[row.floor_mod(2)] } else { cream }
-}
+import ./dots { Dots, alternating, usual_dots }
+import ./swatches { mustard }
 
 // The cloth strays to each side by `stray`, in a wave whose length is tau times `bend`.
 fn Dots.wavy(self, width: Int, height: Int, stray: F64, bend: Vector) -> Cloth {
@@ -33,17 +20,13 @@ fn Dots.flat(self, width: Int = 800, height: Int = 1120) -> Cloth {
   painted(width, height, point => @color(point))
 }
 
-const gold = Rgb { red: 215, green: 165, blue: 40 }
-const half_drop = Dots { width: 56.0, height: 80.0, drop: 40.0, radius: 10.0 }
-const alternating = Dots { width: 80.0, height: 80.0, radius: 16.0, inks: [navy, red] }
-
 test "wavy dots keep their long repeat, and their own is the doubt" {
-  cloth = half_drop.wavy(800, 1120, stray: 3.5, bend: Vector { x: 120.0, y: 90.0 })
+  cloth = usual_dots.wavy(800, 1120, stray: 3.5, bend: Vector { x: 120.0, y: 90.0 })
   expect told(measured(cloth)) == "- x 140.0 unknown, or 14.0 x 20.0 half_drop"
 }
 
 test "dots that lie flat have no doubt" {
-  expect told(measured(half_drop.flat())) == "14.0 x 20.0 half_drop"
+  expect told(measured(usual_dots.flat())) == "14.0 x 20.0 half_drop"
 }
 
 test "rows of similar colors keep their repeat, and one row is the doubt" {
@@ -58,7 +41,7 @@ test "there's no doubt at a tolerance that's far from the rows' difference, or t
 }
 
 test "rows of very different colors have no doubt" {
-  cloth = Dots { ..alternating, inks: [navy, gold] }.flat()
+  cloth = Dots { ..alternating, inks: [navy, mustard] }.flat()
   expect told(measured(cloth)) == "20.0 x 40.0 straight"
 }
 
@@ -79,9 +62,9 @@ test "a size that only the looser tolerance gives is no doubt" {
 }
 
 test "a spot on stripes keeps the whole print's repeat, and the stripes' is the doubt" {
-  spots = Dots { width: 120.0, height: 160.0, radius: 20.0, inks: [red, red] }
+  spots = Dots { width: 120.0, height: 160.0, radius: 20.0 }
   cloth = painted(500, 700, point => {
-    if spots.color(point) == red { red } else if point.x % 20.0 < 10.0 { navy } else { cream }
+    if spots.covers(point) { red } else if point.x % 20.0 < 10.0 { navy } else { cream }
   })
 
   expect told(measured(cloth, dots_per_inch: 63.5)) == "48.0 x 64.0 straight, or 8.0 x - stripes"

@@ -1,39 +1,18 @@
 // Dropped columns, on cloth that's turned or out of square. Lengths are in pixels, four to the
 // millimeter.
 
-import fabric { Layout, Repeat, Rgb }
+import fabric { Layout, Repeat }
 import random
-import /src/cloth { cream, drawn, navy, past_nearest, scanned }
-import /src/vector { Vector, round_int }
+import /src/cloth { drawn, scanned }
+import /src/vector { round_int }
 import ./answers { has_sizes, measured, millimeters }
+import ./dots { Dots }
 import ./swatches { sampled }
 
 // How many millimeters a size may be off.
 const slack = 0.2
 
-// A dot in the middle of each cell. Each column is `drop` lower than the last, and the weft falls
-// by `slope` of the way that it goes across.
-type Columns {
-  width: F64,
-  height: F64,
-  drop: F64,
-  radius: F64,
-  slope: F64 = 0.0,
-  petals: F64 = 0.0,
-}
-
-fn Columns.color(self, point: Vector) -> Rgb {
-  down = point.y - @slope * point.x - @drop * (point.x / @width).floor()
-  offset = Vector {
-    x: past_nearest(point.x - @width / 2.0, @width),
-    y: past_nearest(down - @height / 2.0, @height),
-  }
-
-  edge = @radius * (0.6 + 0.4 * (@petals * offset.y.atan2(offset.x) / 2.0).cos().abs())
-  if offset.length() <= edge { navy } else { cream }
-}
-
-fn Columns.measured(self, degrees: F64) -> Repeat {
+fn Dots.measured(self, degrees: F64) -> Repeat {
   measured(sampled(800, 1120, degrees, point => @color(point)))
 }
 
@@ -47,13 +26,13 @@ test "a slope in the weft changes neither the sizes nor the layout" {
     (240.0, 80.0, 40.0, 32.0, 0.015, 0.0, Layout.half_drop),
   )
 
-  repeat = Columns { width, height, drop, radius, slope }.measured(degrees)
+  repeat = Dots { width, height, drop, radius, slope }.measured(degrees)
   expect has_sizes(repeat, millimeters(width), millimeters(height), slack)
     and repeat.layout == layout
 }
 
 test "a sloping half-drop that isn't shown twice gets no length" {
-  print = Columns { width: 80.0, height: 800.0, drop: 400.0, radius: 32.0, slope: 0.015 }
+  print = Dots { width: 80.0, height: 800.0, drop: 400.0, radius: 32.0, slope: 0.015 }
   repeat = print.measured(0.0)
   expect has_sizes(repeat, 20.0, none, slack) and repeat.layout == :unknown
 }
@@ -62,29 +41,29 @@ test "a narrow drop gets its own sizes and the swatch's tilt" {
   (width, height, drop, radius) =
     each((80.0, 320.0, 64.0, 24.0), (80.0, 480.0, 80.0, 24.0), (40.0, 480.0, 60.0, 16.0))
   degrees = each(3.0, 0.0, -3.0)
-  repeat = Columns { width, height, drop, radius }.measured(degrees)
+  repeat = Dots { width, height, drop, radius }.measured(degrees)
   expect has_sizes(repeat, millimeters(width), millimeters(height), slack)
     and repeat.layout == :other_drop
   expect (repeat.tilt_degrees - degrees).abs() <= 0.2
 }
 
 test "a brick whose shift is far from a half is still a brick" {
-  rows = Columns { width: 80.0, height: 240.0, drop: 108.0, radius: 24.0 }
+  rows = Dots { width: 80.0, height: 240.0, drop: 108.0, radius: 24.0 }
   repeat = measured(sampled(800, 1120, each(0.0, 3.0), point => rows.color(point.transposed())))
   expect has_sizes(repeat, 60.0, 20.0, slack) and repeat.layout == :brick
 }
 
 // Draws columns of 8 to 40 mm that come level again after `count` of them.
-fn drawn_columns(edit rng: random.Rng, count: Int, slope: F64) -> Columns {
+fn drawn_columns(edit rng: random.Rng, count: Int, slope: F64) -> Dots {
   width = 32.0 * 5.0.pow(rng.float().powi(2))
   height = min(width * drawn(edit rng, 1.0, 10.0), 500.0)
   radius = width * drawn(edit rng, 0.2, 0.45)
   petals = if rng.chance(0.5) { 0.0 } else { 6.0 }
-  Columns { width, height, drop: height / F64(count), radius, slope, petals }
+  Dots { width, height, drop: height / F64(count), radius, slope, petals }
 }
 
 // Measures a flawed scan that shows a little over two repeats each way.
-fn Columns.is_measured_rightly(self, degrees: F64) -> Bool {
+fn Dots.is_measured_rightly(self, degrees: F64) -> Bool {
   (width, height) = (round_int(2.0 * @width) + 120, round_int(2.0 * @height) + 120)
   repeat = measured(scanned(width, height, degrees, point => @color(point)))
   has_sizes(repeat, millimeters(@width), millimeters(@height), slack)

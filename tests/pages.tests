@@ -9,7 +9,8 @@ import /src/cloth {
 }
 import /src/vector { Vector, vector }
 import ./answers { found, told, uncropped }
-import ./swatches { alternating, box, check, dots, is_in, on_lid, phase, usual_swatch, white }
+import ./dots { alternating, usual_dots }
+import ./swatches { box, check, is_in, on_lid, phase, usual_swatch, white }
 
 fn paged(cloth: Cloth, page: F64, boxes: [Rectangle] = [], is_uncropped: Bool = false) -> Repeat {
   find_repeat(cloth.width, cloth.height, cloth.pixels, 101.6, 0.1, boxes, is_uncropped, page)
@@ -34,7 +35,7 @@ test "dots get the page's steps, whatever the scan's scale was" {
     (25.4, Grid { width: 14, height: 20, drop: 10 }, "(14,10) (0,20)"),
   )
 
-  cloth = painted(800 * zoom, 1120 * zoom, point => dots(point.times(1.0 / F64(zoom))))
+  cloth = painted(800 * zoom, 1120 * zoom, point => usual_dots.color(point.times(1.0 / F64(zoom))))
   scale = 101.6 * F64(zoom)
   repeat = find_repeat(cloth.width, cloth.height, cloth.pixels, scale, page_dots_per_inch: page)
   expect told(repeat) == "14.0 x 20.0 half_drop" and steps(repeat) == expected
@@ -63,13 +64,13 @@ test "a fine line fades, and doesn't vanish" {
 }
 
 test "the scan's own scale and a scale of 0 change nothing" {
-  cloth = painted(800, 1120, point => dots(point))
+  cloth = painted(800, 1120, point => usual_dots.color(point))
   plain = found(cloth)
   expect paged(cloth, each(101.6, 0.0)) == plain and plain.tile is not none and plain.cloth is none
 }
 
 test "an uncropped swatch keeps its doubt and its rectangle" {
-  cloth = on_lid(usual_swatch, white, alternating)
+  cloth = on_lid(usual_swatch, white, point => alternating.color(point))
   (repeat, plain) = (paged(cloth, 25.4, is_uncropped: true), uncropped(cloth))
   expect told(repeat) == "20.0 x 40.0 straight, or 20.0 x 20.0 straight"
   expect steps(repeat) == "(20,0) (0,40)"
@@ -78,14 +79,15 @@ test "an uncropped swatch keeps its doubt and its rectangle" {
 
 test "boxes and the rectangle stay in the scan's pixels" {
   band = box(0, 0, 100, 400)
-  cloth = painted(400, 400, point => if is_in(point, band) { white } else { dots(point) })
+  cloth =
+    painted(400, 400, point => if is_in(point, band) { white } else { usual_dots.color(point) })
   repeat = paged(cloth, 25.4, [band])
   expect steps(repeat) == "(14,10) (0,20)" and repeat.cloth == box(100, 0, 300, 400)
   expect repeat.tile is some(tile) and tile.pixels.all(color => color.blue <= cream.blue)
 }
 
 test "a bad page scale is refused, even if nothing repeats" {
-  cloth = each(painted(800, 1120, point => dots(point)), painted(800, 1120, _ => cream))
+  cloth = each(painted(800, 1120, point => usual_dots.color(point)), painted(800, 1120, _ => cream))
   for page in [0.5, -1.0, 101.7, 0.0 / 0.0, F64.infinity()] {
     expect paged(cloth, page) fails :bad_page_scale
   }
@@ -109,7 +111,7 @@ test "a square tile of stripes stays square" {
 }
 
 test "a repeat that's under one of the page's pixels gets one, and keeps its size and layout" {
-  cloth = painted(200, 240, point => dots(point))
+  cloth = painted(200, 240, point => usual_dots.color(point))
   (scale, plain) = (each(101.6, 1e12, F64.max_value()), found(cloth))
   repeat = find_repeat(200, 240, cloth.pixels, scale, page_dots_per_inch: 1.0)
   expect steps(repeat) == "(1,0) (0,1)" and repeat.layout == :half_drop

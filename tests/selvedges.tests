@@ -5,9 +5,9 @@ import random
 import /src/cloth { Cloth, cream, drawn, gray, inked, navy, painted, red, turned }
 import /src/vector { Vector, vector }
 import ./answers { has_sizes, millimeters, told, uncropped }
+import ./dots { Dots, usual_dots }
 import ./swatches {
-  black, box, check, dots, is_in, is_in_dot, is_kept_of, is_tile_of, on_a4, on_lid, phase, sampled,
-  white,
+  black, box, check, is_in, is_kept_of, is_tile_of, on_a4, on_lid, phase, sampled, white,
 }
 
 test "a white selvedge is left out on a black lid" {
@@ -35,7 +35,7 @@ test "a selvedge of any width up to 20 mm is left out, on either side or both" {
   width = each(3, 11, 13, 30, 80)
   (left, right) = each((width, 0), (0, width), (width, width))
   printed = box(30 + left, 30, 340 - left - right, 300)
-  repeat = uncropped(edged(printed, white, point => dots(point)))
+  repeat = uncropped(edged(printed, white, point => usual_dots.color(point)))
   expect told(repeat) == "14.0 x 20.0 half_drop" and is_tile_of(repeat, [navy, cream])
   expect is_kept_of(repeat, printed)
 }
@@ -43,14 +43,15 @@ test "a selvedge of any width up to 20 mm is left out, on either side or both" {
 test "a selvedge of the ground's color is known by the motifs that it hides or cuts short" {
   // The dots at 84 reach from 74 to 94.
   (start, outermost) = each((110, 130), (88, 88))
-  repeat = uncropped(edged(box(start, 30, 370 - start, 300), cream, point => dots(point)))
+  repeat =
+    uncropped(edged(box(start, 30, 370 - start, 300), cream, point => usual_dots.color(point)))
   expect told(repeat) == "14.0 x 20.0 half_drop" and is_tile_of(repeat, [navy, cream])
   expect is_kept_of(repeat, box(outermost, 30, 370 - outermost, 300))
 }
 
 test "bare ground at the side is no selvedge, and nor is a stripe" {
   (whole, offset) = (box(30, 30, 340, 300), F64(each(0..8) * 7))
-  dotted = edged(whole, white, point => dots(point.plus(Vector { x: offset, y: 0.0 })))
+  dotted = edged(whole, white, point => usual_dots.color(point.plus(Vector { x: offset, y: 0.0 })))
   striped =
     edged(whole, white, point => if phase(point.x + offset, 56.0) < 36.0 { red } else { cream })
   expect is_kept_of(uncropped(dotted), whole) and is_kept_of(uncropped(striped), whole)
@@ -72,7 +73,7 @@ test "a tilted selvedge is left out, even where it runs off the scan" {
 test "a selvedge is left out behind a label's box" {
   label = box(10, 120, 120, 60)
   printed = box(90, 30, 280, 300)
-  cloth = edged(printed, navy, point => dots(point))
+  cloth = edged(printed, navy, point => usual_dots.color(point))
   repeat = uncropped(cloth, [label])
   expect told(repeat) == "14.0 x 20.0 half_drop" and is_kept_of(repeat, printed)
 }
@@ -81,7 +82,7 @@ test "a selvedge is left out where its edge slips behind a box" {
   cloth = painted(400, 440, point => {
     place = turned(point.minus(vector(0, 220)), -2.0)
     if place.y.abs() > 180.0 or not (30.0 <= place.x < 370.0) { return white }
-    inked(white, if place.x < 80.0 { red } else { dots(place) }, place.x - 31.0)
+    inked(white, if place.x < 80.0 { red } else { usual_dots.color(place) }, place.x - 31.0)
   })
 
   repeat = uncropped(cloth, [box(10, 0, 22, 440)])
@@ -94,8 +95,7 @@ fn laid_over(point: Vector, edge: F64, radius: F64, selvedge: Rgb, lid: Rgb) -> 
     return if point.x < edge + 40.0 { selvedge } else { lid }
   }
 
-  down = point.y - 40.0 * (point.x / 56.0).floor()
-  if is_in_dot(point.x, down, 56.0, 80.0, radius) { navy } else { cream }
+  Dots { ..usual_dots, radius }.color(point)
 }
 
 test "a length that's laid over the bed keeps its print, and not its selvedge" {
@@ -136,7 +136,7 @@ test "any length keeps its print and gets its sizes, however much selvedge and l
       return if x < edge + selvedge { red } else { lid }
     }
 
-    if is_in_dot(x, point.y, width, height, radius) { navy } else { ground }
+    Dots { width, height, radius, ground }.color(Vector { ..point, x })
   })
 
   repeat = uncropped(cloth.grainy(rng.below(2)))

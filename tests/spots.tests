@@ -5,9 +5,8 @@ import random
 import /src/cloth { Cloth, cream, drawn, navy, red }
 import /src/vector { Vector }
 import ./answers { has_sizes, measured, millimeters }
-import ./swatches { is_in_dot, on_a4, phase, sampled }
-
-const gold = Rgb { red: 230, green: 160, blue: 20 }
+import ./dots { Dots }
+import ./swatches { gold, on_a4, phase, sampled }
 
 // Navy stripes under rows of spots. Each row is `spacing` from the last, and its spots are `pitch`
 // apart. The stripes and the rows are upright unless they're level, and upright rows may half-drop.
@@ -23,10 +22,11 @@ type Spots {
 }
 
 fn Spots.color(self, point: Vector) -> Rgb {
-  Vector { x, y } = if @is_level { point.transposed() } else { point }
-  drop = if @is_dropped { (x / @spacing).floor() * @pitch / 2.0 } else { 0.0 }
-  if is_in_dot(x, y - drop, @spacing, @pitch, @radius) { return @ink }
-  if phase(x, @period) < @stripe { navy } else { cream }
+  place = if @is_level { point.transposed() } else { point }
+  drop = if @is_dropped { @pitch / 2.0 } else { 0.0 }
+  spots = Dots { width: @spacing, height: @pitch, radius: @radius, drop }
+  if spots.covers(place) { return @ink }
+  if phase(place.x, @period) < @stripe { navy } else { cream }
 }
 
 fn Spots.scan(self) -> Cloth { sampled(800, 1120, 0.0, point => @color(point)) }

@@ -1,11 +1,13 @@
 // What the tests of whole swatches share. Lengths are in pixels, four to the millimeter.
 
 import fabric { Rectangle, Repeat, Rgb, find_repeat }
-import /src/cloth { Cloth, cream, navy, painted, past_nearest, red, turned }
+import /src/cloth { Cloth, cream, navy, painted, red, turned }
 import /src/vector { Vector }
 
 pub const white = Rgb { red: 250, green: 250, blue: 250 }
 pub const black = Rgb { red: 20, green: 20, blue: 20 }
+pub const gold = Rgb { red: 230, green: 160, blue: 20 }
+pub const mustard = Rgb { red: 215, green: 165, blue: 40 }
 
 pub fn box(left: Int, top: Int, width: Int, height: Int) -> Rectangle {
   Rectangle { left, top, width, height }
@@ -14,22 +16,6 @@ pub fn box(left: Int, top: Int, width: Int, height: Int) -> Rectangle {
 pub fn is_in(point: Vector, area: Rectangle) -> Bool {
   0.0 <= point.x - F64(area.left) < F64(area.width)
     and 0.0 <= point.y - F64(area.top) < F64(area.height)
-}
-
-// Returns whether a point is within a radius of the middle of its cell.
-pub fn is_in_dot(x: F64, y: F64, width: F64, height: F64, radius: F64) -> Bool {
-  offset = Vector {
-    x: past_nearest(x - width / 2.0, width),
-    y: past_nearest(y - height / 2.0, height),
-  }
-
-  offset.length() <= radius
-}
-
-// A half-drop of 14 by 20 mm.
-pub fn dots(point: Vector, ground: Rgb = cream, ink: Rgb = navy) -> Rgb {
-  down = point.y - 40.0 * (point.x / 56.0).floor()
-  if is_in_dot(point.x, down, 56.0, 80.0, 10.0) { ink } else { ground }
 }
 
 // A straight repeat of 60 by 50 mm.
@@ -41,12 +27,6 @@ pub fn check(point: Vector) -> Rgb {
   } else {
     cream
   }
-}
-
-// Dots 20 mm apart, whose rows are navy and red in turn.
-pub fn alternating(point: Vector) -> Rgb {
-  if not is_in_dot(point.x, point.y, 80.0, 80.0, 16.0) { return cream }
-  if phase(point.y, 160.0) < 80.0 { navy } else { red }
 }
 
 pub fn phase(position: F64, period: F64) -> F64 { position - period * (position / period).floor() }

@@ -5,15 +5,18 @@ import /src/cloth { Cloth, cream, gray, navy, painted, past_nearest, red, turned
 import /src/keeping
 import /src/vector { Vector, vector }
 import ./answers { found, told, uncropped }
+import ./dots { Dots, alternating, usual_dots }
 import ./swatches {
-  alternating, black, box, check, dots, is_in, is_in_dot, is_kept_of, is_tile_of, on_lid, phase,
-  usual_swatch, white,
+  black, box, check, is_in, is_kept_of, is_tile_of, on_lid, phase, usual_swatch, white,
 }
+
+const on_white = Dots { ..usual_dots, ground: white }
+const white_on_navy = Dots { ..usual_dots, ground: navy, inks: [white, white] }
 
 fn dusty(lid: Rgb) -> Cloth {
   specks = [box(40, 60, 2, 2), box(760, 100, 2, 2), box(700, 1060, 2, 2)]
   painted(800, 1120, point => {
-    if is_in(point, usual_swatch) { return dots(point) }
+    if is_in(point, usual_swatch) { return usual_dots.color(point) }
     if specks.any(speck => is_in(point, speck)) { black } else { lid }
   })
 }
@@ -32,7 +35,7 @@ test "a pinked swatch is found at a tilt" {
     place = turned(point.minus(middle), -4.0)
     is_cloth = 240.0 - place.x.abs() >= past_nearest(place.y, 16.0).abs()
       and 320.0 - place.y.abs() >= past_nearest(place.x, 16.0).abs()
-    if is_cloth { dots(place.plus(middle)) } else { white }
+    if is_cloth { usual_dots.color(place.plus(middle)) } else { white }
   })
 
   repeat = uncropped(cloth)
@@ -66,13 +69,13 @@ test "so is the ground behind the outermost stripe, however near the edge it is"
 }
 
 test "so is ground between motifs, and the cloth ends at the outermost ones" {
-  repeat = uncropped(on_lid(usual_swatch, white, point => dots(point, ground: white)))
+  repeat = uncropped(on_lid(usual_swatch, white, point => on_white.color(point)))
   expect told(repeat) == "14.0 x 20.0 half_drop" and is_tile_of(repeat, [navy, white])
   expect is_kept_of(repeat, box(186, 240, 454, 640))
 }
 
 test "motifs of the lid's color are cloth too" {
-  repeat = uncropped(on_lid(usual_swatch, white, point => dots(point, ground: navy, ink: white)))
+  repeat = uncropped(on_lid(usual_swatch, white, point => white_on_navy.color(point)))
   expect told(repeat) == "14.0 x 20.0 half_drop" and is_kept_of(repeat, usual_swatch)
 }
 
@@ -82,7 +85,7 @@ test "a label that hangs over the edge is left out by its box, whatever is paint
     if is_in(point, label) {
       black
     } else if is_in(point, usual_swatch) {
-      alternating(point)
+      alternating.color(point)
     } else {
       white
     }
@@ -99,7 +102,7 @@ test "a swatch may run off any sides of the scan" {
   (top, bottom) = each((0, 440), (0, 400), (30, 440), (30, 400))
   swatch = box(left, top, right - left, bottom - top)
   cloth = painted(400, 440, point => {
-    if is_in(point, swatch) { dots(point.plus(vector(24, 0))) } else { black }
+    if is_in(point, swatch) { usual_dots.color(point.plus(vector(24, 0))) } else { black }
   })
 
   repeat = uncropped(cloth)
@@ -118,7 +121,13 @@ test "an edge is found against the side of the bed, where only a sliver or a sha
   swatch = box(gap, 40, 300, 400 - gap)
   shadow = box(0, 34, 306, 406)
   cloth = painted(400, 440, point => {
-    if is_in(point, swatch) { dots(point) } else if is_in(point, shadow) { beside } else { white }
+    if is_in(point, swatch) {
+      usual_dots.color(point)
+    } else if is_in(point, shadow) {
+      beside
+    } else {
+      white
+    }
   })
 
   expect is_kept_of(uncropped(cloth), swatch)
@@ -144,7 +153,7 @@ test "the lid is followed from a scrap of it in one corner to the rest, in uneve
 test "a blurred speck is no part of a swatch, even if the print has the lid's color" {
   blots = [box(40, 60, 16, 16), box(740, 100, 16, 16), box(700, 1060, 16, 16)]
   cloth = painted(800, 1120, point => {
-    if is_in(point, usual_swatch) { return dots(point, ground: navy, ink: white) }
+    if is_in(point, usual_swatch) { return white_on_navy.color(point) }
     if blots.any(blot => is_in(point, blot)) { gray(200.0) } else { white }
   })
 
@@ -153,10 +162,8 @@ test "a blurred speck is no part of a swatch, even if the print has the lid's co
 
 test "small motifs aren't taken for dust where the lid is on one side only" {
   (lid, radius) = (each(navy, white), each(3.5, 10.0))
-  cloth = on_lid(box(0, 0, 800, 400), lid, point => {
-    if is_in_dot(point.x, point.y, 80.0, 80.0, radius) { navy } else { cream }
-  })
-
+  print = Dots { width: 80.0, height: 80.0, radius }
+  cloth = on_lid(box(0, 0, 800, 400), lid, point => print.color(point))
   repeat = uncropped(cloth)
   expect told(repeat) == "20.0 x 20.0 straight"
     and is_kept_of(repeat, box(0, 0, 800, 400), slack: 48)
@@ -164,7 +171,8 @@ test "small motifs aren't taken for dust where the lid is on one side only" {
 
 test "a box may cut the lid in two, and each piece may be in another light" {
   swatch = box(214, 0, 390, 490)
-  cloth = on_lid(swatch, gray(200.0), point => dots(point)).lit(point => 0.1 * point.x - 40.0)
+  cloth =
+    on_lid(swatch, gray(200.0), point => usual_dots.color(point)).lit(point => 0.1 * point.x - 40.0)
   repeat = uncropped(cloth, [box(130, 0, 128, 1120)])
   expect told(repeat) == "14.0 x 20.0 half_drop" and is_kept_of(repeat, box(258, 0, 346, 490))
 }
