@@ -107,7 +107,7 @@ test "a length that's laid over the bed keeps its print, and not its selvedge" {
   expect repeat.cloth is some(kept) and F64(kept.left + kept.width) <= edge
 }
 
-test "so it does when it's mirrored or noisy" {
+test "a length that's laid over the bed keeps its print when it's mirrored or noisy" {
   (flip, seed) = each((800.0, 0), (0.0, 1))
   cloth = sampled(800, 1120, 0.0, point => {
     laid_over(Vector { ..point, x: (flip - point.x).abs() }, 360.0, 10.0, red, white)
@@ -116,7 +116,7 @@ test "so it does when it's mirrored or noisy" {
   expect told(uncropped(cloth.grainy(seed))) == "14.0 x 20.0 half_drop"
 }
 
-test "so it does on A4, straight or turned" {
+test "a length that's laid over an A4 bed keeps its print, straight or turned" {
   set_time_limit(120s)
   repeat = on_a4(each(0.0, 0.5, 2.0), 0, true, point => laid_over(point, 360.0, 10.0, red, white))
   expect told(repeat) == "14.0 x 20.0 half_drop"

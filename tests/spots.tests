@@ -61,7 +61,7 @@ test "close spots get the whole print's repeat or their rows', whatever the nois
   expect print.is_whole(repeat) or print.is_rows(repeat)
 }
 
-test "so they do on a tilted A4 scan" {
+test "close spots on a tilted A4 scan get the whole print's repeat or their rows'" {
   set_time_limit(120s)
   print = close_spots[0]
   repeat = Repeat { ..on_a4(1.0, 1, false, point => print.color(point)), tile: none }

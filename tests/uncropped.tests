@@ -61,20 +61,20 @@ test "ground between stripes is cloth, though it has the lid's color" {
     and 2 * tile.pixels.count(color => color == white) == tile.pixels.size
 }
 
-test "so is the ground behind the outermost stripe, however near the edge it is" {
+test "ground of the lid's color behind the outermost stripe is cloth, however near the edge" {
   cloth =
     on_lid(usual_swatch, white, point => if phase(point.x, 20.0) < 8.0 { navy } else { white })
   repeat = uncropped(cloth)
   expect told(repeat) == "5.0 x - stripes" and is_kept_of(repeat, box(160, 240, 468, 640))
 }
 
-test "so is ground between motifs, and the cloth ends at the outermost ones" {
+test "ground of the lid's color between motifs is cloth, which ends at the outermost ones" {
   repeat = uncropped(on_lid(usual_swatch, white, point => on_white.color(point)))
   expect told(repeat) == "14.0 x 20.0 half_drop" and is_tile_of(repeat, [navy, white])
   expect is_kept_of(repeat, box(186, 240, 454, 640))
 }
 
-test "motifs of the lid's color are cloth too" {
+test "motifs of the lid's color are cloth" {
   repeat = uncropped(on_lid(usual_swatch, white, point => white_on_navy.color(point)))
   expect told(repeat) == "14.0 x 20.0 half_drop" and is_kept_of(repeat, usual_swatch)
 }
