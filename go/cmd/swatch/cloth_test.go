@@ -5,44 +5,12 @@ import (
 	"image"
 	"image/color"
 	"io"
-	"math"
 	"slices"
 	"strings"
 	"testing"
 
 	"fabric"
 )
-
-var (
-	white = color.RGBA{250, 250, 250, 255}
-	black = color.RGBA{20, 20, 20, 255}
-)
-
-// check is a print that repeats every 240 by 200 pixels.
-func check(x, y float64) color.RGBA {
-	switch {
-	case math.Mod(y, 200) < 60:
-		return navy
-	case math.Mod(x, 240) < 120:
-		return red
-	default:
-		return cream
-	}
-}
-
-func isIn(x, y, left, top, width, height float64) bool {
-	return left <= x && x < left+width && top <= y && y < top+height
-}
-
-func skipping(t *testing.T, o options, boxes ...string) options {
-	t.Helper()
-	for _, box := range boxes {
-		if err := o.addBox(box); err != nil {
-			t.Fatal(err)
-		}
-	}
-	return o
-}
 
 func TestBoxesAreLeftOutAndTheClothIsPrinted(t *testing.T) {
 	labeled := painted(t, 800, 1120, 101.6, func(x, y float64) color.RGBA {

@@ -12,49 +12,6 @@ import (
 	"fabric"
 )
 
-var (
-	cream = color.RGBA{235, 226, 205, 255}
-	navy  = color.RGBA{25, 35, 90, 255}
-	red   = color.RGBA{170, 30, 40, 255}
-)
-
-// painted saves a scan, and returns the options that measure it.
-func painted(t *testing.T, width, height int, dpi float64, colorAt func(x, y float64) color.RGBA) options {
-	t.Helper()
-	scan := image.NewRGBA(image.Rect(0, 0, width, height))
-	for y := range height {
-		for x := range width {
-			scan.SetRGBA(x, y, colorAt(float64(x), float64(y)))
-		}
-	}
-	path := filepath.Join(t.TempDir(), "scan.png")
-	if err := save(path, scan); err != nil {
-		t.Fatal(err)
-	}
-	return options{scan: path, dpi: dpi}
-}
-
-// isInDot returns whether a point is within a radius of the middle of its cell.
-func isInDot(x, y, width, height, radius float64) bool {
-	return math.Hypot(math.Remainder(x-width/2, width), math.Remainder(y-height/2, height)) <= radius
-}
-
-// halfDrop is a print of dots that repeats every 56 by 80 pixels.
-func halfDrop(x, y float64) color.RGBA {
-	if isInDot(x, y-40*math.Floor(x/56), 56, 80, 10) {
-		return navy
-	}
-	return cream
-}
-
-// alternating is a print of dots in cells of 80 pixels, whose rows are navy and red in turn.
-func alternating(x, y float64) color.RGBA {
-	if isInDot(x, y, 80, 80, 16) {
-		return []color.RGBA{navy, red}[int(y/80)%2]
-	}
-	return cream
-}
-
 func TestWavyClothIsQuotedWithADoubt(t *testing.T) {
 	wavy := painted(t, 800, 1120, 101.6, func(x, y float64) color.RGBA {
 		return halfDrop(x+3.5*math.Sin(y/90), y+3.5*math.Sin(x/120))

@@ -9,19 +9,8 @@ import (
 	"strings"
 	"testing"
 
-	"fabric"
 	"fabric/internal/sample"
 )
-
-func report(t *testing.T, o options) string {
-	t.Helper()
-	o.tolerance = fabric.UsualTolerance
-	var out strings.Builder
-	if err := run(o, &out); err != nil {
-		t.Fatal(err)
-	}
-	return out.String()
-}
 
 func TestSampleAndItsPreviewHaveTheSameRepeat(t *testing.T) {
 	folder := t.TempDir()

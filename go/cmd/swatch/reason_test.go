@@ -11,10 +11,7 @@ import (
 	"fabric"
 )
 
-const (
-	notMeasured = "not measured: the scan shows under two repeats, or they differ too much\n"
-	noTile      = "no repeat was found, so there's no tile to save"
-)
+const noTile = "no repeat was found, so there's no tile to save"
 
 func labeledDots(x, y float64) color.RGBA {
 	if isIn(x, y, 200, 400, 200, 120) {
