@@ -123,6 +123,38 @@ func isPartOf(part, whole *image.RGBA) bool {
 	return false
 }
 
+// drawDots fills a picture with a half-drop of dots on cream, which repeats every 56 by 80 pixels.
+func drawDots(picture draw.Image, ink color.Color) image.Image {
+	for row := range picture.Bounds().Dy() {
+		for column := range picture.Bounds().Dx() {
+			x, y := float64(column)+0.5, float64(row-40*(column/56))+0.5
+			if math.Hypot(math.Remainder(x-28, 56), math.Remainder(y-40, 80)) <= 10 {
+				picture.Set(column, row, ink)
+			} else {
+				picture.Set(column, row, color.RGBA{235, 226, 205, 255})
+			}
+		}
+	}
+	return picture
+}
+
+func TestTransparentIsBlackAndSixteenBitsAreEight(t *testing.T) {
+	bounds := image.Rect(0, 0, 800, 1120)
+	want, err := Find(drawDots(image.NewRGBA(bounds), color.Black), 101.6, UsualTolerance)
+	if err != nil || want.Layout != HalfDrop ||
+		math.Abs(want.Across.Millimeters-14) > 0.05 || math.Abs(want.Along.Millimeters-20) > 0.05 {
+		t.Fatalf("got %+v, with %v and %v: %v", want, want.Across, want.Along, err)
+	}
+	for name, scan := range map[string]image.Image{
+		"transparent": drawDots(image.NewNRGBA(bounds), color.NRGBA{R: 170, G: 30, B: 40, A: 0}),
+		"16-bit":      drawDots(image.NewRGBA64(bounds), color.Black),
+	} {
+		if got, err := Find(scan, 101.6, UsualTolerance); err != nil || !reflect.DeepEqual(got, want) {
+			t.Errorf("%s: got %+v, %v", name, got, err)
+		}
+	}
+}
+
 func TestTiltAndMismatchReachGo(t *testing.T) {
 	repeat := find(t, halfDrop)
 	if math.Abs(repeat.TiltDegrees-halfDrop.TiltDegrees) > 0.3 || !(0 < repeat.Mismatch && repeat.Mismatch <= UsualTolerance) {

@@ -54,3 +54,10 @@ fn summary(across: F64?, along: F64?, layout: Layout) -> Text {
   sizes = [across, along].map(size => size.map(length => length.to_fixed(1)) else "-")
   "{sizes.join(" x ")} {layout}"
 }
+
+// The steps across and along.
+pub fn steps(repeat: Repeat) -> Text {
+  [repeat.across, repeat.along]
+    .map(side => side.map(size => "({size.step.x},{size.step.y})") else "-")
+    .join(" ")
+}

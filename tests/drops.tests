@@ -3,17 +3,36 @@
 
 import fabric { Layout, Repeat }
 import random
-import /src/cloth { drawn, scanned }
+import /src/cloth { cream, drawn, navy, scanned }
 import /src/vector { round_int }
-import ./answers { has_sizes, measured, millimeters }
+import ./answers { has_sizes, measured, millimeters, steps, told }
 import ./dots { Dots }
-import ./swatches { sampled }
+import ./swatches { phase, sampled }
 
 // How many millimeters a size may be off.
 const slack = 0.2
 
 fn Dots.measured(self, degrees: F64) -> Repeat {
   measured(sampled(800, 1120, degrees, point => @color(point)))
+}
+
+test "a checkerboard is a half-drop" {
+  cloth = sampled(800, 1120, 0.0, point => {
+    if (phase(point.x, 80.0) < 40.0) == (phase(point.y, 80.0) < 40.0) { navy } else { cream }
+  })
+
+  repeat = measured(cloth)
+  expect told(repeat) == "10.0 x 20.0 half_drop" and steps(repeat) == "(40,40) (0,80)"
+}
+
+test "a third-drop is called a half-drop once it's six times as wide as it's long" {
+  (width, sizes, expected) = each(
+    (300.0, "75.0 x 15.0 other_drop", "(300,20) (0,60)"),
+    (360.0, "90.0 x 15.0 half_drop", "(360,30) (0,60)"),
+  )
+
+  repeat = Dots { width, height: 60.0, radius: 20.0, drop: 20.0 }.measured(0.0)
+  expect told(repeat) == sizes and steps(repeat) == expected
 }
 
 test "a slope in the weft changes neither the sizes nor the layout" {

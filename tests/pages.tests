@@ -8,18 +8,12 @@ import /src/cloth {
   Cloth, cream, drawn, gray, mean_levels, navy, painted, print_at, printed, scanned,
 }
 import /src/vector { Vector, vector }
-import ./answers { found, told, uncropped }
-import ./dots { alternating, usual_dots }
-import ./swatches { box, check, is_in, on_lid, phase, usual_swatch, white }
+import ./answers { found, steps, told, uncropped }
+import ./dots { Dots, alternating, usual_dots }
+import ./swatches { box, check, is_in, on_lid, phase, sampled, usual_swatch, white }
 
 fn paged(cloth: Cloth, page: F64, boxes: [Rectangle] = [], is_uncropped: Bool = false) -> Repeat {
   find_repeat(cloth.width, cloth.height, cloth.pixels, 101.6, 0.1, boxes, is_uncropped, page)
-}
-
-fn steps(repeat: Repeat) -> Text {
-  [repeat.across, repeat.along]
-    .map(side => side.map(size => "({size.step.x},{size.step.y})") else "-")
-    .join(" ")
 }
 
 fn has_average(repeat: Repeat, levels: [F64]) -> Bool {
@@ -75,6 +69,21 @@ test "an uncropped swatch keeps its doubt and its rectangle" {
   expect told(repeat) == "20.0 x 40.0 straight, or 20.0 x 20.0 straight"
   expect steps(repeat) == "(20,0) (0,40)"
   expect repeat.doubt == plain.doubt and repeat.cloth == plain.cloth and plain.cloth is not none
+}
+
+test "a third-drop keeps its layout on a page so coarse that its steps are a half-drop's" {
+  print = Dots { width: 24.0, height: 24.0, radius: 6.0, drop: 8.0 }
+  cloth = sampled(800, 1120, 0.0, point => print.color(point))
+  (page, expected) = each((0.0, "(24,8) (0,24)"), (8.47, "(2,1) (0,2)"))
+  repeat = paged(cloth, page)
+  expect told(repeat) == "6.0 x 6.0 other_drop" and steps(repeat) == expected
+}
+
+test "a narrow uncropped swatch gets its length at the page's scale, and its own rectangle" {
+  cloth = on_lid(box(160, 240, 440, 640), white, check)
+  repeat = paged(cloth, 25.4, is_uncropped: true)
+  expect told(repeat) == "- x 50.0 unknown" and steps(repeat) == "- (0,50)"
+  expect repeat.cloth == box(170, 250, 420, 620)
 }
 
 test "boxes and the rectangle stay in the scan's pixels" {

@@ -40,6 +40,21 @@ test "a selvedge of any width up to 20 mm is left out, on either side or both" {
   expect is_kept_of(repeat, printed)
 }
 
+test "a plain band of 15 mm is a selvedge, and one of 30 mm is cloth" {
+  (width, sizes, kept) = each(
+    (60, "14.0 x 20.0 half_drop", box(150, 250, 560, 620)),
+    (120, "- x 20.0 unknown", box(90, 250, 620, 620)),
+  )
+
+  cloth = sampled(800, 1120, 0.0, point => {
+    if is_in(point, box(80, 240, width, 640)) { return red }
+    if is_in(point, box(80, 240, 640, 640)) { usual_dots.color(point) } else { white }
+  })
+
+  repeat = uncropped(cloth)
+  expect told(repeat) == sizes and repeat.cloth == kept
+}
+
 test "a selvedge of the ground's color is known by the motifs that it hides or cuts short" {
   // The dots at 84 reach from 74 to 94.
   (start, outermost) = each((110, 130), (88, 88))
