@@ -23,14 +23,14 @@ const slide_count = 12
 const trough_breadth = 1.5
 
 // Returns the shortest of the steps, and the shortest that isn't a multiple of it, once they're
-// placed. `printed` is the bands' mismatch along the stripes.
-pub fn placed(mismatches: Mismatches, fits: [Fit], printed: F64) -> List<Fit> {
+// placed. `print_mismatch` is the bands' mismatch along the stripes.
+pub fn placed(mismatches: Mismatches, fits: [Fit], print_mismatch: F64) -> List<Fit> {
   claim every fit in result {
     any other in fits { is_no_worse(fit, other) }
   }
 
   lowest = fits.map(fit => fit.mismatch).min() else return []
-  trough = Trough.of(mismatches, lowest + min(floor_rise, (printed - lowest) / 2.0))
+  trough = Trough.of(mismatches, lowest + min(floor_rise, (print_mismatch - lowest) / 2.0))
   steps = fits
     .filter_map(fit => middle(mismatches, trough, fit.step).map(step => Fit { ..fit, step }))
     .filter(fit => mismatches.shows_twice(fit.step) and not is_in(trough, fit.step))

@@ -2,6 +2,15 @@
 //
 // A mismatch is the squared difference between the two overlapping parts, as a share of their
 // variance. It's 0 if they're the same, and about 1 if they're unrelated.
+//
+// The search reads the mismatches as a landscape, with a height at each shift. It has three kinds
+// of low ground:
+// - A dip is the low ground around one shift that matches, and its bottom may be a step. Dots and
+//   checks make small, round ones. There's always a dip around no shift, which is no repeat.
+// - A trough is a dip that stripes have drawn out along themselves. Its floor is nearly level, so
+//   it stands for one step at most, whose place along it is uncertain.
+// - A valley is a row of dips that have run together, as those of close spots on stripes do. Its
+//   floor rises and falls, and it holds a step for each spot.
 
 part thin_steps
 

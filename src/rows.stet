@@ -32,11 +32,16 @@ pub data Valleys { mismatches: read Mismatches, trough: Trough, tolerance: F64 }
 
 // Returns the step from one spot to the next in its row, and then any step to the next row. It's
 // empty if no valley leads from spot to spot. `others` has a shift in each of the other valleys,
-// nearest first, and `printed` is the spots' mismatch along the stripes.
-pub fn Valleys.steps(self, others: [Fit], printed: F64, stressed: Mismatches?) -> List<Fit> {
+// nearest first, and `print_mismatch` is the spots' mismatch along the stripes.
+pub fn Valleys.steps(
+  self,
+  others: [Fit],
+  print_mismatch: F64,
+  stressed: read Mismatches?,
+) -> List<Fit> {
   claim all_within(result, @tolerance)
 
-  dip = @next_spot(printed) else return []
+  dip = @next_spot(print_mismatch) else return []
   pitch = @fit_of(dip, stressed) else return []
   for other in @full_dips(others, pitch.step) {
     if @fit_of(other, stressed) is some(next_row) { return [pitch, next_row] }
@@ -56,7 +61,7 @@ pub fn Valleys.carries(self, shift: Vector, stressed: Mismatches) -> Bool {
   stressed.between(shift) <= carried_level * @tolerance
 }
 
-fn Valleys.fit_of(self, dip: Fit, stressed: Mismatches?) -> Fit? {
+fn Valleys.fit_of(self, dip: Fit, stressed: read Mismatches?) -> Fit? {
   claim if result is some(fit) { is_within(fit.mismatch, @tolerance) }
 
   fit = try fitting.follow(@mismatches, dip, @tolerance)
@@ -64,7 +69,7 @@ fn Valleys.fit_of(self, dip: Fit, stressed: Mismatches?) -> Fit? {
 }
 
 // Returns the first full dip in the valley that goes through no shift.
-fn Valleys.next_spot(self, printed: F64) -> Fit? {
+fn Valleys.next_spot(self, print_mismatch: F64) -> Fit? {
   // The floor at each pixel, and how far it's below the highest before it.
   var floor = List<Fit>(), depths = List<F64>(), peak = 0.0, shift = vector(0, 0)
   while @mismatches.covers(shift) {
@@ -77,7 +82,7 @@ fn Valleys.next_spot(self, printed: F64) -> Fit? {
   }
 
   // A waver may make a deeper dip than the spots do.
-  deepest = min(try depths.max(), printed)
+  deepest = min(try depths.max(), print_mismatch)
   if deepest < least_depth { return none }
   start = try depths.find_where(depth => depth >= (1.0 - partial_share) * deepest)
   length = try depths[start..].find_where(depth => depth < deepest / 2.0)

@@ -3,6 +3,10 @@
 // A motif on a regular ground spoils each of the ground's steps by about as much. If that's near
 // the tolerance, a few of them fit by chance, and those are no repeat of the cloth. So the ground
 // is judged by its own basic steps, and unless they all fit, a step has to carry the motif too.
+//
+// mismatch.stet says what a dip, a trough and a valley are.
+
+part striped
 
 import ./bands
 import ./filling
@@ -130,88 +134,6 @@ fn Search.on_lattice(self) -> Frame? {
   @frame(whole) else @frame(ground.steps().filter_map(dip => @follow(dip)))
 }
 
-// Frames stripes, or a print on them. `straight` is their direction, if they fit all along it.
-fn Search.on_stripes(self, trough: Trough, straight: Vector?) -> Frame? {
-  claim if result is some(frame) { is_within(frame.mismatch, @tolerance) }
-
-  crossing = straight.map(direction => stripes.side_across(direction)) else trough.sideways()
-  dips = fitting.dips_toward(@mismatches, crossing, ground_level(@tolerance))
-  across = fitting.first_clear_fit(@mismatches, dips, @tolerance)
-  period = dips.first()?.step.length() else trough.rough_period()
-  printed = wavering.unexplained_mismatch(@picture, @mismatches, trough, period)
-  is_bent = straight is none and printed <= @tolerance
-  wave = if is_bent {
-    wavering.printed_wave(@mismatches, @dots_per_inch, @tolerance)
-  } else {
-    none
-  }
-
-  // Unless next to nothing is printed on them, what looks like a wave may be the motif's step.
-  fits_along = straight is not none or (is_bent and (wave is none or printed < @tolerance / 4.0))
-  if not (fits_along and across is some(fit) and is_stripes_own(fit, dips, printed)) {
-    // Any shift along stripes is a step of theirs, and a waver barely spoils a short one.
-    distance = min(trough.length / 2.0, F64(min(@picture.width, @picture.height)) / 24.0)
-    stress = @stressing_motif([trough.direction.times(distance)])
-    valleys = Valleys { mismatches: @mismatches, trough, tolerance: @tolerance }
-    in_rows = valleys.steps(dips, printed, stress)
-    if stress is some(stressed) {
-      // Stress may not part the dips of spots that are close together, or may add some between.
-      fits = @stressed_fits(stressed)
-      if in_rows.is_empty() or rows.have_pitch(fits, in_rows[0].step) {
-        // Bands leave a step from each stripe to the next. Any other motif pins its own steps down.
-        is_banded =
-          printed > @tolerance and across is not none and valleys.carries(dips[0].step, stressed)
-        return @frame(if is_banded { bands.placed(@mismatches, fits, printed) } else { fits })
-      }
-    }
-
-    // What spoils the stripes along themselves, and can't be lifted off, may be soft bands.
-    if not in_rows.is_empty() {
-      is_banded = stress is none and not fits_along
-      return @frame(if is_banded { bands.placed(@mismatches, in_rows, printed) } else { in_rows })
-    }
-  }
-
-  step = across else @first_fit(dips)
-  if straight is some(direction) { return @straight_stripes(direction, step) }
-  if is_bent and wave is none {
-    return Frame.of_wavering_stripes(trough.direction, @in_scan(try step), @extent)
-  }
-
-  if step is some(first) and wave is some(second) { return @frame([first, second]) }
-  if is_bent {
-    return @frame(fitting.fitting_steps(@mismatches, @tolerance))
-  }
-
-  // Faint bands barely rise above the tolerance, so a lenient rim would join each dip to the next.
-  fits = fitting.fitting_steps(@mismatches, @tolerance, rim: @tolerance)
-  @frame(bands.placed(@mismatches, fits, printed))
-}
-
-// `across` is their step along the side of the scan that crosses them best. Slanted stripes have
-// one along the other side too, which may be the only one that the scan shows twice.
-fn Search.straight_stripes(self, direction: Vector, across: Fit?) -> Frame? {
-  proved require if across is some(fit) { is_within(fit.mismatch, @tolerance) }
-  claim if result is some(frame) { is_within(frame.mismatch, @tolerance) }
-
-  var step = across
-  if step is none and is_slanted(direction) {
-    other_side = stripes.side_across(direction).transposed()
-    step = @first_fit(fitting.dips_toward(@mismatches, other_side, @tolerance))
-  }
-
-  Frame.of_stripes(direction, @in_scan(try step), @extent)
-}
-
-// Returns whether a step across stripes is their own. It may be the motif's if a shorter dip is no
-// worse than the motif could make it. `printed` is the motif's mismatch along the stripes, and a
-// tall motif does more than that across them. A step that carries the motif is doubted the most.
-fn is_stripes_own(across: Fit, dips: [Fit], printed: F64) -> Bool {
-  worst = printed * (if across.mismatch < printed / 2.0 { 4.0 } else { 2.0 })
-  shorter = dips.filter(dip => dip.step.length() < 0.9 * across.step.length())
-  shorter.all(dip => dip.mismatch > worst)
-}
-
 // How badly a ground's basic steps may match, if another of its steps has this mismatch. That one
 // may lay part of the motif on a part like it. Above 0.6, the ground's dips would run together.
 fn ground_level(mismatch: F64) -> F64 { max(mismatch, min(4.0 * mismatch, 0.6)) }
@@ -238,8 +160,6 @@ fn Search.stressed_fits(self, stressed: Mismatches) -> List<Fit> {
 }
 
 fn Search.follow(self, dip: Fit) -> Fit? { fitting.follow(@mismatches, dip, @tolerance) }
-
-fn Search.first_fit(self, dips: [Fit]) -> Fit? { dips.filter_map(dip => @follow(dip)).first() }
 
 fn Search.frame(self, fits: [Fit]) -> Frame? {
   proved require all_within(fits, @tolerance)

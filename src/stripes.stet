@@ -40,8 +40,8 @@ pub fn side_across(along: Vector) -> Vector {
   if along.y.abs() > along.x.abs() { vector(1, 0) } else { vector(0, 1) }
 }
 
-// The dip in the mismatches around no shift. It reaches `length` smoothed pixels in its longest
-// direction, which is a unit vector, and `width` in its shortest.
+// The shape of the dip around no shift, which is a trough if it's narrow. It reaches `length`
+// smoothed pixels in its longest direction, which is a unit vector, and `width` in its shortest.
 pub data Trough { direction: Vector, length: F64, width: F64 }
 
 // Follows rays out from no shift, a quarter of a degree apart, until each rises above `level`.
