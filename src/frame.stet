@@ -1,34 +1,10 @@
 // Turns a lattice into an upright grid of whole pixels, and says where that lies in the scan.
 
 import ./fitting { Fit }
-import ./lattice { Lattice, basic_steps, short_steps }
+import ./grain { Columns, is_slanted, is_upright, slack }
+import ./lattice { Lattice, basic_steps }
 import ./tile { Grid }
 import ./vector { Vector, round_int }
-
-// Weaving and printing leave a cloth up to about 3% out of square.
-const out_of_square = 0.03
-
-// Stripes or a lone step that are further than this from both of the scan's sides are slanted by
-// design, and not by how the swatch was laid.
-const greatest_tilt_degrees = 10.0
-
-// How far a swatch usually lies from straight.
-const usual_tilt_degrees = 2.0
-
-// A swatch is to be laid within 5° of straight. Each of these limits has a little to spare, since
-// what's compared with it was measured.
-const laid_tilt_degrees = 5.5
-
-// In a repeat of more than ten times its column's width, a slope can pass for another drop.
-const tallest_sloping = 10.25
-
-// A straight repeat, or a drop of a half, a third or a quarter, is level after this many columns.
-const common_columns = 4
-
-// A narrow drop is level after up to this many. One of those at 4° may be another at -3°, so
-// they're only looked for within 3° of straight, on square cloth.
-const most_columns = 8
-const narrow_tilt_degrees = 3.25
 
 // What the print does in one direction. If it doesn't repeat, the tile holds all that was scanned.
 pub type Run = repeats | never_repeats | never_changes
@@ -139,83 +115,16 @@ fn Frame.transposed(self) -> Frame {
 fn plane(first: Vector, second: Vector, extent: Vector, mismatch: F64) -> Frame {
   claim identical(result.mismatch, mismatch)
 
-  steps = short_steps(first, second)
-  area = first.cross(second).abs()
-
-  usual = short_steps(first, second, most_columns).filter(step => is_usual_grain(step, steps, area))
-  if usual.min_by(step => step.length()) is some(step) {
-    return columns(step, steps, area, extent, mismatch)
+  match grain.of_lattice(first, second) {
+    :columns(columns) => of_columns(columns, extent, mismatch)
+    :rows(turned) => of_columns(turned, extent.transposed(), mismatch).transposed()
   }
-
-  grain = steps.min_by(step => doubt(step, steps, area)) else panic("a lattice has steps")
-  if is_upright(grain) { return columns(grain, steps, area, extent, mismatch) }
-
-  // Lengths are quoted by the step straight along the cloth, so columns are preferred to rows.
-  if square_to(grain, steps, area) is some(step) {
-    return columns(step, steps, area, extent, mismatch)
-  }
-
-  turned = steps.map(step => step.transposed())
-  columns(grain.transposed(), turned, area, extent.transposed(), mismatch).transposed()
 }
 
-// Returns whether columns along a step make a common layout or a narrow drop, on a swatch that was
-// laid as it should be. The same lattice may be a brick at another tilt, but that's less likely.
-fn is_usual_grain(grain: Vector, steps: [Vector], area: F64) -> Bool {
-  tilt = degrees_off_side(grain)
-  if not is_upright(grain) or tilt > laid_tilt_degrees { return false }
-
-  height = grain.length()
-  width = area / height
-  drop_share = next_column(grain, steps, area).dot(grain) / grain.dot(grain)
-  for count in 1..=most_columns {
-    (drops, weft) = (F64(count) * drop_share, F64(count) * width)
-    slope = (drops - drops.round()).abs() * height / weft
-    may_slope = count <= common_columns and height <= tallest_sloping * width
-    if may_slope and slope <= out_of_square { return true }
-    if tilt <= narrow_tilt_degrees and slope * height <= slack(height, weft, F64(count)) {
-      return true
-    }
-  }
-
-  false
-}
-
-// Returns a step into the next column to the right of those that run down along this one.
-fn next_column(along: Vector, steps: [Vector], area: F64) -> Vector {
-  steps.min_by(step => (step.cross(along) - area).abs()) else panic("a lattice has steps")
-}
-
-// How unlikely it is that a step follows the cloth's threads. Some long step lies near a side of
-// the scan by chance, so length counts against it. A corner that's square, as in a straight repeat
-// or a drop of a half, a third or a quarter, is seldom chance.
-fn doubt(step: Vector, steps: [Vector], area: F64) -> F64 {
-  tilt = degrees_off_side(step)
-  has_corner = square_to(step, steps, area) is some(other) and step.cross(other).abs() < 4.5 * area
-  factor = if has_corner and tilt <= greatest_tilt_degrees { 1.0 } else { 8.0 }
-  factor * (tilt + usual_tilt_degrees) * step.dot(step)
-}
-
-// Returns the shortest step that's at right angles to the grain.
-fn square_to(grain: Vector, steps: [Vector], area: F64) -> Vector? {
-  squares = steps.filter(step => {
-    rows = (grain.cross(step).abs() / area).round()
-    miss = step.dot(grain).abs() / grain.length()
-    rows >= 1.0 and miss <= slack(step.length(), grain.length(), rows)
-  })
-
-  squares.min_by(step => step.length())
-}
-
-// Lays a lattice out in columns that run along one of its steps.
-fn columns(grain: Vector, steps: [Vector], area: F64, extent: Vector, mismatch: F64) -> Frame {
-  along = if grain.y < 0.0 { grain.times(-1.0) } else { grain }
-  neighbor = next_column(along, steps, area)
-  height = along.length()
-  width = area / height
+fn of_columns(columns: Columns, extent: Vector, mismatch: F64) -> Frame {
+  Columns { along, neighbor, width, height, drop_share } = columns
 
   // Of the steps into the next column, take the one that drops by less than a tile.
-  drop_share = neighbor.dot(along) / along.dot(along)
   is_level = (drop_share - drop_share.round()).abs() * height <= max(0.5, slack(width, height, 1.0))
   excess = if is_level { drop_share.round() } else { drop_share.floor() }
   across = neighbor.minus(along.times(excess))
@@ -276,12 +185,6 @@ fn upright_stripes(direction: Vector, period: F64, extent: Vector, mismatch: F64
   )
 }
 
-// How far a step of this length, over `count` columns or rows, may miss a whole number of periods
-// and still count as square to them. The more it crosses, the likelier a near miss is by chance.
-fn slack(length: F64, period: F64, count: F64) -> F64 {
-  min(out_of_square * length, period / (4.0 * count * count))
-}
-
 // Rounds each coordinate that would drift by under a quarter of a pixel over the whole scan. Then
 // a print that repeats at whole pixels is copied exactly, and isn't blurred.
 fn settled(step: Vector, extent: Vector) -> Vector {
@@ -297,12 +200,4 @@ pub fn whole_size(size: F64) -> Int {
   claim rounds_to(size, result)
 
   max(1, round_int(size))
-}
-
-fn is_upright(step: Vector) -> Bool { step.y.abs() > step.x.abs() }
-
-pub fn is_slanted(step: Vector) -> Bool { degrees_off_side(step) > greatest_tilt_degrees }
-
-fn degrees_off_side(step: Vector) -> F64 {
-  min(step.x.abs(), step.y.abs()).atan2(max(step.x.abs(), step.y.abs())).to_degrees()
 }

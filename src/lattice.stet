@@ -87,13 +87,13 @@ pub fn shortest_pair(first: Vector, second: Vector) -> (Vector, Vector) {
 }
 
 // Returns the short steps of the lattice that two steps make, each with its opposite. Each is a
-// sum of at most `most` of each of the two shortest.
-pub fn short_steps(first: Vector, second: Vector, most: Int = 6) -> List<Vector> {
+// sum of at most `terms` of each of the two shortest.
+pub fn short_steps(first: Vector, second: Vector, terms: Int) -> List<Vector> {
   // The scan may not have shown the two shortest steps twice.
   (a, b) = shortest_pair(first, second)
   var steps = List<Vector>()
-  for i in -most..=most {
-    for j in -most..=most {
+  for i in -terms..=terms {
+    for j in -terms..=terms {
       if i.gcd(j) == 1 { steps.push(a.times(F64(i)).plus(b.times(F64(j)))) }
     }
   }

@@ -18,6 +18,6 @@ test "multiples that stray a little are still one line" {
 }
 
 test "short steps include those that the scan didn't show" {
-  steps = short_steps(vector(200, 15), vector(-200, 15))
+  steps = short_steps(vector(200, 15), vector(-200, 15), terms: 6)
   expect steps.has(vector(0, 30)) and steps.has(vector(400, 0)) and not steps.has(vector(0, 60))
 }

@@ -11,7 +11,8 @@ part striped
 import ./bands
 import ./filling
 import ./fitting { Fit, all_within, is_within, leniency }
-import ./frame { Axis, Frame, is_slanted }
+import ./frame { Axis, Frame }
+import ./grain { is_slanted }
 import ./lattice { basic_steps }
 import ./mask { Mask }
 import ./mismatch { Mismatches }
