@@ -3,7 +3,6 @@
 import parallel
 import ./mask { Mask }
 import ./picture { Picture, Scan, Tone, add_weighted, tone_of }
-import ./shapes { Part }
 import ./smoothing { millimeters_per_inch }
 
 const cell_millimeters = 0.5
@@ -22,15 +21,6 @@ const noise_factor: F32 = 3.0
 
 // Neighboring cells that usually differ by more than this show a fine print, and not noise.
 const greatest_noise: F32 = 8.0
-
-const dust_millimeters = 1.0
-
-// Specks that touch, or are blurred, make a mark of up to this size.
-const clump_millimeters = 3.0
-
-// A print's small motifs are at least this many, and have this share of its ink.
-const least_small_motifs = 8
-const least_small_share = 0.02
 
 // Each cell is the mean of the kept pixels in a square, and is kept if there are any.
 pub type Cells {
@@ -148,21 +138,6 @@ pub fn Cells.differ(self, place: (Int, Int), other: (Int, Int)) -> Bool {
   @kept.has(x, y)
     and @kept.has(other.0, other.1)
     and not is_within(own, others, @leeways[@block_of(x, y)])
-}
-
-// Returns the connected parts of some marks, less those that are specks of dust.
-pub fn Cells.without_specks(self, marks: Mask) -> List<Part> {
-  // A speck may reach into a cell at each end.
-  shapes.parts(marks).filter(part => part.span() > @within(0.999 * dust_millimeters) + 2)
-}
-
-// Leaves out the small parts too, if they're too few to be the print's.
-pub fn Cells.without_clumps(self, parts: [Part]) -> List<Part> {
-  large = parts.filter(part => part.span() > @within(clump_millimeters))
-  (all_ink, large_ink) = (parts.sum(part => part.area()), large.sum(part => part.area()))
-  are_motifs = parts.size - large.size >= least_small_motifs
-    and F64(all_ink - large_ink) >= least_small_share * F64(all_ink)
-  if are_motifs { parts } else { large }
 }
 
 // Marks the kept cells that have a seed's color, in the light that falls on them.

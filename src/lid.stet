@@ -4,14 +4,11 @@
 // tried as the lid's, and the swatch is then the hull around all that has another color.
 
 import ./cells { Cells, Seed }
+import ./dust
 import ./lighting { uneven_light }
+import ./margins
 import ./mask { Mask }
-import ./shapes { Hull, Part, grown }
-
-// How much is given up inside an edge, at most, to be rid of shadow and fray.
-pub const inset_millimeters = 2.75
-
-pub const widest_selvedge_millimeters = 20.0
+import ./shapes { Hull, grown }
 
 // How deep pinking or an uneven edge may cut into a swatch.
 const deepest_notch_millimeters = 6.0
@@ -43,8 +40,9 @@ pub fn swatch_cells(cells: Cells) -> Mask {
     likes.push(cells.like(seed))
   }
 
-  hulls =
-    likes.map(like => Hull.of(without_dust(cells, cells.kept.without(like), likes), width, height))
+  hulls = likes.map(
+    like => Hull.of(dust.swatch_parts(cells, cells.kept.without(like), likes), width, height)
+  )
   middle = middle_of(cells, hulls)
   is_printed = likes.map(like => is_in_print(like, middle))
   scores = List.filled_by(hulls.size, i => score(cells, hulls[i], is_printed[i]))
@@ -57,7 +55,7 @@ pub fn swatch_cells(cells: Cells) -> Mask {
       or not is_printed[i]
   })
 
-  edged = grown(edges_at_border(cells), max(0, cells.within(inset_millimeters) - 1))
+  edged = grown(edges_at_border(cells), max(0, margins.inset(cells) - 1))
   var swatch = cells.kept.without(edged)
   if chosen.size == 1 {
     return swatch.within(inside_of(cells, likes[best], hulls[best], is_printed[best]))
@@ -67,47 +65,11 @@ pub fn swatch_cells(cells: Cells) -> Mask {
   core =
     Mask.of(width, height, (x, y) => chosen.all(i => hulls[i].depth(x, y) >= 0)).within(cells.kept)
   for i in chosen {
-    hull = Hull.of(without_dust(cells, core.without(likes[i]), likes), width, height)
+    hull = Hull.of(dust.swatch_parts(cells, core.without(likes[i]), likes), width, height)
     swatch = swatch.within(inside_of(cells, likes[i], hull, is_printed[i]))
   }
 
   swatch
-}
-
-// Returns the parts of some marks that aren't dust. Motifs would pass for that beside a selvedge or
-// a wide piece of lid, so a plain part isn't weighed against them.
-fn without_dust(cells: Cells, marks: Mask, corner_colors: [Mask]) -> List<Part> {
-  var parts = cells.without_specks(marks), plain = List<Part>()
-  if parts.find_max_by(part => part.area()) is some(largest) {
-    if corner_colors.any(like => is_plain(cells, parts[largest], like)) {
-      plain.push(parts.swap_remove(largest))
-    }
-  }
-
-  plain + without_strays(cells, cells.without_clumps(parts))
-}
-
-// Returns whether a part has one color all over, but for any selvedge down its left or its right.
-fn is_plain(cells: Cells, part: Part, like: Mask) -> Bool {
-  widest = cells.within(widest_selvedge_millimeters + inset_millimeters)
-  others = part.runs.sum(run => {
-    row = like.row(run.y)[run.left..run.right]
-    left = row.find(true) else row.size
-    right = row.size - 1 - (row.find_last_where(mark => mark) else -1)
-    row.count(mark => not mark) - min(max(left, right), widest)
-  })
-
-  20 * others <= part.area()
-}
-
-// Compression may blur a speck until it's as large as a motif. It's still no part of a solid
-// swatch.
-fn without_strays(cells: Cells, parts: [Part]) -> List<Part> {
-  body = parts.max_by(part => part.area()) else return []
-  area = body.area()
-  is_solid = 10 * area >= 9 * parts.sum(part => part.area())
-    and area > body.height() * cells.within(widest_selvedge_millimeters + inset_millimeters)
-  parts.filter(part => not is_solid or 200 * part.area() >= area)
 }
 
 // If a swatch lies against the bed's side, the scan may show only its shadow there, or a sliver of
@@ -115,7 +77,7 @@ fn without_strays(cells: Cells, parts: [Part]) -> List<Part> {
 // cells just inside them.
 fn edges_at_border(cells: Cells) -> Mask {
   Mask { width, height, .. } = cells.kept
-  inset = cells.within(inset_millimeters)
+  inset = margins.inset(cells)
   (across, down) = (min(inset, width - 1), min(inset, height - 1))
   unlike = Mask.of(width, height, (x, y) => {
     (x == 0 and cells.differ((x, y), (across, y)))
@@ -168,7 +130,7 @@ fn is_in_print(like: Mask, middle: Mask) -> Bool {
 // larger than a rim of lid, which is known by being neither in the print nor where a selvedge may
 // be.
 fn score(cells: Cells, hull: Hull, is_printed: Bool) -> Int {
-  reach = cells.within(widest_selvedge_millimeters + inset_millimeters)
+  reach = margins.selvedge_reach(cells)
   is_beyond_selvedge = hull.rows.any(row => {
     ends = row else return true
     ends.first > reach or ends.last < cells.kept.width - 1 - reach
@@ -190,7 +152,7 @@ fn is_same_color(a: Seed, b: Seed) -> Bool {
 // those of the lid's color.
 fn inside_of(cells: Cells, like: Mask, hull: Hull, is_printed: Bool) -> Mask {
   Mask { width, height, .. } = like
-  (inset, deepest) = (cells.within(inset_millimeters), cells.within(deepest_notch_millimeters))
+  (inset, deepest) = (margins.inset(cells), cells.within(deepest_notch_millimeters))
 
   // If the print has the lid's color, only a shallow bay of it that narrows is a notch. The rest is
   // ground. Leaving out the hull's rim keeps one bay from running into the next.

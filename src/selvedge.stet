@@ -5,7 +5,8 @@
 
 import parallel
 import ./cells { Cells, Seed }
-import ./lid { inset_millimeters, widest_selvedge_millimeters }
+import ./dust
+import ./margins
 import ./mask { Mask }
 import ./shapes { grown }
 import ./vector { round_int }
@@ -62,7 +63,7 @@ fn trimmed_left(cells: Cells, depths: [Mask]) -> Mask {
   for seed in edges.reversed().flat_map(edge => seeds(cells, edge)) {
     if tried.any(like => like.has(seed.x, seed.y)) { continue }
     like = cells.like(seed)
-    motifs = cells.without_clumps(cells.without_specks(wider.without(like)))
+    motifs = dust.print_parts(cells, wider.without(like))
     print = shapes.mask_of(motifs, like.width, like.height)
     bands = List.filled_by(edges.size, i => {
       band_end(print, edges[i]).map(line => Band.of(cells, line, depths[max(1, i)], like, print))
@@ -72,7 +73,7 @@ fn trimmed_left(cells: Cells, depths: [Mask]) -> Mask {
     tried.push(like)
   }
 
-  inset = F64(cells.within(inset_millimeters))
+  inset = F64(margins.inset(cells))
   Mask.of(swatch.width, swatch.height, (x, y) => {
     swatch.has(x, y) and lines.all(line => F64(x) >= line.at(y) + inset - 0.5)
   })
@@ -81,8 +82,8 @@ fn trimmed_left(cells: Cells, depths: [Mask]) -> Mask {
 // `bands` are those of one color, as they were found from each depth.
 fn selvedge_ends(cells: Cells, bands: [Band?]) -> List<Line> {
   // A line that stops at a scrap of shadow counts the selvedge itself among its gaps.
-  most_gaps = (bands.filter_map(band => band?.all_gaps()).max() else 0)
-    - cells.within(widest_selvedge_millimeters)
+  most_gaps =
+    (bands.filter_map(band => band?.all_gaps()).max() else 0) - margins.widest_selvedge(cells)
   var lines = List<Line>()
   for depth, found in bands {
     band = found else continue
@@ -194,7 +195,7 @@ fn Band.all_gaps(self) -> Int { @gaps.sum(((gap, _)) => gap) }
 fn Band.is_selvedge(self, cells: Cells) -> Bool {
   slack = cells.within(slack_millimeters)
   widest_gap = @gaps.map(((gap, _)) => gap).max() else 0
-  if @width > cells.within(widest_selvedge_millimeters) + widest_gap + slack { return false }
+  if @width > margins.widest_selvedge(cells) + widest_gap + slack { return false }
   if not @is_printed { return true }
 
   // A selvedge of the ground's color makes a band that's too wide, or cuts the motifs short. The
