@@ -13,14 +13,19 @@ import ./shapes { Hull, grown }
 // How deep pinking or an uneven edge may cut into a swatch.
 const deepest_notch_millimeters = 6.0
 
+// A notch narrows, so it fills at most this share of a rectangle that's as wide as its mouth. A
+// pinked one fills a half, and a gap between stripes nearly all.
+const notch_share = 2.0 / 3.0
+
 // How many cells along the scan's border give a corner its color.
 const seed_length = 7
 
 // Light changes the three channels alike, to within this many levels.
 const greatest_tint: F32 = 12.0
 
-// A color that covers more of the swatch's middle than this is in its print.
-const least_print_share = 0.002
+// A corner's color is in the print if it covers this share of the swatch's middle. Nothing but
+// cloth is there, so a trace is enough.
+const printed_share_of_middle = 0.002
 
 // What's surely lid counts this many times its area. A color may be the lid's unless another's
 // score is `rival_factor` times its own.
@@ -123,7 +128,7 @@ fn middle_half(counts: [Int]) -> (Int, Int) {
 
 // With no middle to look at, any color may be in the print.
 fn is_in_print(like: Mask, middle: Mask) -> Bool {
-  F64(like.within(middle).count()) >= least_print_share * F64(middle.count())
+  F64(like.within(middle).count()) >= printed_share_of_middle * F64(middle.count())
 }
 
 // The likeliest lid is the color that leaves out the most. But a bare margin of the print may be
@@ -162,7 +167,7 @@ fn inside_of(cells: Cells, like: Mask, hull: Hull, is_printed: Bool) -> Mask {
     if not is_printed { return bay.any((x, y) => hull.depth(x, y) <= deepest) }
     depth = bay.max((x, y) => hull.depth(x, y))
     mouth = bay.count((x, y) => hull.depth(x, y) == rim)
-    depth <= deepest and 3 * bay.area() <= 2 * mouth * (depth + 2 - rim)
+    depth <= deepest and F64(bay.area()) <= notch_share * F64(mouth * (depth + 2 - rim))
   })
 
   // A notch that may be a motif isn't worth giving up the cloth around it.

@@ -11,12 +11,15 @@ import ./mask { Mask }
 import ./shapes { grown }
 import ./vector { round_int }
 
-// A band is looked for from the inset edge. A narrow one is nearly gone there, and shadow may be
-// left between teeth, so it's also looked for from this much further out, and twice further in.
+// How far apart the depths are.
 const depth_millimeters = 1.5
 
-// A color that covers less of the cloth than this isn't in its print.
-const least_print_share = 0.01
+// A band's color is in the print if it covers this share of the swatch beyond the band. That takes
+// in the other edges, with their scraps of shadow and lid, so a trace isn't enough.
+const printed_share_of_swatch = 0.01
+
+// A line that finds under this share of the gaps that another does has missed the print's.
+const least_gap_share = 0.5
 
 // How much two bands or two columns of motifs may differ in width, and still be the same.
 const slack_millimeters = 1.5
@@ -27,6 +30,46 @@ const steepest_slope = 0.18
 // How many rows give a band its color.
 const seed_length = 7
 
+// Where a band is looked for from, besides the swatch's own inset edge. A narrow band is nearly
+// gone there, so one depth is further out. Shadow may be left between teeth, so two are further in.
+type Depth = outer | own | inner | innermost
+
+// The swatch's cells, out to each depth.
+type Outlines { outer: Mask, own: Mask, inner: Mask, innermost: Mask }
+
+fn Outlines.of(cells: Cells, swatch: Mask) -> Outlines {
+  (right, bottom) = (swatch.width - 1, swatch.height - 1)
+  around = Mask.of(swatch.width, swatch.height, (x, y) => {
+    x == 0 or x == right or y == 0 or y == bottom or not swatch.has(x, y)
+  })
+
+  pace = cells.within(depth_millimeters)
+  Outlines {
+    outer: grown(swatch, pace).within(cells.kept),
+    own: swatch,
+    inner: swatch.without(grown(around, pace)),
+    innermost: swatch.without(grown(around, 2 * pace)),
+  }
+}
+
+fn Outlines.at(self, depth: Depth) -> read Mask {
+  match depth {
+    :outer => @outer
+    :own => @own
+    :inner => @inner
+    :innermost => @innermost
+  }
+}
+
+fn Outlines.mirrored(self) -> Outlines {
+  Outlines {
+    outer: @outer.mirrored(),
+    own: @own.mirrored(),
+    inner: @inner.mirrored(),
+    innermost: @innermost.mirrored(),
+  }
+}
+
 // The line that's at `x` in the top row, and moves `slope` to the right with each row.
 type Line { x: F64, slope: F64 }
 
@@ -34,71 +77,47 @@ fn Line.at(self, y: Int) -> F64 { @x + @slope * F64(y) }
 
 // Returns a swatch's cells without its selvedges.
 pub fn trimmed(cells: Cells, swatch: Mask) -> Mask {
-  (right, bottom) = (swatch.width - 1, swatch.height - 1)
-  around = Mask.of(swatch.width, swatch.height, (x, y) => {
-    x == 0 or x == right or y == 0 or y == bottom or not swatch.has(x, y)
-  })
-
-  pace = cells.within(depth_millimeters)
-  depths = [
-    grown(swatch, pace).within(cells.kept),
-    copy swatch,
-    swatch.without(grown(around, pace)),
-    swatch.without(grown(around, 2 * pace)),
-  ]
-
+  outlines = Outlines.of(cells, swatch)
   (left, mirrored_right) = parallel.both_complete(
-    () => trimmed_left(cells, depths),
-    () => trimmed_left(cells.mirrored(), depths.map(mask => mask.mirrored())),
+    () => trimmed_left(cells, outlines),
+    () => trimmed_left(cells.mirrored(), outlines.mirrored()),
   )
 
   left.within(mirrored_right.mirrored())
 }
 
-// `depths` is the swatch with a little more of its edges, as it is, and with ever less.
-fn trimmed_left(cells: Cells, depths: [Mask]) -> Mask {
-  (wider, swatch) = (depths[0], depths[1])
-  edges = depths.map(mask => starts(mask))
+fn trimmed_left(cells: Cells, outlines: Outlines) -> Mask {
+  edges = Depth.all.map(depth => (depth, starts(outlines.at(depth))))
   var lines = List<Line>(), tried = List<Mask>()
-  for seed in edges.reversed().flat_map(edge => seeds(cells, edge)) {
+  for seed in edges.reversed().flat_map(((_, edge)) => seeds(cells, edge)) {
     if tried.any(like => like.has(seed.x, seed.y)) { continue }
     like = cells.like(seed)
-    motifs = dust.print_parts(cells, wider.without(like))
+    motifs = dust.print_parts(cells, outlines.outer.without(like))
     print = shapes.mask_of(motifs, like.width, like.height)
-    bands = List.filled_by(edges.size, i => {
-      band_end(print, edges[i]).map(line => Band.of(cells, line, depths[max(1, i)], like, print))
+    bands = edges.filter_map(((depth, edge)) => {
+      // What's outside the swatch's own edge may be lid, so a band is never measured there.
+      outline = outlines.at(if depth is :outer { :own } else { depth })
+      (depth, Band.of(cells, try band_end(print, edge), outline, like, print))
     })
 
     lines.extend(selvedge_ends(cells, bands))
     tried.push(like)
   }
 
-  inset = F64(margins.inset(cells))
+  (swatch, inset) = (outlines.own, F64(margins.inset(cells)))
   Mask.of(swatch.width, swatch.height, (x, y) => {
     swatch.has(x, y) and lines.all(line => F64(x) >= line.at(y) + inset - 0.5)
   })
 }
 
-// `bands` are those of one color, as they were found from each depth.
-fn selvedge_ends(cells: Cells, bands: [Band?]) -> List<Line> {
+// `bands` are those of one color, each with the depth that it was found from.
+fn selvedge_ends(cells: Cells, bands: [(Depth, Band)]) -> List<Line> {
   // A line that stops at a scrap of shadow counts the selvedge itself among its gaps.
   most_gaps =
-    (bands.filter_map(band => band?.all_gaps()).max() else 0) - margins.widest_selvedge(cells)
-  var lines = List<Line>()
-  for depth, found in bands {
-    band = found else continue
-    if band.is_printed {
-      // Outside the inset it may end at a scrap of lid, and further in it may be a narrow gap.
-      if depth == 0 or (depth > 1 and band.width <= cells.within(slack_millimeters)) { continue }
-
-      // A line that a motif at the edge has turned aside doesn't find the print's gaps.
-      if 2 * band.all_gaps() < most_gaps { continue }
-    }
-
-    if band.is_selvedge(cells) { lines.push(band.end) }
-  }
-
-  lines
+    (bands.map(((_, band)) => band.all_gaps()).max() else 0) - margins.widest_selvedge(cells)
+  bands
+    .filter(((depth, band)) => band.is_trusted(cells, depth, most_gaps) and band.is_selvedge(cells))
+    .map(((_, band)) => band.end)
 }
 
 // Returns the first marked place of each row that has one.
@@ -108,7 +127,8 @@ fn starts(mask: Mask) -> List<(Int, Int)> {
     .filter_map(place => place)
 }
 
-// A tilted selvedge may run off the scan, so its color is looked for near each end too.
+// A tilted selvedge may run off the scan, so its color is looked for at the middle of the edge, and
+// then an eighth from each end.
 fn seeds(cells: Cells, edge: [(Int, Int)]) -> List<Seed> {
   [4, 1, 7].filter_map(
     eighth => cells.seed(edge[edge.size * eighth / 8..].first_items(seed_length))
@@ -151,8 +171,9 @@ type Band {
 }
 
 fn Band.of(cells: Cells, line: Line, swatch: Mask, like: Mask, print: Mask) -> Band {
-  // A tilted swatch's first and last rows start on its top and bottom. Other rows may start where
-  // the scan or a box cuts the band off.
+  // A tilted swatch's first and last rows start on its top and bottom. So an eighth of the rows and
+  // the tilt's rise are skipped at each end, but never the middle quarter. Other rows may start
+  // where the scan or a box cuts the band off.
   edge = starts(swatch)
   corner = min(edge.size / 8 + round_int(line.slope.abs() * F64(swatch.width)), 3 * edge.size / 8)
   widths = edge[corner..edge.size - corner].filter_map(((x, y)) => {
@@ -184,13 +205,28 @@ fn Band.of(cells: Cells, line: Line, swatch: Mask, like: Mask, print: Mask) -> B
   Band {
     end: line,
     width: widths.sorted().get(widths.size / 4) else 0,
-    is_printed: F64(colored.sum()) >= least_print_share * F64(swatch.count()),
+    is_printed: F64(colored.sum()) >= printed_share_of_swatch * F64(swatch.count()),
     beside: first + runs[0],
     gaps: List.filled_by(runs.size / 2, i => (runs[2 * i + 1], runs[2 * i + 2])),
   }
 }
 
 fn Band.all_gaps(self) -> Int { @gaps.sum(((gap, _)) => gap) }
+
+// A band of one of the print's colors may only seem to be there, by where it was looked for.
+fn Band.is_trusted(self, cells: Cells, depth: Depth, most_gaps: Int) -> Bool {
+  if not @is_printed { return true }
+
+  // A line that a motif at the edge has turned aside doesn't find the print's gaps.
+  if F64(@all_gaps()) < least_gap_share * F64(most_gaps) { return false }
+
+  // Outside the inset it may end at a scrap of lid, and further in it may be a narrow gap.
+  match depth {
+    :outer => false
+    :own => true
+    :inner | :innermost => @width > cells.within(slack_millimeters)
+  }
+}
 
 fn Band.is_selvedge(self, cells: Cells) -> Bool {
   slack = cells.within(slack_millimeters)
