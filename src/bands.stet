@@ -7,6 +7,7 @@
 
 import ./fitting { Fit }
 import ./mismatch { Mismatches }
+import ./multiples { Multiples }
 import ./stripes { Trough }
 import ./vector { Vector }
 
@@ -56,20 +57,19 @@ fn is_in(trough: Trough, shift: Vector) -> Bool {
     and shift.dot(trough.sideways()).abs() < trough_breadth
 }
 
-// Makes a step more exact, by a least-squares fit to the middles of its multiples.
+// Makes a step more exact, by the middles of its multiples.
 fn refined(mismatches: Mismatches, trough: Trough, fit: Fit) -> Fit {
   claim is_no_worse(result, fit)
 
-  var step = fit.step, weighted = fit.step, weight = 1.0, multiple = 2.0
-  while mismatches.shows_twice(step.times(multiple)) {
-    found = middle(mismatches, trough, step.times(multiple)) else break
-    weighted = weighted.plus(found.times(multiple))
-    weight += multiple * multiple
-    step = weighted.times(1.0 / weight)
+  var middles = Multiples(fit.step), multiple = 2.0
+  while mismatches.shows_twice(middles.expected(multiple)) {
+    found = middle(mismatches, trough, middles.expected(multiple)) else break
+    middles.add(multiple, found)
     multiple += 1.0
   }
 
   // The step may have slid down from the side of its dip.
+  step = middles.step
   if not mismatches.covers(step) { return fit }
   mismatch = fitting.descend(mismatches, step, 1.0).mismatch
   Fit { step, mismatch: if mismatch < fit.mismatch { max(0.0, mismatch) } else { fit.mismatch } }

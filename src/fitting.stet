@@ -3,6 +3,7 @@
 
 import parallel
 import ./mismatch { Mismatches }
+import ./multiples { Multiples }
 import ./vector { Vector, floor_int, round_int, vector }
 
 pub data Fit { step: Vector, mismatch: F64 }
@@ -192,22 +193,18 @@ pub fn follow(mismatches: Mismatches, dip: Fit, tolerance: F64) -> Fit? {
   if not (mismatch <= tolerance and is_step(mismatches, dip.step)) { return none }
   if not is_pinned(mismatches, dip.step) { return none }
 
-  // The step is the least-squares fit to the multiples that have matched so far.
-  var step = dip.step, weighted = dip.step, weight = 1.0, multiple = 2.0
-  var excess = 0.0
-  while mismatches.has_room_for(step.times(multiple)) {
+  var matched = Multiples(dip.step), multiple = 2.0, excess = 0.0
+  while mismatches.has_room_for(matched.expected(multiple)) {
     // A multiple that lays the cloth on what's left out says nothing either way.
-    if not mismatches.shows_twice(step.times(multiple)) {
+    if not mismatches.shows_twice(matched.expected(multiple)) {
       multiple += 1.0
       continue
     }
 
-    found = descend(mismatches, step.times(multiple), step.length() / 4.0)
+    found = descend(mismatches, matched.expected(multiple), matched.step.length() / 4.0)
     excess += found.mismatch - leniency * tolerance
     if found.mismatch <= leniency * tolerance and is_pinned(mismatches, found.step) {
-      weighted = weighted.plus(found.step.times(multiple))
-      weight += multiple * multiple
-      step = weighted.times(1.0 / weight)
+      matched.add(multiple, found.step)
     }
 
     multiple += 1.0
@@ -217,7 +214,7 @@ pub fn follow(mismatches: Mismatches, dip: Fit, tolerance: F64) -> Fit? {
   // spoiling one of them, twice that step would be reported in its place.
   if excess > 0.0 { return none }
 
-  Fit { step, mismatch }
+  Fit { step: matched.step, mismatch }
 }
 
 // A thin step may compare only parts that are plain in one direction, and then matches as well a

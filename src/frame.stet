@@ -3,7 +3,7 @@
 import ./fitting { Fit }
 import ./grain { Columns, is_slanted, is_upright, slack }
 import ./lattice { Lattice, basic_steps }
-import ./tile { Grid }
+import ./tile { Grid, as_half }
 import ./vector { Vector, round_int }
 
 // What the print does in one direction. If it doesn't repeat, the tile holds all that was scanned.
@@ -141,8 +141,8 @@ fn of_columns(columns: Columns, extent: Vector, mismatch: F64) -> Frame {
 fn whole_drop(share: F64, width: F64, height: F64) -> Int {
   pixels = whole_size(height)
   drop = round_int(share * F64(pixels)).clamp(0, pixels - 1)
-  is_half = (share - 0.5).abs() * height <= slack(width, height, 1.0)
-  if is_half and (2 * drop - pixels).abs() > 1 { pixels / 2 } else { drop }
+  is_nearly_half = (share - 0.5).abs() * height <= slack(width, height, 1.0)
+  if is_nearly_half { as_half(drop, pixels) } else { drop }
 }
 
 // Frames a print that repeats in one direction only.

@@ -104,5 +104,5 @@ fn measurement(axis: Axis, step: Step, repeats_shown: Int, dots_per_inch: F64) -
 fn layout_of(grid: Grid) -> Layout {
   if grid.shift != 0 { return :brick }
   if grid.drop == 0 { return :straight }
-  if (2 * grid.drop - grid.height).abs() <= 1 { :half_drop } else { :other_drop }
+  if grid.is_half_drop() { :half_drop } else { :other_drop }
 }

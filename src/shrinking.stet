@@ -3,7 +3,7 @@
 import parallel
 import ./averaging { mean_color }
 import ./picture { tone_of }
-import ./tile { Grid, Rgb, Tile }
+import ./tile { Grid, Rgb, Tile, as_half }
 import ./vector { Vector, floor_int }
 
 // Returns the same repeat in `width` by `height` pixels, with its drop or shift in proportion.
@@ -45,8 +45,7 @@ fn scaled_drop(full: Grid, height: Int) -> Int {
   drop = min((2 * full.drop * height + full.height) / (2 * full.height), height - 1)
 
   // A size that's right between two pixels may round to one more than it did in the scan.
-  is_half = full.drop > 0 and (2 * full.drop - full.height).abs() <= 1
-  if is_half and (2 * drop - height).abs() > 1 { height / 2 } else { drop }
+  if full.is_half_drop() { as_half(drop, height) } else { drop }
 }
 
 // Returns the average color of a patch of the cloth. The patch slants about the tile's middle, by

@@ -19,6 +19,16 @@ pub fn Grid.across(self) -> Step { Step { x: @width, y: @drop } }
 // The step from a tile to its neighbor below.
 pub fn Grid.along(self) -> Step { Step { x: @shift, y: @height } }
 
+pub fn Grid.is_half_drop(self) -> Bool { @drop > 0 and is_half(@drop, @height) }
+
+// Returns a drop that's half of a height. One that already counts as that is left as it is.
+pub fn as_half(drop: Int, height: Int) -> Int {
+  if is_half(drop, height) { drop } else { height / 2 }
+}
+
+// An odd height has no exact half, so the whole pixel on either side of it will do.
+fn is_half(drop: Int, height: Int) -> Bool { (2 * drop - height).abs() <= 1 }
+
 // Returns the point of the cloth at which one of its tiles starts.
 pub fn Grid.corner(self, column: Int, row: Int) -> (Int, Int) {
   (
