@@ -190,14 +190,22 @@ fn repeat_of_kept(scan: Scan, cloth: Mask, dots_per_inch: F64, tolerance: F64) -
   Repeat { ..repeat, cloth: kept.place }
 }
 
-// `width` and `height` are the most pixels that a row of the scan keeps, and a column.
-fn repeat_in(scan: Scan, width: Size, height: Size, dots_per_inch: F64, tolerance: F64) -> Repeat {
+// `fullest_row` and `fullest_column` are the most pixels that a row of the scan keeps, and a
+// column.
+fn repeat_in(
+  scan: Scan,
+  fullest_row: Size,
+  fullest_column: Size,
+  dots_per_inch: F64,
+  tolerance: F64,
+) -> Repeat {
   proved require 0.0 < tolerance < 1.0
-  claim fits_across(result, width, dots_per_inch) and fits_along(result, height, dots_per_inch)
+  claim fits_across(result, fullest_row, dots_per_inch)
+    and fits_along(result, fullest_column, dots_per_inch)
 
-  survey = Survey.of(scan, width, height, dots_per_inch)
+  survey = Survey.of(scan, fullest_row, fullest_column, dots_per_inch)
   frame = survey.find_frame(tolerance) else return Repeat {}
-  measured = measuring.measure(frame, width, height, dots_per_inch)
+  measured = measuring.measure(frame, fullest_row, fullest_column, dots_per_inch)
   doubt = doubting.doubt_of(measured, survey, tolerance)
   Repeat {
     across: measured.across,

@@ -3,7 +3,7 @@
 import parallel
 import ./mask { Mask }
 import ./picture { Picture, Scan, Tone, add_weighted, tone_of }
-import ./smoothing { millimeters_per_inch }
+import ./units { millimeters_per_inch }
 
 const cell_millimeters = 0.5
 

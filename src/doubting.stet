@@ -24,7 +24,7 @@ pub fn doubt_of(reported: Measurements, survey: Survey, tolerance: F64) -> Doubt
 
   frame = try survey.find_frame(2.0 * tolerance)
   Measurements { across, along, layout } =
-    measuring.measure(frame, survey.width, survey.height, survey.dots_per_inch)
+    measuring.measure(frame, survey.fullest_row, survey.fullest_column, survey.dots_per_inch)
   if not (is_clearly_under(across, reported.across) or is_clearly_under(along, reported.along)) {
     return none
   }

@@ -35,7 +35,7 @@ pub fn Frame.new(across: Axis, along: Axis, mismatch: F64, drop: Int = 0, shift:
   Frame { grid, across, along, mismatch }
 }
 
-// `extent` is the scan's width and height.
+// `extent` is the most pixels that a row of the scan keeps, and a column.
 pub fn Frame.of(found: Lattice, extent: Vector) -> Frame? {
   match found {
     :empty => none

@@ -1,8 +1,8 @@
 // Decides what may be reported of a print's repeat.
 
 import ./frame { Axis, Frame }
-import ./smoothing { millimeters_per_inch }
 import ./tile { Grid, Step }
+import ./units { millimeters_per_inch }
 
 // The repeat in one direction.
 pub data Measurement {
@@ -63,12 +63,18 @@ pub spec fn roughly_describes(layout: Layout, across: Measurement?, along: Measu
   }
 }
 
-pub fn measure(frame: Frame, width: Int, height: Int, dots_per_inch: F64) -> Measurements {
+// A size is measured only if it fits twice into the most pixels that any row keeps, or any column.
+pub fn measure(
+  frame: Frame,
+  fullest_row: Int,
+  fullest_column: Int,
+  dots_per_inch: F64,
+) -> Measurements {
   claim describes(result.layout, result.across, result.along)
   claim (result.across is not none)
-    == (frame.across.run is :repeats and 2 * frame.grid.width <= width)
+    == (frame.across.run is :repeats and 2 * frame.grid.width <= fullest_row)
   claim (result.along is not none)
-    == (frame.along.run is :repeats and 2 * frame.grid.height <= height)
+    == (frame.along.run is :repeats and 2 * frame.grid.height <= fullest_column)
   claim if result.across is some(across) { across.step == frame.grid.across() }
   claim if result.along is some(along) { along.step == frame.grid.along() }
   claim if result.across is some(across) {
@@ -79,12 +85,12 @@ pub fn measure(frame: Frame, width: Int, height: Int, dots_per_inch: F64) -> Mea
     is_to_scale(along.millimeters, along.step.y, dots_per_inch)
   }
 
-  claim fits_twice(result.across?.millimeters, width, dots_per_inch)
-  claim fits_twice(result.along?.millimeters, height, dots_per_inch)
+  claim fits_twice(result.across?.millimeters, fullest_row, dots_per_inch)
+  claim fits_twice(result.along?.millimeters, fullest_column, dots_per_inch)
 
   grid = frame.grid
-  across = measurement(frame.across, grid.across(), width / grid.width, dots_per_inch)
-  along = measurement(frame.along, grid.along(), height / grid.height, dots_per_inch)
+  across = measurement(frame.across, grid.across(), fullest_row / grid.width, dots_per_inch)
+  along = measurement(frame.along, grid.along(), fullest_column / grid.height, dots_per_inch)
   layout = if frame.across.run is :never_changes or frame.along.run is :never_changes {
     Layout.stripes
   } else if across is none or along is none {

@@ -47,12 +47,13 @@ pub type Mismatches {
   pairing: Frozen<Pairing>?,
 }
 
-// `width` and `height` are the most pixels that a row of the scan keeps, and a column.
-pub fn Mismatches.of(smoothed: Smoothed, width: Int, height: Int) -> Mismatches {
+// `fullest_row` and `fullest_column` are the most pixels that a row of the scan keeps, and a
+// column.
+pub fn Mismatches.of(smoothed: Smoothed, fullest_row: Int, fullest_column: Int) -> Mismatches {
   stride = smoothed.stride
 
   // The extra pixel lets in a step that rounds to exactly half of the scan.
-  limit = Vector { x: F64(width + 1), y: F64(height + 1) }.times(0.5 / F64(stride))
+  limit = Vector { x: F64(fullest_row + 1), y: F64(fullest_column + 1) }.times(0.5 / F64(stride))
   (reach_x, reach_y) = (floor_int(limit.x) + margin, floor_int(limit.y) + margin)
   (rows, pairing) = scores(smoothed.picture, reach_x, reach_y, overlap => overlap.mismatch())
   near = Mismatches { stride, limit, reach_x, reach_y, rows, pairing }

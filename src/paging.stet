@@ -3,8 +3,8 @@
 import ./frame { whole_size }
 import ./measuring { Measurement, Measurements, is_to_scale }
 import ./shrinking
-import ./smoothing { millimeters_per_inch }
 import ./tile { Tile }
+import ./units { millimeters_per_inch }
 
 // Both are in dots per inch.
 pub data Scales { scan: F64, page: F64 }

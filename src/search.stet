@@ -39,8 +39,8 @@ const most_tries = 8
 // How a scan matches its shifted copies, which is the same at every tolerance.
 pub type Survey {
   // The most pixels that a row of the scan keeps, and a column. Two repeats have to fit in those.
-  pub readonly width: Int,
-  pub readonly height: Int,
+  pub readonly fullest_row: Int,
+  pub readonly fullest_column: Int,
   pub readonly dots_per_inch: F64,
   kept: read Mask?,
   picture: Picture,
@@ -56,18 +56,25 @@ type Search {
   tolerance: F64,
 }
 
-pub fn Survey.of(scan: Scan, width: Int, height: Int, dots_per_inch: F64) -> Survey {
+pub fn Survey.of(scan: Scan, fullest_row: Int, fullest_column: Int, dots_per_inch: F64) -> Survey {
   smoothed = smoothing.smooth(scan, dots_per_inch)
-  mismatches = Mismatches.of(smoothed, width, height)
-  Survey { width, height, dots_per_inch, kept: scan.kept, picture: smoothed.picture, mismatches }
+  mismatches = Mismatches.of(smoothed, fullest_row, fullest_column)
+  Survey {
+    fullest_row,
+    fullest_column,
+    dots_per_inch,
+    kept: scan.kept,
+    picture: smoothed.picture,
+    mismatches,
+  }
 }
 
 pub fn Survey.find_frame(self, tolerance: F64) -> Frame? {
   proved require 0.0 < tolerance < 1.0
   claim if result is some(frame) { is_within(frame.mismatch, tolerance) }
 
-  Survey { width, height, dots_per_inch, kept, picture, mismatches } = self
-  extent = vector(width, height)
+  Survey { fullest_row, fullest_column, dots_per_inch, kept, picture, mismatches } = self
+  extent = vector(fullest_row, fullest_column)
   var search = Search { picture, mismatches, extent, dots_per_inch, tolerance }
   for _ in 0..most_tries {
     invariant search.tolerance <= tolerance

@@ -5,8 +5,7 @@ import parallel
 import ./lighting
 import ./mask { Mask }
 import ./picture { Picture, Scan, Tone, add_weighted, tone_of }
-
-pub const millimeters_per_inch = 25.4
+import ./units { millimeters_per_inch }
 
 // Enough blur to hide the threads of most cloth.
 const thread_blur_millimeters = 0.2

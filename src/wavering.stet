@@ -6,8 +6,8 @@ import parallel
 import ./fitting { Fit, leniency }
 import ./mismatch { Mismatches, Overlap }
 import ./picture { Picture, Tone }
-import ./smoothing { millimeters_per_inch }
 import ./stripes { Trough }
+import ./units { millimeters_per_inch }
 import ./vector { Vector, round_int }
 
 // A wave that strays to each side by less than both of these is how the swatch lay.
