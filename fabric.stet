@@ -2,7 +2,8 @@
 
 pub module
 
-part proofs/doubts
+// The claims that compare two calls, or that look at the kept cloth, are in these.
+part proofs/doubts, proofs/kept_cloth, proofs/pages
 
 import ./src/averaging
 import ./src/cutting
@@ -141,6 +142,27 @@ export fn find_repeat(
   on_page(repeat, Scales { scan: dots_per_inch, page: page_dots_per_inch })
 }
 
+// Returns `width` by `height` pixels of cloth, row by row, with a whole tile at the top left.
+export fn preview(tile: Tile, width: Int, height: Int) -> List<Rgb> fails Problem {
+  claim fails == (width < 1 or height < 1 or width * height > Int.max_value())
+  claim if succeeds { result.size == width * height }
+  claim if succeeds { tiles.repeats_at(result, width, height, tile.grid.across()) }
+  claim if succeeds { tiles.repeats_at(result, width, height, tile.grid.along()) }
+  claim if succeeds {
+    every y in 0..min(height, tile.grid.height) {
+      every x in 0..min(width, tile.grid.width) {
+        result[y * width + x] == tile.pixels[y * tile.grid.width + x]
+      }
+    }
+  }
+
+  if width < 1 or height < 1 or width.checked_mul(height) is none { fail :bad_size }
+  pixels = tile.render(0, 0, width, height)
+  proof tiles.cloth_repeats(tile, pixels, width, height, tile.grid.across())
+  proof tiles.cloth_repeats(tile, pixels, width, height, tile.grid.along())
+  pixels
+}
+
 // Returns the same answer, with its tile and its steps in the page's pixels.
 fn on_page(take repeat: Repeat, scales: Scales) -> Repeat {
   full = repeat.tile else return repeat
@@ -216,196 +238,4 @@ fn repeat_in(
     mismatch: frame.mismatch,
     doubt,
   }
-}
-
-// An answer has a doubt just when a second call, at twice the tolerance, would give a clearly
-// smaller size. The doubt is then that call's answer.
-pub proof fn doubt_is_the_looser_answer(
-  width: Int,
-  height: Int,
-  pixels: [Rgb],
-  dots_per_inch: F64,
-  tolerance: F64,
-  boxes: [Rectangle],
-  uncropped: Bool,
-  page_dots_per_inch: F64,
-) {
-  require pixels.size <= Size.max_items(), boxes.size <= Size.max_items()
-
-  claim if find_repeat(
-    width, height, pixels, dots_per_inch, tolerance, boxes, uncropped, page_dots_per_inch,
-  ) returns answer
-      and find_repeat(
-        width,
-        height,
-        pixels,
-        dots_per_inch,
-        2.0 * tolerance,
-        boxes,
-        uncropped,
-        page_dots_per_inch,
-      ) returns looser {
-    is_doubted_by(answer, looser)
-  }
-
-  is_valid = 0.0 < tolerance < 1.0 and 0.0 < 2.0 * tolerance < 1.0
-  if is_valid and width > 0 and height > 0 and pixels.size == width * height {
-    looser_in(Scan { width, height, pixels }, width, height, dots_per_inch, tolerance)
-    if keeping.blanked(width, height, pixels, boxes) returns blanked {
-      scan = Scan { width, height, pixels: blanked }
-      if keeping.kept_pixels(scan, dots_per_inch, boxes, uncropped) returns cloth {
-        looser_of_kept(scan, cloth, dots_per_inch, tolerance)
-      }
-    }
-  }
-}
-
-spec fn is_doubted_by(answer: Repeat, looser: Repeat) -> Bool {
-  is_due = shrinks(answer.across, looser.across) or shrinks(answer.along, looser.along)
-  doubt = answer.doubt else return not is_due
-  is_due
-    and identical(doubt.across_millimeters, looser.across?.millimeters)
-    and identical(doubt.along_millimeters, looser.along?.millimeters)
-    and doubt.layout == looser.layout
-    and identical(doubt.mismatch, looser.mismatch)
-}
-
-spec fn shrinks(reported: Measurement?, looser: Measurement?) -> Bool {
-  reported is some(large) and looser is some(small) and small.millimeters < 0.75 * large.millimeters
-}
-
-// A page scale changes nothing but the tile and the steps, and the scan's own scale not even those.
-pub proof fn page_scale_keeps_the_measurements(
-  width: Int,
-  height: Int,
-  pixels: [Rgb],
-  dots_per_inch: F64,
-  tolerance: F64,
-  boxes: [Rectangle],
-  uncropped: Bool,
-  page_dots_per_inch: F64,
-) {
-  require pixels.size <= Size.max_items(), boxes.size <= Size.max_items()
-
-  claim if find_repeat(
-    width, height, pixels, dots_per_inch, tolerance, boxes, uncropped, page_dots_per_inch,
-  ) returns paged
-      and find_repeat(
-        width, height, pixels, dots_per_inch, tolerance, boxes, uncropped,
-      ) returns plain {
-    is_measured_alike(paged, plain)
-      and if page_dots_per_inch == dots_per_inch { identical(paged, plain) }
-  }
-}
-
-spec fn is_measured_alike(a: Repeat, b: Repeat) -> Bool {
-  identical(a.across?.millimeters, b.across?.millimeters)
-    and identical(a.along?.millimeters, b.along?.millimeters)
-    and a.layout == b.layout
-    and (a.tile is none) == (b.tile is none)
-    and identical(a.tilt_degrees, b.tilt_degrees)
-    and identical(a.mismatch, b.mismatch)
-    and identical(a.doubt, b.doubt)
-    and a.cloth == b.cloth
-}
-
-// Two scans that differ only inside the boxes get the same answer, to the last bit of its tile.
-pub proof fn boxed_pixels_are_ignored(
-  width: Int,
-  height: Int,
-  pixels: [Rgb],
-  repainted: [Rgb],
-  dots_per_inch: F64,
-  tolerance: F64,
-  boxes: [Rectangle],
-  uncropped: Bool,
-  page_dots_per_inch: F64,
-) {
-  require pixels.size <= Size.max_items(), boxes.size <= Size.max_items()
-  require width > 0, height > 0, pixels.size == width * height, repainted.size == pixels.size
-  require every i in 0..pixels.size {
-    keeping.is_boxed(boxes, i % width, i / width) or repainted[i] == pixels[i]
-  }
-
-  claim if find_repeat(
-    width, height, pixels, dots_per_inch, tolerance, boxes, uncropped, page_dots_per_inch,
-  ) returns answer
-      and find_repeat(
-        width, height, repainted, dots_per_inch, tolerance, boxes, uncropped, page_dots_per_inch,
-      ) returns other {
-    identical(answer, other)
-  }
-
-  prove if keeping.blanked(width, height, pixels, boxes) returns own
-      and keeping.blanked(width, height, repainted, boxes) returns others {
-    own == others
-  }
-}
-
-// Each size, even in a doubt, fits twice into the kept pixels of some row or column. The rectangle
-// is the smallest around those pixels.
-pub proof fn answer_is_of_the_kept_cloth(
-  width: Int,
-  height: Int,
-  pixels: [Rgb],
-  dots_per_inch: F64,
-  tolerance: F64,
-  boxes: [Rectangle],
-  uncropped: Bool,
-) {
-  require pixels.size <= Size.max_items(), boxes.size <= Size.max_items()
-  require uncropped or boxes.size > 0
-
-  claim if find_repeat(
-    width, height, pixels, dots_per_inch, tolerance, boxes, uncropped,
-  ) returns answer
-      and keeping.blanked(width, height, pixels, boxes) returns blanked
-      and keeping.kept_pixels(
-        Scan { width, height, pixels: blanked },
-        dots_per_inch,
-        boxes,
-        uncropped,
-      ) returns kept {
-    is_shown_twice(answer, kept, dots_per_inch)
-      and if answer.cloth is some(place) { kept.is_framed_by(place) }
-  }
-}
-
-spec fn is_shown_twice(answer: Repeat, kept: Mask, dots_per_inch: F64) -> Bool {
-  (any y in 0..kept.height { fits_across(answer, kept.in_row(y), dots_per_inch) })
-    and any x in 0..kept.width {
-      fits_along(answer, kept.in_column(x, kept.height), dots_per_inch)
-    }
-}
-
-// Any size across, and any in the doubt, fits twice into this many pixels.
-spec fn fits_across(answer: Repeat, pixels: Int, dots_per_inch: F64) -> Bool {
-  2 * (answer.across?.step.x else 0) <= pixels
-    and measuring.fits_twice(answer.doubt?.across_millimeters, pixels, dots_per_inch)
-}
-
-spec fn fits_along(answer: Repeat, pixels: Int, dots_per_inch: F64) -> Bool {
-  2 * (answer.along?.step.y else 0) <= pixels
-    and measuring.fits_twice(answer.doubt?.along_millimeters, pixels, dots_per_inch)
-}
-
-// Returns `width` by `height` pixels of cloth, row by row, with a whole tile at the top left.
-export fn preview(tile: Tile, width: Int, height: Int) -> List<Rgb> fails Problem {
-  claim fails == (width < 1 or height < 1 or width * height > Int.max_value())
-  claim if succeeds { result.size == width * height }
-  claim if succeeds { tiles.repeats_at(result, width, height, tile.grid.across()) }
-  claim if succeeds { tiles.repeats_at(result, width, height, tile.grid.along()) }
-  claim if succeeds {
-    every y in 0..min(height, tile.grid.height) {
-      every x in 0..min(width, tile.grid.width) {
-        result[y * width + x] == tile.pixels[y * tile.grid.width + x]
-      }
-    }
-  }
-
-  if width < 1 or height < 1 or width.checked_mul(height) is none { fail :bad_size }
-  pixels = tile.render(0, 0, width, height)
-  proof tiles.cloth_repeats(tile, pixels, width, height, tile.grid.across())
-  proof tiles.cloth_repeats(tile, pixels, width, height, tile.grid.along())
-  pixels
 }
