@@ -46,7 +46,7 @@ func TestClothIsPrintedAfterTheDoubt(t *testing.T) {
 			return white
 		}
 	})
-	o.keep.Uncropped = true
+	o.Uncropped = true
 	want := "layout: straight\n" +
 		"across: 20.0 mm, a step of (80,0) pixels\n" +
 		"along:  40.0 mm, a step of (0,160) pixels\n" +
@@ -59,14 +59,14 @@ func TestClothIsPrintedAfterTheDoubt(t *testing.T) {
 
 func TestABareLidLeavesNoCloth(t *testing.T) {
 	o := painted(t, 800, 1120, 101.6, func(x, y float64) color.RGBA { return white })
-	o.keep.Uncropped = true
+	o.Uncropped = true
 	if got := report(t, o); !strings.HasSuffix(got, notMeasured+"cloth:  none\n") {
 		t.Errorf("got %q", got)
 	}
 }
 
 func TestUncroppedSampleLiesOnALid(t *testing.T) {
-	o := options{sample: true, dpi: 127, keep: fabric.Options{Uncropped: true}}
+	o := options{sample: true, dpi: 127, Options: fabric.Options{Uncropped: true}}
 	lines := strings.Split(report(t, o), "\n")
 	want := []string{
 		"layout: half-drop",

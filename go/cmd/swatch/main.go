@@ -20,19 +20,20 @@ import (
 )
 
 type options struct {
-	dpi, page, tolerance float64
-	sample               bool
-	scan, tile, preview  string
-	keep                 fabric.Options
+	dpi, tolerance      float64
+	sample              bool
+	scan, tile, preview string
+	// The boxes, the page scale and whether the scan is uncropped go to the library as they are.
+	fabric.Options
 }
 
 func main() {
 	var o options
 	flag.Float64Var(&o.dpi, "dpi", 0, "the scan's dots per inch (required)")
-	flag.Float64Var(&o.page, "page", 0, "give the steps, tile and preview at this many dots per inch, up to the scan's")
+	flag.Float64Var(&o.PageDotsPerInch, "page", 0, "give the steps, tile and preview at this many dots per inch, up to the scan's")
 	flag.Float64Var(&o.tolerance, "tolerance", fabric.UsualTolerance, "how much repeats may differ, between 0 and 1")
 	flag.BoolVar(&o.sample, "sample", false, "measure a built-in sample in place of a file")
-	flag.BoolVar(&o.keep.Uncropped, "uncropped", false, "find the swatch, and leave out the lid and any selvedge")
+	flag.BoolVar(&o.Uncropped, "uncropped", false, "find the swatch, and leave out the lid and any selvedge")
 	flag.Func("skip", "leave out the box at `LEFT,TOP,WIDTH,HEIGHT`, in pixels (any number of times)", o.addBox)
 	flag.StringVar(&o.tile, "tile", "", "save the tile as this PNG `file`")
 	flag.StringVar(&o.preview, "preview", "", "save a preview of as much cloth as the scan as this PNG `file`")
@@ -65,7 +66,7 @@ func (o *options) addBox(text string) error {
 		}
 		*side = number
 	}
-	o.keep.Skip = append(o.keep.Skip, box)
+	o.Skip = append(o.Skip, box)
 	return nil
 }
 
@@ -74,12 +75,15 @@ func run(o options, out io.Writer) error {
 	if err != nil {
 		return err
 	}
-	asked := o.keep
-	asked.PageDotsPerInch = o.page
-	repeat, err := fabric.FindWith(scan, o.dpi, o.tolerance, asked)
+	repeat, err := fabric.FindWith(scan, o.dpi, o.tolerance, o.Options)
 	if err != nil {
 		return err
 	}
+	printRepeat(o, repeat, out)
+	return savePictures(o, repeat.Tile, scan.Bounds().Size())
+}
+
+func printRepeat(o options, repeat fabric.Repeat, out io.Writer) {
 	fmt.Fprintln(out, "layout:", repeat.Layout)
 	fmt.Fprintln(out, "across:", describe(repeat.Across, repeat.Layout))
 	fmt.Fprintln(out, "along: ", describe(repeat.Along, repeat.Layout))
@@ -87,25 +91,28 @@ func run(o options, out io.Writer) error {
 		fmt.Fprintf(out, "doubt:  %s x %s mm, %s, at a tolerance of %v\n",
 			sizeOrDash(doubt.AcrossMillimeters), sizeOrDash(doubt.AlongMillimeters), doubt.Layout, 2*o.tolerance)
 	}
-	if o.keep.Uncropped || len(o.keep.Skip) > 0 {
+	if o.Uncropped || len(o.Skip) > 0 {
 		fmt.Fprintln(out, "cloth: ", describeCloth(repeat.Cloth, o.dpi))
 	}
+}
 
+// savePictures saves the tile and the preview, if they were asked for.
+func savePictures(o options, tile *fabric.Tile, scanSize image.Point) error {
 	if o.tile == "" && o.preview == "" {
 		return nil
 	}
-	if repeat.Tile == nil {
+	if tile == nil {
 		return errors.New("no repeat was found, so there's no tile to save")
 	}
 	if o.tile != "" {
-		if err := save(o.tile, repeat.Tile.Image); err != nil {
+		if err := save(o.tile, tile.Image); err != nil {
 			return err
 		}
 	}
 	if o.preview == "" {
 		return nil
 	}
-	preview, err := repeat.Tile.Preview(o.onPage(scan.Bounds().Dx()), o.onPage(scan.Bounds().Dy()))
+	preview, err := tile.Preview(o.onPage(scanSize.X), o.onPage(scanSize.Y))
 	if err != nil {
 		return err
 	}
@@ -114,10 +121,10 @@ func run(o options, out io.Writer) error {
 
 // onPage returns how many of the page's pixels cover as much cloth as these of the scan's.
 func (o options) onPage(pixels int) int {
-	if o.page == 0 {
+	if o.PageDotsPerInch == 0 {
 		return pixels
 	}
-	return max(1, int(math.Round(float64(pixels)*(o.page/o.dpi))))
+	return max(1, int(math.Round(float64(pixels)*(o.PageDotsPerInch/o.dpi))))
 }
 
 func describe(m *fabric.Measurement, layout fabric.Layout) string {
@@ -155,7 +162,7 @@ func load(o options) (image.Image, error) {
 			Width: 210, Height: 297, RepeatWidth: 48, RepeatHeight: 64, Drop: 0.5,
 			DotsPerInch: o.dpi, TiltDegrees: 2, Flaws: 1,
 		}
-		if o.keep.Uncropped {
+		if o.Uncropped {
 			swatch.Margin = 40
 		}
 		return swatch.Scan(), nil

@@ -32,7 +32,7 @@ func TestSampleIsSavedAtThePageScale(t *testing.T) {
 	want := "layout: half-drop\n" +
 		"across: 48.0 mm, a step of (96,64) pixels\n" +
 		"along:  64.0 mm, a step of (0,128) pixels\n"
-	got, tile, preview := saved(t, options{sample: true, dpi: 254, page: 50.8})
+	got, tile, preview := saved(t, options{sample: true, dpi: 254, Options: fabric.Options{PageDotsPerInch: 50.8}})
 	if got != want || tile != image.Pt(96, 128) || preview != image.Pt(420, 594) {
 		t.Errorf("got %q, a tile of %v and a preview of %v", got, tile, preview)
 	}
@@ -41,7 +41,7 @@ func TestSampleIsSavedAtThePageScale(t *testing.T) {
 func TestPreviewIsToTheNearestPixelAndAtLeastOne(t *testing.T) {
 	o := painted(t, 403, 41, 101.6, func(x, y float64) color.RGBA { return check(6*x, 100) })
 	for page, want := range map[float64]image.Point{101.6: {403, 41}, 25.4: {101, 10}, 1: {4, 1}} {
-		o.page = page
+		o.PageDotsPerInch = page
 		if _, _, preview := saved(t, o); preview != want {
 			t.Errorf("at %v, got %v", page, preview)
 		}
@@ -55,14 +55,14 @@ func TestPageScaleLeavesTheDoubtAndTheClothAlone(t *testing.T) {
 		}
 		return white
 	})
-	o.keep.Uncropped = true
+	o.Uncropped = true
 	_, cloth, _ := strings.Cut(report(t, o), "cloth:")
 	want := "layout: straight\n" +
 		"across: 20.0 mm, a step of (20,0) pixels\n" +
 		"along:  40.0 mm, a step of (0,40) pixels\n" +
 		"doubt:  20.0 x 20.0 mm, straight, at a tolerance of 0.2\n" +
 		"cloth:" + cloth
-	o.page = 25.4
+	o.PageDotsPerInch = 25.4
 	if got, _, preview := saved(t, o); got != want || preview != image.Pt(200, 280) {
 		t.Errorf("got %q, and a preview of %v", got, preview)
 	}
@@ -70,7 +70,7 @@ func TestPageScaleLeavesTheDoubtAndTheClothAlone(t *testing.T) {
 
 func TestPageScaleAboveTheScansIsRefused(t *testing.T) {
 	o := painted(t, 80, 60, 101.6, check)
-	o.page, o.tolerance = 101.7, fabric.UsualTolerance
+	o.PageDotsPerInch, o.tolerance = 101.7, fabric.UsualTolerance
 	if err := run(o, io.Discard); !errors.Is(err, fabric.ErrPageScale) {
 		t.Errorf("got %v", err)
 	}
