@@ -35,7 +35,7 @@ None.
 These are the ones that neither SPEC.md nor README.md gives.
 
 ### What fits
-- A mismatch runs from 0 (the same) to about 1 (unrelated). The usual tolerance is 0.1.
+- A mismatch runs from 0 (the same) to about 1 (unrelated).
 - A step fits if its own mismatch is within the tolerance, and its multiples average at most 1.5
   times that. The tolerance is above 0 and below 1, and the scale is at least 1 dot per inch.
 - Detail that's within the tolerance doesn't count, so faint dots on bold stripes are just stripes.
@@ -47,15 +47,11 @@ These are the ones that neither SPEC.md nor README.md gives.
 - Pixels are square. Colors are read as 8-bit, and a transparent pixel as black.
 
 ### Layouts
-- A half-drop's repeat across is the width of one column. In a scan that's shorter than one repeat,
-  it may be the width of two.
 - A print is described in dropped columns whenever a step goes straight along the cloth, so a
   half-brick or a checkerboard is a half-drop. Otherwise it's a brick, and its repeat along is the
   height of one row.
 - A drop or shift that's within 3% of square counts as none, and a drop that near a half as a half.
-  So a third-drop that's six times as wide as it's long, or wider, is called a half-drop.
-- A lone step within 10° of a side is taken for a tilt, so a shallow drop in a scan that's too short
-  for a second step can be measured a few percent too wide. Any other lone step gets no measurement.
+- A lone step within 10° of a side is taken for a tilt. Any other lone step gets no measurement.
 - A half-drop that the scan doesn't show twice in length may still get a whole tile, but its layout is
   unknown.
 
@@ -71,7 +67,6 @@ These are the ones that neither SPEC.md nor README.md gives.
   within the tolerance.
 - If a ground doesn't fit, a direction in which the scan doesn't show the motif twice gets no size. If
   it shows the motif twice in neither, dots or checks keep their own size in a direction that fits.
-- A motif on a ground may get no size in a direction that shows it only just twice.
 
 ### Tiles
 - A tilted scan's tile is straightened, and its whole-pixel steps are those of the straightened cloth.

@@ -1,24 +1,58 @@
 # fabric
 
-Finds the repeat in a scan of printed cloth, half-drops included, and cuts one seamless tile of it.
-It's a Stet library with a Go package in [go/](go/). It reads no files and keeps no state.
+This library measures the repeat of a printed cloth from a scan of a swatch, so that a merchant can
+quote lengths in whole repeats. It also cuts one seamless tile of the print, from which a catalog can
+show any amount of the cloth.
 
-## Try it
-You need Stet, Go 1.22 or later, and a C compiler for cgo.
+It's written in Stet, and a Go program calls it through the package in [go/](go/). You give it a picture
+and its scale. It reads no files and keeps no state. It has only been tried on drawn cloth, so read the
+[limits](#limits) before you quote from it.
 
-    stet release fabric.stet --lib c -o go/lib
+## Measure a swatch
+You need Stet, Go 1.22 or later, and a C compiler for cgo. Run these from the project's top folder.
+They build the library, and then run `swatch`, its small caller, on a built-in scan that's tilted and
+noisy.
+
+    stet build fabric.stet --lib c -o go/lib
     cd go
     go run ./cmd/swatch -dpi 300 -sample -tile /tmp/tile.png -preview /tmp/preview.png
 
-That measures a built-in scan, which is tilted and noisy. For your own, give a PNG or JPEG file in
-place of `-sample`.
+The first time, that takes about half a minute on four cores. It saves the tile and a preview, and
+prints this:
 
     layout: half-drop
     across: 48.0 mm, a step of (567,378) pixels
     along:  64.0 mm, a step of (0,756) pixels
 
-The library doesn't say why a size is missing, so the caller gives both causes. Repeats may differ
-because of a label or a stain, which a [box](#measure-an-uncropped-scan) leaves out.
+So this print comes round again every 64 mm down the cloth, and a length of ten repeats is 640 mm.
+
+To build a library that you'll ship, use `stet release` in place of `stet build`. That proves the claims
+and runs the library's tests first, which takes about seven minutes the first time.
+
+For your own cloth, give a PNG or JPEG file in place of `-sample`, after the other options, and give its
+scale with `-dpi`. Lay the swatch flat, with its length running down the scan and within about 5° of
+straight. Crop the scan to the cloth, or [say that it's uncropped](#measure-an-uncropped-scan).
+
+## Read the answer
+- **Along** is down the scan, which is the cloth's length. You quote lengths by its size.
+- **Across** is from side to side, and its size is the width of one column of repeats.
+- A **step** is the move from one repeat to the next, in whole pixels to the right and down. Above,
+  the next column starts 567 pixels to the right and 378 lower.
+- The **layout** says how the repeats are arranged.
+  - In a **straight** repeat, they line up both ways.
+  - In a **half-drop**, each column is half a repeat lower than the last. In any other **drop**, it's
+    lower by some other amount, such as a third.
+  - In a **brick**, each row is shifted sideways, and no step goes straight along the cloth.
+  - **Stripes** never change in one direction, so they have only one size.
+  - The layout is **unknown** if the scan doesn't show enough to tell.
+- The **tile** is a picture of one repeat, and a **preview** is that tile laid side by side.
+- The **mismatch** is the share of the print's contrast that differs between repeats. A step **fits** if
+  that's within the **tolerance**, which is 0.1 unless you set it with `-tolerance`. The smallest repeat
+  that fits is the one that's reported.
+
+A direction gets a size only if the scan shows two repeats in it. The library doesn't say why a size is
+missing, so the small caller gives both causes. Repeats may differ because of a label or a stain, which
+a [box](#measure-an-uncropped-scan) leaves out.
 
     along:  not measured: the scan shows under two repeats, or they differ too much
 
@@ -28,10 +62,11 @@ with `-` for one that's absent.
     doubt:  14.0 x 20.0 mm, half-drop, at a tolerance of 0.2
 
 ## Measure an uncropped scan
-With `-uncropped`, the library finds the swatch on the scanner's bed, and leaves out the lid and any
-plain selvedge. Each `-skip LEFT,TOP,WIDTH,HEIGHT` leaves out a box of the scan's pixels, such as a
-label, a stain or a border print. They work alone or together, and the rest is the **kept cloth**.
-Here the sample lies on a dark lid.
+With `-uncropped`, the library finds the swatch on the scanner's bed. It leaves out the lid, about
+2.5 mm inside each edge, and any selvedge, which is the plain band down a cloth's side. Each
+`-skip LEFT,TOP,WIDTH,HEIGHT` leaves out a box of the scan's pixels, such as a label, a stain or a
+border print. They work alone or together, and the rest is the **kept cloth**. Here the sample lies on
+a dark lid.
 
     go run ./cmd/swatch -dpi 300 -sample -uncropped -skip 1500,900,700,400
 
@@ -43,13 +78,8 @@ top left pixel. It says `none` if nothing is kept, which isn't an error.
     along:  64.0 mm, a step of (0,756) pixels
     cloth:  132.6 x 215.9 mm, at (456,480)
 
-- The lid may be any one plain color, with noise, uneven light and specks of dust under 1 mm.
-- There's one swatch, roughly a rectangle. It may be tilted, be pinked and run off the scan, and have
-  a plain selvedge of up to 20 mm on its left or right. About 2.5 mm is given up inside each edge.
-- Boxes may overlap or run off the scan. A width or height under 1 is an error.
-- A size needs a row or a column of the scan that keeps twice as many pixels.
-- What's hidden in one repeat comes from the others. If some part is hidden in every one, there's no
-  size and no tile.
+Boxes may overlap or run off the scan, but a width or height under 1 is an error. What a box hides in
+one repeat is filled in from the others.
 
 ## Show every cloth at one scale
 With `-page N`, the tile, its preview and the steps are at N dots per inch, whatever the scan's scale
@@ -68,9 +98,6 @@ whole scan.
 - The cloth is still measured on the scan, so the millimeters, layout, tilt, mismatch and doubt don't
   change. Boxes and the rectangle stay in the scan's pixels.
 - The page scale may be from 1 up to the scan's, or 0 for none. Any other is an error.
-- A tile is a whole number of pixels, and at least one each way. So a repeat of only a few is shown
-  noticeably larger or smaller than it is. A drop or a shift may round to none, and a drop to a half,
-  while the layout stays as it was measured.
 
 ## Call it from Go
 After that build, add the package with `go mod edit -require fabric@v0.0.0 -replace fabric=PATH/go`,
@@ -108,26 +135,20 @@ if err == nil && repeat.Cloth != nil {
 - Plain stripes are measured across themselves only, even if they waver. Stripes that are printed wavy
   also get the length of their wave.
 - `Tile` is a picture and its drop or shift, which you can store. It's nil if no repeat was found.
-- The tolerance is the share of the print's contrast that may differ between repeats. Raise it for
-  hand-blocked or worn cloth, or a pale print that gets no size. Lower it to tell apart motifs that
-  differ in a small detail.
+
+## Choose a tolerance
+Raise the tolerance for hand-blocked or worn cloth, or for a pale print that gets no size. Lower it to
+tell apart motifs that differ in a small detail.
 
 A motif on a regular ground, such as flowers on stripes or on small dots, gets the ground's repeat if
-that fits within the tolerance in every direction, and otherwise the whole print's. So the limit is
-the tolerance: usually, a shift by one of the ground's steps may change a tenth of the print's
-contrast. As for any repeat, longer shifts are allowed 1.5 times that. For a red spot on navy and
-cream stripes, the limit comes when the spot covers about 5% of the cloth.
+that fits within the tolerance in every direction, and otherwise the whole print's. So at the usual
+tolerance, a shift by one of the ground's steps may change a tenth of the print's contrast. As for any
+repeat, longer shifts are allowed 1.5 times that. For a red spot on navy and cream stripes, the answer
+changes when the spot covers about 5% of the cloth.
 
 Where the stripes don't fit, rows of spots on them get the whole print's repeat, unless the spots run
 together. They do if every shift along their rows fits, and changes under about a quarter as much as
 a shift by one of the stripes. They're then measured as stripes, at the spacing of their rows.
-
-Lay the swatch flat, with its length running down the scan and within about 5° of straight. Crop the
-scan to the cloth, or say that it's uncropped. On four cores, an A4 scan takes about 0.4 s at 300 dpi
-and 0.9 s at 600. Boxes or an uncropped scan make that about 1.5 times as long, or nearly three at 72
-dpi. A page scale adds little.
-Looking for a doubt is a second search, which usually adds a tenth and seldom more than half. On a
-scan of only a few hundred pixels each way it may add more than the rest takes, up to about 0.1 s.
 
 ## When there's a doubt
 A scan can't settle whether the cloth lay wavy or its motifs really alternate, so the smallest repeat
@@ -143,27 +164,60 @@ smaller.**
 again with twice the tolerance and the same options.
 
 ## Limits
-- If the true repeat doesn't fit even at twice the tolerance, a multiple may still come with no
-  warning. So it may at a tolerance of about 0.4 or more, since twice that can be too loose to tell
-  one step from the next.
-- There's no least size. Plain cloth whose threads are more than about half a millimeter apart may get
-  the weave's size, a millimeter or two.
-- A wave that's shown twice is taken for how the swatch lay, and gives no length, if it strays to each
-  side by under about 0.6 mm and by under 1% of its own length.
-- A reported step may mismatch by up to 1.5 times the tolerance, if the steps that add up to it fit.
-- **A scan can't always tell a drop from a brick** that lay a few degrees the other way, or whose weft
-  slopes. It's taken for dropped columns whenever it could be one of these, and if several, for the one
-  with the shortest repeat. So a brick that could be one is measured as that.
-  - A straight repeat, or a drop of a half, a third or a quarter, that lies within 5° of straight, whose
-    weft slopes by up to 3%, and that's up to ten times as long as a column is wide.
-  - A drop of a fifth, a sixth, a seventh or an eighth, or several of one, on square cloth within 3° of
-    straight.
+Those that most affect a quote come first. No real scan has been tried, so there may be others.
 
-  Any other drop or brick may be read as another layout, with other sizes. So lay it as straight as you
-  can, and doubt any size whose `TiltDegrees` is more than the swatch had.
+### You may get a wrong size with no warning
+- **If the true repeat doesn't fit, you may get a multiple of it.** That happens when the cloth lay
+  wavy or the scan is coarse. It has a doubt only if twice the tolerance gives a clearly smaller size.
+  Dots of 14 by 20 mm that swayed 2 mm to each side got 28 by 80, with no doubt.
+- **A dropped print that's scanned under two repeats long** gets no length. It may also lose its drop
+  or its size across, or get twice its width. A shallow drop is then taken for a tilt, and may be a
+  few percent too wide. So scan a longer piece.
+- **A scan can't always tell a drop from a brick** that lay a few degrees the other way, or whose weft
+  slopes. It's taken for dropped columns whenever it could be one of the two kinds below, and if
+  several, for the one with the shortest repeat. So a brick that could be one is measured as that.
+  - The first is a straight repeat, or a drop of a half, a third or a quarter, that lies within 5° of
+    straight, whose weft slopes by up to 3%, and that's up to ten times as long as a column is wide.
+  - The second is a drop of a fifth, a sixth, a seventh or an eighth, or several of one, on square cloth
+    within 3° of straight.
+
+  Any other drop or brick may be read as another layout, with other sizes. So lay it as straight as
+  you can, and distrust any size whose `TiltDegrees` is more than the swatch had. That check can miss,
+  as when a sixth-drop that lay 5° off was read as a brick at 4.5°. The small caller doesn't print the
+  tilt.
 - **Slanted stripes have to lie exactly straight,** since a tilt goes into their sizes unreported.
+- **A label, a stain or a rim of lid that isn't left out** often leaves a scan with no size, and now
+  and then gives it a multiple of the true one. So may a selvedge that's mistaken for cloth. A label
+  isn't found for you, even on the lid, and a blot of over 1 mm may be kept. Give each a box.
+- **A coarse weave may be taken for print.** There's no least size, so plain cloth whose threads are
+  more than about half a millimeter apart may get the weave's size, a millimeter or two. Small dots on
+  strong threads about 1.2 mm apart may get a multiple of their size, such as twice their width.
 - A motif that nearly fills its stripes is a band. If it's on every second stripe, a shift by one
   stripe can be within the tolerance, and it then gets one stripe across and its own length along.
+- Soft bands may be measured a few percent off if the stripes waver or the bands are very faint, and
+  at twice their length if the stripes waver. A very pale print may be a few percent off too.
+- A steep herringbone whose lines are about a millimeter apart may get a wrong size or none, and a
+  chevron that's as fine may get a far larger one. Stripes that fade in turn, and large soft spots
+  that run together, may also get a wrong size or none.
+- Spots on stripes that are only 2 or 3 mm apart have, very seldom, got a multiple of their length.
+- An extreme tolerance may give a multiple. That's so under about 0.01 for a fine print, and from
+  about 0.8 for others. From about 0.4 a multiple may have no doubt, since twice that can be too loose
+  to tell one step from the next.
+
+### You may get no size
+- A size needs a row or a column of the scan that keeps twice as many pixels. A motif on a ground may
+  get none in a direction that shows it only just twice.
+- A wave that's shown twice is taken for how the swatch lay, and gives no length, if it strays to each
+  side by under about 0.6 mm and by under 1% of its own length.
+- If boxes hide some part of the print in every repeat, there's no size and no tile. If they leave
+  only strips that are narrower than the repeat, there may be no size though a row keeps enough
+  pixels, and now and then a wrong one.
+- Saying that a cropped scan is uncropped can lose a size, since its bare margins may be given up.
+
+### An uncropped scan may keep too much or too little
+- There has to be one swatch, which is roughly a rectangle. It may be tilted, have pinked (zigzag)
+  edges, run off the scan, and have a plain selvedge of up to 20 mm on its left or right.
+- The lid has to be one plain color. It may have noise, uneven light and specks of dust under 1 mm.
 - **A scan can't always tell bare ground from lid or selvedge.** The cloth is then taken to end at its
   outermost motifs, less the 2.5 mm. That's so if the ground is near the lid's color, and may be so
   where the swatch runs off the scan, or has a bare margin that's unlike the print's other gaps.
@@ -171,22 +225,38 @@ again with twice the tolerance and the same options.
   few millimeters, is kept. So may a narrow one be if it's pinked, or a rim of lid a millimeter or two
   wide whose color is in the print. A box leaves those out.
 - On a ground of the lid's color, motifs of up to about 1.5 mm are taken for dust.
-- A label isn't found for you, even on the lid, and a blot of over 1 mm may be kept. Give it a box.
-- If boxes leave only strips that are narrower than the repeat, there may be no size though a row keeps
-  enough pixels, and now and then a wrong one.
+
+### The tile and the steps may be a little off
+- A reported step may mismatch by up to 1.5 times the tolerance, if the steps that add up to it fit.
+- A third-drop that's six times as wide as it's long, or wider, is called a half-drop and gets a
+  half-drop's steps. Its sizes are right.
+- A tile is a whole number of pixels, and at least one each way. So at a page scale, a repeat of only
+  a few is shown noticeably larger or smaller than it is. A drop or a shift may round to none, and a
+  drop to a half, while the layout stays as it was measured.
+
+## How long a call takes
+On four cores, an A4 scan takes about 0.4 s at 300 dpi and 0.9 s at 600. Boxes or an uncropped scan make
+that about 1.5 times as long, or nearly three at 72 dpi. A page scale adds little.
+
+Looking for a doubt is a second search, which usually adds a tenth and seldom more than half. On a
+scan of only a few hundred pixels each way it may add more than the rest takes, up to about 0.1 s.
 
 ## How it works
-| Step | Where, in src/ |
+A call starts in fabric.stet, and goes through these stages. The top of src/mismatch.stet explains the
+words that the search uses.
+
+| Stage | Where, in src/ |
 |-|-|
-| Leave out the boxes, and find the lid and any selvedge | keeping, swatch, cells, shapes, lid, selvedge |
+| Leave out the boxes, and find the lid and any selvedge | keeping, swatch, cells, shapes, margins, dust, lid, selvedge |
 | Blur out the threads, even the light, and score every shifted copy of the scan | smoothing, lighting, fft, correlation, mismatch |
 | Check the shifts that compare only a sliver of the kept cloth | pairing, thin_steps, fitting |
-| Recognize stripes, and tell a waver from a printed wave | search, stripes, wavering |
-| Find the steps that fit, and choose the two shortest | fitting, lattice |
+| Recognize stripes, and decide whether they're straight, wavering, wavy or printed on | search, striped, stripes, wavering |
+| Find the steps that fit, and choose the two shortest | fitting, multiples, lattice |
 | If a ground doesn't fit, lift the motif off it and find the steps that carry it | search, motif |
 | Follow rows of close spots from one spot to the next | rows |
 | Place the steps of stripes that are crossed by soft bands | bands |
-| Straighten them into a grid of whole pixels, check its steps, and measure it | frame, search, measuring |
+| Choose the step that follows the cloth's threads | grain |
+| Straighten the steps into a grid of whole pixels, check them, and measure the grid | frame, search, measuring |
 | Fit the tile to the kept cloth, so that it has no holes | placement, filling |
 | Search again at twice the tolerance, for a doubt | doubting |
 | Average the repeats, blending them where they run off the kept cloth | averaging, clearance |
@@ -265,16 +335,8 @@ tilt, threads, noise, waves and uneven light. No real scan has been tried.
 | At a page scale, each pixel is the average of the cloth that it covers, by a slow sampling of it. The tile keeps its color and proportions, and a rounded drop shows no join | src/shrinking.tests, tests/pages.tests, go/cmd/swatch |
 | The size found is the true repeat, a motif on a ground gets one of its two right answers, plain stripes get no length, and odd scans get an answer | fabric.tests, go/ |
 
-These are known to go wrong:
-- If a scan is so wavy or coarse that the print's true step is outside the tolerance, a multiple of it
-  may be reported. So it may for a fine print at a tolerance under about 0.01, and for others at
-  about 0.8 or more. It has a doubt only if twice the tolerance gives a clearly smaller size.
-- Soft bands may be measured a few percent off if the stripes waver or the bands are very faint, and
-  at twice their length if the stripes waver. A very pale print may be a few percent off too.
-- A label, a stain or a rim of the scanner's lid that isn't left out often leaves a scan with no size,
-  and now and then gives it a multiple of the true one. So may a selvedge that's mistaken for cloth.
-- A steep herringbone whose lines are about a millimeter apart may get a wrong size or none.
-- Spots on stripes that are only 2 or 3 mm apart have, very seldom, got a multiple of their length.
-- Stripes that fade in turn, and large soft spots that run together, may get a wrong size or none.
+To check all of that, run `stet prove --thorough` and then `stet test --thorough --scripts`, which take
+about ten minutes. The proofs that compare two calls are in proofs/. The tests share the helpers in
+src/cloth.tests, tests/answers.tests, tests/dots.tests and tests/swatches.tests.
 
 [NOTES.md](NOTES.md) has the rules that must always hold, and the smaller ones.
